@@ -1,0 +1,18 @@
+// The tables.
+import server/db
+import server/idempotency_sql
+
+pub type Migrations {}
+
+// At startup the server runs any of these that it hasn't run before. To change a table, add a step
+// at the end, and never edit one that has run.
+pub Migrations is db.Schema {
+  steps = [
+    db.app_id("33db25103d4c73cf"),
+    idempotency_sql.create_table,
+    db.step(
+      "create_region",
+      "create table region (id bigserial primary key, name text not null unique)",
+    ),
+  ]
+}
