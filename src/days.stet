@@ -1,0 +1,19 @@
+// Days on a restaurant's own calendar.
+import time { Date }
+
+// A count of days from 1970-01-01. The rules use these in place of dates, since they're arithmetic.
+pub type Day = time.DayNumber
+
+// The days from `first` to `last`, including both. It has no end if `last` is none, and no days at
+// all if `last` is before `first`.
+pub data Span { first: Day, last: Day? = none }
+
+pub fn Span.between(first: Date, last: Date?) -> Span {
+  Span { first: first.day_number(), last: last.map(date => date.day_number()) }
+}
+
+pub fn Span.has(self, day: Day) -> Bool {
+  claim result == (@first <= day and (@last is none or (@last is some(last) and day <= last)))
+
+  @first <= day <= (@last else day)
+}

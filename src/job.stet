@@ -1,0 +1,152 @@
+// The rules that judge one job on one day. A job is a procedure as it's done to one machine, or to
+// the restaurant itself if it needs no machine.
+import json { Json }
+import ./days { Day, Span }
+
+// 1 is a daily task, and anything more is a periodic one.
+pub type Interval = Int where 1 <= it <= 3660
+
+// One revision of a procedure. Revisions with the same `work` share their completions, and one
+// that's marked as new work has a `work` of its own.
+pub data Standard { revision: Int, work: Int, every_days: Interval }
+
+// From `first_day` until the next rollout, a region follows this standard. None withdraws the
+// procedure.
+pub data Rollout { first_day: Day, standard: Standard? }
+
+pub data Completion { day: Day, work: Int }
+
+// All that's known about a job. No list has to be in order.
+pub data Job {
+  in_service: Span,  // The days when both the restaurant and the machine were there.
+  rollouts: List<Rollout>,
+  closures: List<Span> = [],
+  waivers: List<Span> = [],
+  completions: List<Completion> = [],
+}
+
+// The first of these that's true of a day is its status.
+pub type Status = done | closed | not_due | waived | to_do | missed
+pub Status is Json
+
+// The latest rollout that had begun by that day.
+fn Job.rollout_on(self, day: Day) -> Rollout? {
+  claim (result is none) == every rollout in @rollouts { rollout.first_day > day }
+  claim if result is some(found) { @rollouts.has(found) and found.first_day <= day }
+  claim if result is some(found) {
+    every rollout in @rollouts {
+      rollout.first_day > day or rollout.first_day <= found.first_day
+    }
+  }
+
+  @rollouts.filter(rollout => rollout.first_day <= day).max_by(rollout => rollout.first_day)
+}
+
+// Returns none if the job didn't apply on that day.
+pub fn Job.standard_on(self, day: Day) -> Standard? {
+  claim result
+    == if @in_service.has(day) and @rollout_on(day) is some(rollout) {
+      rollout.standard
+    } else {
+      none
+    }
+
+  if not @in_service.has(day) { return none }
+  (try @rollout_on(day)).standard
+}
+
+// The last day before `day` on which this work was done.
+pub fn Job.last_done(self, work: Int, day: Day) -> Day? {
+  claim (result is none) == every done in @completions { done.work != work or done.day >= day }
+  claim if result is some(last) {
+    last < day and @completions.has(Completion { day: last, work })
+  }
+
+  claim if result is some(last) {
+    every done in @completions { done.work != work or done.day >= day or done.day <= last }
+  }
+
+  earlier = @completions.filter(done => done.work == work and done.day < day)
+  (try earlier.max_by(done => done.day)).day
+}
+
+// Work that has never been done is due at once.
+fn Job.is_due(self, standard: Standard, day: Day) -> Bool {
+  last = @last_done(standard.work, day) else return true
+  last + standard.every_days <= day
+}
+
+// Returns none if the job didn't apply on that day.
+pub fn Job.status_on(self, day: Day, today: Day) -> Status? {
+  // Nobody is faulted under a standard that hadn't reached them, or for a machine they didn't have.
+  claim if result == :missed {
+    @in_service.has(day)
+      and @rollouts.any(rollout => rollout.first_day <= day and rollout.standard is not none)
+  }
+
+  // Nor for a day that isn't over, a closed day or a waived task.
+  claim if result == :missed {
+    day < today
+      and every span in @closures { not span.has(day) }
+      and every span in @waivers { not span.has(day) }
+  }
+
+  // A day is a miss exactly if the work was owed, and wasn't done within the interval that the
+  // standard of that day allowed.
+  claim (result == :missed) == (day < today and @is_owed(day))
+  claim (result == :to_do) == (day >= today and @is_owed(day))
+
+  standard = try @standard_on(day)
+  if @completions.has(Completion { day, work: standard.work }) { return :done }
+  if @closures.any(closure => closure.has(day)) { return :closed }
+  if not @is_due(standard, day) { return :not_due }
+  if @waivers.any(waiver => waiver.has(day)) { return :waived }
+  if day < today { :missed } else { :to_do }
+}
+
+spec fn Job.is_owed(self, day: Day) -> Bool {
+  standard = @standard_on(day) else return false
+  every closure in @closures { not closure.has(day) }
+    and every waiver in @waivers { not waiver.has(day) }
+    and every done in @completions {
+      not (done.work == standard.work and day - standard.every_days < done.day <= day)
+    }
+}
+
+// The day on which the job fell due, or will under the standard of `day`. A revision that shortens
+// the interval doesn't make it due before that revision arrived, and a job that was already due
+// then keeps its date.
+pub fn Job.due_on(self, day: Day) -> Day? {
+  var at = day
+  var standard = try @standard_on(day)
+  last = @last_done(standard.work, day)
+  loop {
+    rollout = @rollout_on(at) else panic("a standard comes from a rollout")
+    reached = max(rollout.first_day, @in_service.first)
+    if last is some(done) and done + standard.every_days > reached {
+      return done + standard.every_days
+    }
+
+    if reached == @in_service.first { return reached }
+    at = reached - 1
+    earlier = @standard_on(at) else return reached
+    if earlier.work != standard.work or not @is_due(earlier, at) { return reached }
+    standard = earlier
+  }
+}
+
+// A day that's over is judged only by the records that are dated on or before it. So whatever is
+// added for later days, and however much time passes, its standard and its status stay the same.
+pub proof fn later_records_are_ignored(then: Job, now: Job, day: Day, today: Day, later: Day) {
+  require day < today <= later
+  require then.in_service.has(day) == now.in_service.has(day)
+  require then.closures.any(span => span.has(day)) == now.closures.any(span => span.has(day))
+  require then.waivers.any(span => span.has(day)) == now.waivers.any(span => span.has(day))
+  require then.rollouts.filter(rollout => rollout.first_day <= day)
+    == now.rollouts.filter(rollout => rollout.first_day <= day)
+  require every done in then.completions { done.day > day or now.completions.has(done) }
+  require every done in now.completions { done.day > day or then.completions.has(done) }
+
+  claim then.standard_on(day) == now.standard_on(day)
+  claim then.status_on(day, today) == now.status_on(day, later)
+}

@@ -1,0 +1,71 @@
+const monthly = Standard { revision: 1, work: 1, every_days: 30 }
+const weekly = Standard { revision: 2, work: 1, every_days: 7 }
+
+// It applies from day 10.
+fn descaling(done_on: [Day] = []) -> Job {
+  Job {
+    in_service: Span { first: 0 },
+    rollouts: [Rollout { first_day: 10, standard: monthly }],
+    completions: done_on.map(day => Completion { day, work: 1 }),
+  }
+}
+
+fn Job.revised(self, first_day: Day, standard: Standard?) -> Job {
+  Job { ..self, rollouts: @rollouts + [Rollout { first_day, standard }] }
+}
+
+test "a job with no history is due from the day that its standard arrives" {
+  job = descaling()
+  expect job.status_on(9, today: 11) is none and job.due_on(9) is none
+  expect job.status_on(10, today: 11) == :missed
+  expect job.status_on(11, today: 11) == :to_do and job.due_on(11) == 10
+}
+
+test "a job falls due one interval after it was last done, even if that was early" {
+  job = descaling(done_on: [25, 10])
+  expect job.status_on(25, today: 99) == :done
+  expect job.status_on(54, today: 99) == :not_due and job.due_on(54) == 55
+  expect job.status_on(55, today: 99) == :missed
+}
+
+test "a shorter interval inherits the last completion, but isn't due before it arrives" {
+  job = descaling(done_on: [10]).revised(30, weekly)
+  expect job.status_on(29, today: 99) == :not_due and job.due_on(29) == 40
+  expect job.status_on(30, today: 99) == :missed and job.due_on(33) == 30
+  expect descaling(done_on: [28]).revised(30, weekly).due_on(30) == 35
+}
+
+test "a job that was already overdue keeps its due date through a revision" {
+  expect descaling(done_on: [10]).revised(50, weekly).due_on(55) == 40
+  expect descaling().revised(50, weekly).due_on(55) == 10
+}
+
+test "new work starts with no history" {
+  job = descaling(done_on: [10, 19]).revised(20, Standard { revision: 2, work: 2, every_days: 30 })
+  expect job.status_on(20, today: 20) == :to_do and job.due_on(20) == 20
+}
+
+test "a withdrawn procedure doesn't apply until it's rolled out again" {
+  job = descaling(done_on: [10]).revised(20, none).revised(60, monthly)
+  expect job.status_on(59, today: 99) is none
+  expect job.status_on(60, today: 99) == :missed and job.due_on(60) == 60
+}
+
+test "closed and waived days aren't misses, and don't stop the clock" {
+  job = Job {
+    ..descaling(done_on: [10]),
+    closures: [Span { first: 40, last: 40 }],
+    waivers: [Span { first: 39, last: 42 }],
+  }
+
+  statuses = [39, 40, 41, 42, 43].map(day => job.status_on(day, today: 99))
+  expect statuses == [:not_due, :closed, :waived, :waived, :missed]
+  expect job.due_on(43) == 40
+}
+
+test "a machine is only judged while it's there" {
+  job = Job { ..descaling(), in_service: Span { first: 20, last: 21 } }
+  expect [19, 20, 21, 22].map(day => job.status_on(day, today: 99))
+    == [none, :missed, :missed, none]
+  expect job.due_on(21) == 20
+}
