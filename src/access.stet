@@ -41,3 +41,17 @@ pub Regions is row_ids.Table {
 }
 
 pub fn regions_to_edit(_: Headquarters) -> Editable<Regions> { Regions.rows() }
+
+pub type Restaurants {}
+
+Restaurants is tables.Shared {
+  name = "restaurant"
+  fixed = ["region_id", "time_zone", "first_day"]
+}
+
+pub Restaurants is row_ids.Table {
+  Key = Int
+  fn column() -> row_ids.Column { Restaurants.whole().ids_in("id") }
+}
+
+pub fn restaurants_to_edit(_: Headquarters) -> Editable<Restaurants> { Restaurants.rows() }

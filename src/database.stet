@@ -14,5 +14,17 @@ pub Migrations is db.Schema {
       "create_region",
       "create table region (id bigserial primary key, name text not null unique)",
     ),
+    db.step(
+      "create_restaurant",
+      """
+        create table restaurant (
+          id bigserial primary key,
+          region_id bigint not null references region,
+          name text not null,
+          time_zone text not null,
+          first_day date not null);
+        create index restaurant_by_region on restaurant (region_id, id)
+        """,
+    ),
   ]
 }

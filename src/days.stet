@@ -1,5 +1,6 @@
 // Days on a restaurant's own calendar.
 import time { Date }
+import tzdata
 
 // A count of days from 1970-01-01. The rules use these in place of dates, since they're arithmetic.
 pub type Day = time.DayNumber
@@ -16,4 +17,9 @@ pub fn Span.has(self, day: Day) -> Bool {
   claim result == (@first <= day and (@last is none or (@last is some(last) and day <= last)))
 
   @first <= day <= (@last else day)
+}
+
+// The date at that moment in a time zone. Returns none if there's no zone of that name.
+pub fn date_in(time_zone: Str, now: Moment) -> Date? {
+  (try tzdata.load(time_zone)).to_local(now).date
 }

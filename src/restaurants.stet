@@ -1,15 +1,21 @@
-// Headquarters lists its regions.
+// Headquarters lists its regions and their restaurants.
 import error
 import json { Json }
 import sql { Row }
+import time { Date }
 import server/db { Tx }
 import server/http { Created }
+import server/row
 import server/row_ids { Id }
 import server/verbs { Verbs }
-import ./access { Headquarters, Regions }
+import ./access { Headquarters, Regions, Restaurants }
+import ./days
 import ./fields { Name }
 
-pub fn add_routes(edit router: http.Router<Text>) { router.change("POST /regions", add_region) }
+pub fn add_routes(edit router: http.Router<Text>) {
+  router.change("POST /regions", add_region)
+  router.change("POST /restaurants", add_restaurant)
+}
 
 data Region is Json, Row { id: Id<Regions>, name: Text }
 data NewRegion is Json { name: Name }
@@ -21,4 +27,30 @@ fn add_region(staff: Headquarters, edit tx: Tx, new: NewRegion) -> Created<Regio
     """)
 
   Created(added else fail error.conflict("a region has that name", code: "name_taken"))
+}
+
+data Restaurant is Json, Row {
+  id: Id<Restaurants>,
+  region_id: Int,
+  name: Text,
+  time_zone: Text,
+  first_day: Date,
+}
+
+data NewRestaurant is Json { region_id: Int, name: Name, time_zone: Name, first_day: Date }
+
+fn add_restaurant(staff: Headquarters, edit tx: Tx, new: NewRestaurant) -> Created<Restaurant> {
+  region = tx.find<Region>(access.regions_to_edit(staff), new.region_id)
+  _ = error.check_field("region_id", region, "isn't a region")
+  today = error.check_field(
+    "time_zone",
+    days.date_in(new.time_zone, Clock.now()),
+    "isn't an IANA time zone, such as America/Chicago",
+  )
+
+  fields.check_not_over(new.first_day, today)
+  Created(row.required(tx.execute_one<Restaurant>("""
+    insert into {access.restaurants_to_edit(staff)} (region_id, name, time_zone, first_day)
+    values ({new.region_id}, {new.name}, {new.time_zone}, {new.first_day}) returning *
+    """)))
 }

@@ -1,5 +1,6 @@
 // Helpers for tests that run the real server beside an empty database, on a simulated network and
 // clock. The clock starts on Monday 2027-03-01, just after 09:00 UTC.
+import json
 import keys { FakeKeys }
 import server/db { Schema }
 import server/scenarios { Reply, TestClient, as_user }
@@ -24,3 +25,26 @@ pub fn admin() -> TestClient { with_token("admin", admin_token) }
 
 // A refusal's status and code, such as "409 name_taken".
 pub fn refusal(reply: Reply) -> Text { "{reply.status()} {reply.text_at("code")}" }
+
+pub fn created(reply: Reply) -> Int {
+  expect reply.status() == 201
+  reply.int_at("id")
+}
+
+pub fn new_region(name: Str) -> Int {
+  created(admin().post("/regions", json.object().put("name", name).finish()))
+}
+
+pub fn post_restaurant(
+  region_id: Int,
+  time_zone: Str = "UTC",
+  first_day: Str = "2027-03-01",
+  name: Str = "Main Street",
+) -> Reply {
+  body = json.object()
+    .put("region_id", region_id)
+    .put("name", name)
+    .put("time_zone", time_zone)
+    .put("first_day", first_day)
+  admin().post("/restaurants", body.finish())
+}
