@@ -1,13 +1,19 @@
 // Who is calling, and which rows they may reach. A statement takes each table from one of these
 // functions, so a handler can't forget the rule.
 
+import error
 import json { Json }
 import keys
 import sql { Row }
+import time { Date }
 import server/auth
-import server/http { Staff }
+import server/db { Tx }
+import server/http { SignedIn, Staff }
+import server/row
 import server/row_ids { Id }
 import server/tables
+import server/verbs
+import ./days
 
 // ## Callers
 
@@ -18,14 +24,71 @@ pub Role is Row
 
 pub type Headquarters = Staff<Text>
 
+// The migrations add this account, which is headquarters.
 const admin_id: Str = "1"
 
+// A manager has a restaurant, and an inspector has a region.
+data Account is Row { id: Int, role: Role, restaurant_id: Int?, region_id: Int? }
+
+// The admin's token is a setting. Every other is stored, as its hash.
 pub fn sign_in(request: http.SignInRequest, admin_token: keys.Key) -> auth.SignIn<Text> {
   proof = auth.verify_key("ADMIN_TOKEN", request.bearer(), admin_token) catch e {
     return auth.key_unavailable(e)
   }
 
-  auth.by_proof_lookup(proof, _ => :found(copy admin_id, Int(Role.headquarters)))
+  if proof is not none {
+    return auth.by_proof_lookup(proof, _ => :found(copy admin_id, Int(Role.headquarters)))
+  }
+
+  auth.by_hash(request.bearer(), hash => {
+    account = Accounts.whole().find_by_token<Account>("token_hash", hash) else return :unknown
+    :found("{account.id}", Int(account.role))
+  })
+}
+
+// Anyone who has an account.
+pub check User { account: Account }
+
+pub User is verbs.Caller<Text> {
+  checks = ["account"]
+  fn admit(take by: SignedIn<Text>, _given: (), edit tx: Tx) -> User { find_user(edit tx, by) }
+}
+
+fn find_user(edit tx: Tx, by: SignedIn<Text>) -> User {
+  id = by.id.to_int() else panic("sign_in gives an account's id")
+  User { account: row.required(tx.find<Account>(Accounts.rows(), id)) }
+}
+
+// Someone who may see the restaurant in the path. Anyone else gets 404, as if it didn't exist.
+pub check Viewer {
+  user: User,
+  pub readonly restaurant_id: Int,
+  pub readonly region_id: Int,
+  pub readonly first_day: Date,
+  pub readonly today: Date,  // In the restaurant's time zone.
+}
+
+data AtRestaurant { restaurant_id: Int }
+data Site is Row { id: Int, region_id: Int, time_zone: Text, first_day: Date }
+
+pub Viewer is verbs.Caller<Text> {
+  checks = ["sees the restaurant"]
+  fn admit(take by: SignedIn<Text>, given: AtRestaurant, edit tx: Tx) -> Viewer {
+    find_viewer(edit tx, by, given)
+  }
+}
+
+fn find_viewer(edit tx: Tx, by: SignedIn<Text>, at: AtRestaurant) -> Viewer {
+  user = find_user(edit tx, by)
+  site = error.found(tx.find<Site>(restaurants(user), at.restaurant_id))
+  today = days.date_in(site.time_zone, Clock.now()) else panic("a saved time zone exists")
+  Viewer {
+    user,
+    restaurant_id: site.id,
+    region_id: site.region_id,
+    first_day: site.first_day,
+    today,
+  }
 }
 
 // ## Tables
@@ -40,6 +103,7 @@ pub Regions is row_ids.Table {
   fn column() -> row_ids.Column { Regions.whole().ids_in("id") }
 }
 
+pub fn regions(_: User) -> sql.Rows<Regions> { Regions.rows().read_only() }
 pub fn regions_to_edit(_: Headquarters) -> Editable<Regions> { Regions.rows() }
 
 pub type Restaurants {}
@@ -54,4 +118,31 @@ pub Restaurants is row_ids.Table {
   fn column() -> row_ids.Column { Restaurants.whole().ids_in("id") }
 }
 
+pub fn restaurants(user: User) -> sql.Rows<Restaurants> {
+  all = Restaurants.rows().read_only()
+  match user.account.role {
+    :manager => all.where("id = {user.account.restaurant_id}")
+    :inspector => all.where("region_id = {user.account.region_id}")
+    :headquarters => all
+  }
+}
+
+pub fn restaurant(viewer: Viewer) -> sql.Rows<Restaurants> {
+  Restaurants.rows().read_only().where("id = {viewer.restaurant_id}")
+}
+
 pub fn restaurants_to_edit(_: Headquarters) -> Editable<Restaurants> { Restaurants.rows() }
+
+pub type Accounts {}
+
+Accounts is tables.Shared {
+  name = "account"
+  fixed = ["role", "restaurant_id", "region_id"]
+}
+
+pub Accounts is row_ids.Table {
+  Key = Int
+  fn column() -> row_ids.Column { Accounts.whole().ids_in("id") }
+}
+
+pub fn accounts_to_edit(_: Headquarters) -> Editable<Accounts> { Accounts.rows() }

@@ -26,5 +26,20 @@ pub Migrations is db.Schema {
         create index restaurant_by_region on restaurant (region_id, id)
         """,
     ),
+    db.step(
+      "create_account",
+      """
+        create table account (
+          id bigserial primary key,
+          name text not null,
+          role text not null,
+          restaurant_id bigint references restaurant,
+          region_id bigint references region,
+          token_hash bytea unique,
+          check ((role = 'manager') = (restaurant_id is not null)),
+          check ((role = 'inspector') = (region_id is not null)));
+        insert into account (name, role) values ('admin', 'headquarters')
+        """,
+    ),
   ]
 }

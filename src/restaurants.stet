@@ -3,18 +3,21 @@ import error
 import json { Json }
 import sql { Row }
 import time { Date }
-import server/db { Tx }
+import server/db { Page, Tx }
 import server/http { Created }
 import server/row
 import server/row_ids { Id }
 import server/verbs { Verbs }
-import ./access { Headquarters, Regions, Restaurants }
+import ./access { Headquarters, Regions, Restaurants, User, Viewer }
 import ./days
-import ./fields { Name }
+import ./fields { Name, Paging }
 
 pub fn add_routes(edit router: http.Router<Text>) {
   router.change("POST /regions", add_region)
+  router.query("GET /regions", list_regions)
   router.change("POST /restaurants", add_restaurant)
+  router.query("GET /restaurants", list_restaurants)
+  router.query("GET /restaurants/:restaurant_id", show_restaurant)
 }
 
 data Region is Json, Row { id: Id<Regions>, name: Text }
@@ -27,6 +30,10 @@ fn add_region(staff: Headquarters, edit tx: Tx, new: NewRegion) -> Created<Regio
     """)
 
   Created(added else fail error.conflict("a region has that name", code: "name_taken"))
+}
+
+fn list_regions(user: User, edit tx: Tx, paging: Paging) -> Page<Region> {
+  tx.page<Region>(access.regions(user), "id", paging.page())
 }
 
 data Restaurant is Json, Row {
@@ -53,4 +60,12 @@ fn add_restaurant(staff: Headquarters, edit tx: Tx, new: NewRestaurant) -> Creat
     insert into {access.restaurants_to_edit(staff)} (region_id, name, time_zone, first_day)
     values ({new.region_id}, {new.name}, {new.time_zone}, {new.first_day}) returning *
     """)))
+}
+
+fn list_restaurants(user: User, edit tx: Tx, paging: Paging) -> Page<Restaurant> {
+  tx.page<Restaurant>(access.restaurants(user), "id", paging.page())
+}
+
+fn show_restaurant(viewer: Viewer, edit tx: Tx) -> Restaurant {
+  row.required(tx.one<Restaurant>("select * from {access.restaurant(viewer)}"))
 }

@@ -48,3 +48,28 @@ pub fn post_restaurant(
     .put("first_day", first_day)
   admin().post("/restaurants", body.finish())
 }
+
+fn sign_up(name: Str, role: Str, place: Str, place_id: Int) -> TestClient {
+  body = json.object().put("name", name).put("role", role).put(place, place_id).finish()
+  id = created(admin().post("/accounts", body))
+  with_token(name, admin().post("/accounts/{id}/token", "").text_at("token"))
+}
+
+// A restaurant that's alone in its region, and the people who work there.
+pub data Shop { id: Int, region_id: Int, path: Text, manager: TestClient, inspector: TestClient }
+
+pub fn new_shop(
+  name: Str = "North",
+  time_zone: Str = "UTC",
+  first_day: Str = "2027-03-01",
+) -> Shop {
+  region_id = new_region(name)
+  id = created(post_restaurant(region_id, time_zone, first_day, name))
+  Shop {
+    id,
+    region_id,
+    path: "/restaurants/{id}",
+    manager: sign_up("{name} manager", "manager", "restaurant_id", id),
+    inspector: sign_up("{name} inspector", "inspector", "region_id", region_id),
+  }
+}

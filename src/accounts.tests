@@ -1,0 +1,44 @@
+import keys
+import server/scenarios
+import ./scenes { admin, created, new_shop, post_restaurant, with_server, with_token }
+
+with scenarios
+with Keys, keys.KeyChecks = scenes.fake_keys()
+
+test "only headquarters hands out tokens, and one ends when it's replaced or revoked" {
+  with_server(() => {
+    shop = new_shop()
+    expect shop.inspector.post("/accounts/2/token", "").status() == 403
+    again = with_token("again", admin().post("/accounts/2/token", "").text_at("token"))
+    expect shop.manager.get(shop.path).status() == 401 and again.get(shop.path).status() == 200
+    expect admin().delete("/accounts/2/token").status() == 204
+    expect again.get(shop.path).status() == 401
+    expect admin().get("/accounts").int_at("items.size") == 3
+  })
+}
+
+test "an account has the place that its role needs" {
+  with_server(() => {
+    _ = new_shop()
+    for body in [
+      `{"name":"Ann","role":"manager"}`,
+      `{"name":"Ann","role":"manager","restaurant_id":9}`,
+      `{"name":"Ann","role":"inspector","restaurant_id":1}`,
+      `{"name":"Ann","role":"inspector","region_id":9}`,
+      `{"name":"Ann","role":"headquarters","region_id":1}`,
+    ] {
+      expect admin().post("/accounts", body).status() == 400
+    }
+  })
+}
+
+test "a manager sees one restaurant, an inspector one region, and headquarters all of them" {
+  with_server(() => {
+    (north, south) = (new_shop("North"), new_shop("South"))
+    neighbor = "/restaurants/{created(post_restaurant(north.region_id))}"
+    people = [north.manager, north.inspector, admin()]
+    expect people.map(person => person.get("/restaurants").int_at("items.size")) == [1, 2, 3]
+    expect people.map(person => person.get(neighbor).status()) == [404, 200, 200]
+    expect people.map(person => person.get(south.path).status()) == [404, 404, 200]
+  })
+}
