@@ -146,3 +146,40 @@ pub Accounts is row_ids.Table {
 }
 
 pub fn accounts_to_edit(_: Headquarters) -> Editable<Accounts> { Accounts.rows() }
+
+pub type Kinds {}
+Kinds is tables.Shared { name = "equipment_kind" }
+
+pub Kinds is row_ids.Table {
+  Key = Int
+  fn column() -> row_ids.Column { Kinds.whole().ids_in("id") }
+}
+
+pub fn kinds(_: User) -> sql.Rows<Kinds> { Kinds.rows().read_only() }
+pub fn kinds_to_edit(_: Headquarters) -> Editable<Kinds> { Kinds.rows() }
+
+pub type Procedures {}
+
+Procedures is tables.Shared {
+  name = "procedure"
+  fixed = ["name", "kind_id"]
+}
+
+pub Procedures is row_ids.Table {
+  Key = Int
+  fn column() -> row_ids.Column { Procedures.whole().ids_in("id") }
+}
+
+pub fn procedures(_: User) -> sql.Rows<Procedures> { Procedures.rows().read_only() }
+pub fn procedures_to_edit(_: Headquarters) -> Editable<Procedures> { Procedures.rows() }
+
+pub type Revisions {}
+Revisions is tables.Shared { name = "revision" }
+
+pub Revisions is row_ids.Table {
+  Key = Int
+  fn column() -> row_ids.Column { Revisions.whole().ids_in("id") }
+}
+
+pub fn revisions(_: User) -> sql.Rows<Revisions> { Revisions.rows().read_only() }
+pub fn revisions_to_edit(_: Headquarters) -> Editable<Revisions> { Revisions.rows() }

@@ -1,5 +1,6 @@
 // The tables.
 import server/db
+import server/db_rules
 import server/idempotency_sql
 
 pub type Migrations {}
@@ -41,5 +42,24 @@ pub Migrations is db.Schema {
         insert into account (name, role) values ('admin', 'headquarters')
         """,
     ),
+    db.step(
+      "create_procedure",
+      """
+        create table equipment_kind (id bigserial primary key, name text not null unique);
+        create table procedure (
+          id bigserial primary key,
+          name text not null,
+          kind_id bigint references equipment_kind);
+        create table revision (
+          id bigserial primary key,
+          procedure_id bigint not null references procedure,
+          revision bigint not null,
+          work bigint not null check (work between 1 and revision),
+          instructions text not null,
+          every_days bigint not null check (every_days >= 1),
+          unique (procedure_id, revision))
+        """,
+    ),
+    db_rules.on_update("revision_is_final", "revision", "false"),
   ]
 }

@@ -11,11 +11,13 @@ import server/http
 import ./access { Role }
 import ./accounts
 import ./database
+import ./procedures
 import ./restaurants
 
 fn add_routes(edit router: http.Router<Text>) {
   restaurants.add_routes(edit router)
   accounts.add_routes(edit router)
+  procedures.add_routes(edit router)
   router.health("/healthz", () => true)
 }
 

@@ -73,3 +73,24 @@ pub fn new_shop(
     inspector: sign_up("{name} inspector", "inspector", "region_id", region_id),
   }
 }
+
+pub fn new_kind(name: Str) -> Int {
+  created(admin().post("/equipment-kinds", json.object().put("name", name).finish()))
+}
+
+pub fn revise(procedure_id: Int, every_days: Int, is_new_work: Bool = false) -> Reply {
+  body = json.object()
+    .put("instructions", "Do it every {every_days} days.")
+    .put("every_days", every_days)
+    .put("is_new_work", is_new_work)
+  admin().post("/procedures/{procedure_id}/revisions", body.finish())
+}
+
+// Adds a procedure and its first revision.
+pub fn new_procedure(name: Str, every_days: Int, kind_id: Int? = none) -> Int {
+  id = created(
+    admin().post("/procedures", json.object().put("name", name).put("kind_id", kind_id).finish())
+  )
+  _ = created(revise(id, every_days))
+  id
+}
