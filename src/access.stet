@@ -183,3 +183,9 @@ pub Revisions is row_ids.Table {
 
 pub fn revisions(_: User) -> sql.Rows<Revisions> { Revisions.rows().read_only() }
 pub fn revisions_to_edit(_: Headquarters) -> Editable<Revisions> { Revisions.rows() }
+
+pub type Rollouts {}
+Rollouts is tables.Shared { name = "rollout" }
+
+pub fn rollouts(_: User) -> sql.Rows<Rollouts> { Rollouts.rows().read_only() }
+pub fn rollouts_to_edit(_: Headquarters) -> Editable<Rollouts> { Rollouts.rows() }

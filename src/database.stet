@@ -61,5 +61,20 @@ pub Migrations is db.Schema {
         """,
     ),
     db_rules.on_update("revision_is_final", "revision", "false"),
+    db.step(
+      "create_rollout",
+      """
+        create table rollout (
+          id bigserial primary key,
+          region_id bigint not null references region,
+          procedure_id bigint not null references procedure,
+          revision bigint,
+          first_day date not null,
+          foreign key (procedure_id, revision) references revision (procedure_id, revision),
+          unique (region_id, procedure_id, first_day));
+        create index rollout_by_procedure on rollout (procedure_id, id)
+        """,
+    ),
+    db_rules.on_update("rollout_is_final", "rollout", "false"),
   ]
 }

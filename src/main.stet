@@ -13,11 +13,13 @@ import ./accounts
 import ./database
 import ./procedures
 import ./restaurants
+import ./rollouts
 
 fn add_routes(edit router: http.Router<Text>) {
   restaurants.add_routes(edit router)
   accounts.add_routes(edit router)
   procedures.add_routes(edit router)
+  rollouts.add_routes(edit router)
   router.health("/healthz", () => true)
 }
 

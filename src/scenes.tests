@@ -94,3 +94,9 @@ pub fn new_procedure(name: Str, every_days: Int, kind_id: Int? = none) -> Int {
   _ = created(revise(id, every_days))
   id
 }
+
+pub fn roll_out(procedure_id: Int, region_id: Int, revision: Int?, first_day: Str) -> Reply {
+  body =
+    json.object().put("region_id", region_id).put("revision", revision).put("first_day", first_day)
+  admin().post("/procedures/{procedure_id}/rollouts", body.finish())
+}
