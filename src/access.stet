@@ -61,7 +61,7 @@ fn find_user(edit tx: Tx, by: SignedIn<Text>) -> User {
 
 // Someone who may see the restaurant in the path. Anyone else gets 404, as if it didn't exist.
 pub check Viewer {
-  user: User,
+  pub readonly user: User,
   pub readonly restaurant_id: Int,
   pub readonly region_id: Int,
   pub readonly first_day: Date,
@@ -88,6 +88,18 @@ fn find_viewer(edit tx: Tx, by: SignedIn<Text>, at: AtRestaurant) -> Viewer {
     region_id: site.region_id,
     first_day: site.first_day,
     today,
+  }
+}
+
+// The manager of the restaurant in the path, or headquarters on their behalf.
+pub check Manager { pub readonly viewer: Viewer }
+
+pub Manager is verbs.Caller<Text> {
+  checks = ["sees the restaurant", "not an inspector"]
+  fn admit(take by: SignedIn<Text>, given: AtRestaurant, edit tx: Tx) -> Manager {
+    viewer = find_viewer(edit tx, by, given)
+    if viewer.user.account.role == :inspector { fail error.forbidden() }
+    Manager { viewer }
   }
 }
 
@@ -189,3 +201,23 @@ Rollouts is tables.Shared { name = "rollout" }
 
 pub fn rollouts(_: User) -> sql.Rows<Rollouts> { Rollouts.rows().read_only() }
 pub fn rollouts_to_edit(_: Headquarters) -> Editable<Rollouts> { Rollouts.rows() }
+
+pub type Machines {}
+
+Machines is tables.Shared {
+  name = "machine"
+  fixed = ["restaurant_id", "kind_id", "first_day"]
+}
+
+pub Machines is row_ids.Table {
+  Key = Int
+  fn column() -> row_ids.Column { Machines.whole().ids_in("id") }
+}
+
+pub fn machines(viewer: Viewer) -> sql.Rows<Machines> {
+  Machines.rows().read_only().where("restaurant_id = {viewer.restaurant_id}")
+}
+
+pub fn machines_to_edit(manager: Manager) -> Editable<Machines> {
+  Machines.rows().restrict_to("restaurant_id = {manager.viewer.restaurant_id}")
+}

@@ -76,5 +76,20 @@ pub Migrations is db.Schema {
         """,
     ),
     db_rules.on_update("rollout_is_final", "rollout", "false"),
+    db.step(
+      "create_machine",
+      """
+        create table machine (
+          id bigserial primary key,
+          restaurant_id bigint not null references restaurant,
+          kind_id bigint not null references equipment_kind,
+          name text not null,
+          first_day date not null,
+          last_day date,
+          replaces_id bigint,
+          unique (restaurant_id, id),
+          foreign key (restaurant_id, replaces_id) references machine (restaurant_id, id))
+        """,
+    ),
   ]
 }

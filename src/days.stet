@@ -19,7 +19,25 @@ pub fn Span.has(self, day: Day) -> Bool {
   @first <= day <= (@last else day)
 }
 
+// Whether the span can be given this last day without gaining or losing a day that's over.
+pub fn Span.can_end_on(self, last: Day?, today: Day) -> Bool {
+  claim if result {
+    every day: Day {
+      day >= today or @has(day) == Span { first: @first, last }.has(day)
+    }
+  }
+
+  // A span that hasn't ended can always be stopped as of today.
+  claim if @has(today) and last is some(day) and day >= today - 1 { result }
+
+  if @first >= today or last == @last { return true }
+  (@last else today) >= today - 1 and (last else today) >= today - 1
+}
+
 // The date at that moment in a time zone. Returns none if there's no zone of that name.
 pub fn date_in(time_zone: Str, now: Moment) -> Date? {
   (try tzdata.load(time_zone)).to_local(now).date
 }
+
+// The day before a date that's today or later.
+pub fn eve_of(date: Date) -> Date { date.plus_days(-1) else panic("it's after the year 0") }

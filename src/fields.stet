@@ -2,6 +2,7 @@
 import error
 import time { Date }
 import server/owned
+import server/row
 
 // Reads a list's `after` and `limit` from the query string.
 pub type Paging = owned.Wanted<200>
@@ -16,7 +17,16 @@ pub type Prose = Text
 pub fn check_not_over(day: Date, today: Date) {
   claim fails == (day < today)
 
-  if day < today {
-    fail error.conflict("that would change a day that's over", code: "day_is_over")
+  if day < today { fail day_is_over() }
+}
+
+pub fn day_is_over() -> error.Error {
+  error.conflict("that would change a day that's over", code: "day_is_over")
+}
+
+// Refuses one more record if a restaurant already has `limit` of that kind.
+pub fn check_quota(count: Int?, limit: Int) {
+  if row.required(count) >= limit {
+    fail error.conflict("a restaurant can only have {limit} of those", code: "over_quota")
   }
 }

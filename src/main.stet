@@ -11,6 +11,7 @@ import server/http
 import ./access { Role }
 import ./accounts
 import ./database
+import ./machines
 import ./procedures
 import ./restaurants
 import ./rollouts
@@ -20,6 +21,7 @@ fn add_routes(edit router: http.Router<Text>) {
   accounts.add_routes(edit router)
   procedures.add_routes(edit router)
   rollouts.add_routes(edit router)
+  machines.add_routes(edit router)
   router.health("/healthz", () => true)
 }
 

@@ -100,3 +100,25 @@ pub fn roll_out(procedure_id: Int, region_id: Int, revision: Int?, first_day: St
     json.object().put("region_id", region_id).put("revision", revision).put("first_day", first_day)
   admin().post("/procedures/{procedure_id}/rollouts", body.finish())
 }
+
+pub fn Shop.install(
+  self,
+  kind_id: Int,
+  first_day: Str,
+  replaces_id: Int? = none,
+  name: Str = "Fryer",
+) -> Reply {
+  body = json.object()
+    .put("kind_id", kind_id)
+    .put("name", name)
+    .put("first_day", first_day)
+    .put("replaces_id", replaces_id)
+  @manager.post("{@path}/machines", body.finish())
+}
+
+pub fn Shop.remove(self, machine_id: Int, last_day: Text?) -> Reply {
+  @manager.put(
+    "{@path}/machines/{machine_id}/last-day",
+    json.object().put("last_day", last_day).finish(),
+  )
+}

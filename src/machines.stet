@@ -1,0 +1,85 @@
+// Managers record the arrival, replacement and removal of equipment.
+import error
+import json { Json }
+import sql { Row }
+import time { Date }
+import server/db { Page, Tx }
+import server/http { Created }
+import server/row
+import server/row_ids { Id }
+import server/verbs { Verbs }
+import ./access { Machines, Manager, Viewer }
+import ./days { Span }
+import ./fields { Name, Paging }
+
+pub fn add_routes(edit router: http.Router<Text>) {
+  router.change("POST /restaurants/:restaurant_id/machines", add_machine)
+  router.query("GET /restaurants/:restaurant_id/machines", list_machines)
+  router.change("PUT /restaurants/:restaurant_id/machines/:id/last-day", set_last_day)
+}
+
+// For each restaurant, including those that it no longer has.
+const max_machines = 1000
+
+// A last day that's before the first means that it never arrived.
+pub data Machine is Row {
+  id: Id<Machines>,
+  kind_id: Int,
+  name: Text,
+  first_day: Date,
+  last_day: Date?,
+  replaces_id: Int?,
+}
+
+Machine is Json { writes_null = true }
+
+data NewMachine is Json { kind_id: Int, name: Name, first_day: Date, replaces_id: Int? }
+
+// A replacement is a new row, so it has none of the old machine's completions or waivers.
+fn add_machine(manager: Manager, edit tx: Tx, new: NewMachine) -> Created<Machine> {
+  (viewer, machines) = (manager.viewer, access.machines_to_edit(manager))
+  kind = tx.one<Int>("select id from {access.kinds(viewer.user)} where id = {new.kind_id}")
+  _ = error.check_field("kind_id", kind, "isn't a kind of equipment")
+  fields.check_not_over(new.first_day, viewer.today)
+  fields.check_quota(tx.one<Int>("select count(*) from {machines}"), max_machines)
+
+  if new.replaces_id is some(id) {
+    replaced = error.check_field(
+      "replaces_id",
+      tx.find<Machine>(machines, id),
+      "isn't one of this restaurant's machines",
+    )
+    eve = days.eve_of(new.first_day)
+    _ = end_service(manager, edit tx, replaced, min(replaced.last_day else eve, eve))
+  }
+
+  Created(row.required(tx.execute_one<Machine>("""
+    insert into {machines} (restaurant_id, kind_id, name, first_day, replaces_id)
+    values ({viewer.restaurant_id}, {new.kind_id}, {new.name}, {new.first_day}, {new.replaces_id})
+    returning *
+    """)))
+}
+
+fn list_machines(viewer: Viewer, edit tx: Tx, paging: Paging) -> Page<Machine> {
+  tx.page<Machine>(access.machines(viewer), "id", paging.page())
+}
+
+data Removal is Json { last_day: Date?? }
+
+fn set_last_day(manager: Manager, edit tx: Tx, id: Int, removal: Removal) -> Machine {
+  machine = error.found(tx.find<Machine>(access.machines_to_edit(manager), id))
+  last_day =
+    error.check_field("last_day", removal.last_day, "is needed, or null to keep the machine")
+  end_service(manager, edit tx, machine, last_day)
+}
+
+fn end_service(manager: Manager, edit tx: Tx, machine: Machine, last_day: Date?) -> Machine {
+  service = Span.between(machine.first_day, machine.last_day)
+  if not service.can_end_on(last_day?.day_number(), manager.viewer.today.day_number()) {
+    fail fields.day_is_over()
+  }
+
+  ended = Machine { ..machine, last_day }
+  tx.save(access.machines_to_edit(manager), machine, ended)
+  ended
+}
