@@ -117,6 +117,17 @@ spec fn Job.is_owed(self, day: Day) -> Bool {
 // the interval doesn't make it due before that revision arrived, and a job that was already due
 // then keeps its date.
 pub fn Job.due_on(self, day: Day) -> Day? {
+  claim (result is none) == (@standard_on(day) is none)
+
+  // It has fallen due exactly if the list says so, and never before a standard had arrived.
+  claim if result is some(due) and @standard_on(day) is some(now) {
+    (due <= day) == @is_due(now, day)
+  }
+
+  claim if result is some(due) {
+    due >= @in_service.first and @rollouts.any(rollout => rollout.first_day <= due)
+  }
+
   var at = day
   var standard = try @standard_on(day)
   last = @last_done(standard.work, day)
@@ -130,7 +141,8 @@ pub fn Job.due_on(self, day: Day) -> Day? {
     if reached == @in_service.first { return reached }
     at = reached - 1
     earlier = @standard_on(at) else return reached
-    if earlier.work != standard.work or not @is_due(earlier, at) { return reached }
+    if earlier.work != standard.work { return reached }
+    if last is some(done) and done + earlier.every_days > at { return reached }
     standard = earlier
   }
 }

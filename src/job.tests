@@ -40,6 +40,11 @@ test "a job that was already overdue keeps its due date through a revision" {
   expect descaling().revised(50, weekly).due_on(55) == 10
 }
 
+test "a job that was done on the eve of a revision is due by the new interval" {
+  daily = Standard { revision: 2, work: 1, every_days: 1 }
+  expect descaling(done_on: [29]).revised(30, daily).due_on(30) == 30
+}
+
 test "new work starts with no history" {
   job = descaling(done_on: [10, 19]).revised(20, Standard { revision: 2, work: 2, every_days: 30 })
   expect job.status_on(20, today: 20) == :to_do and job.due_on(20) == 20
