@@ -13,6 +13,9 @@ pub type Name = Text
 pub type Prose = Text
   where it.char_count() <= 4000 and not it.is_blank(), "must have 1 to 4000 characters"
 
+// Postgres has no year 0.
+pub type GivenDate = Date where it.year >= 1, "must be in the year 1 or later"
+
 // Refuses a change that would take effect on a day that's over, and so has been judged.
 pub fn check_not_over(day: Date, today: Date) {
   claim fails == (day < today)

@@ -10,7 +10,7 @@ import server/row_ids { Id }
 import server/verbs { Verbs }
 import ./access { Machines, Manager, Viewer }
 import ./days { Span }
-import ./fields { Name, Paging }
+import ./fields { GivenDate, Name, Paging }
 
 pub fn add_routes(edit router: http.Router<Text>) {
   router.change("POST /restaurants/:restaurant_id/machines", add_machine)
@@ -64,7 +64,7 @@ fn list_machines(viewer: Viewer, edit tx: Tx, paging: Paging) -> Page<Machine> {
   tx.page<Machine>(access.machines(viewer), "id", paging.page())
 }
 
-data Removal is Json { last_day: Date?? }
+data Removal is Json { last_day: GivenDate?? }
 
 fn set_last_day(manager: Manager, edit tx: Tx, id: Int, removal: Removal) -> Machine {
   machine = error.found(tx.find<Machine>(access.machines_to_edit(manager), id))

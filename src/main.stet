@@ -10,6 +10,7 @@ import server/db { Db, Tx }
 import server/http
 import ./access { Role }
 import ./accounts
+import ./checklists
 import ./database
 import ./machines
 import ./procedures
@@ -22,6 +23,7 @@ fn add_routes(edit router: http.Router<Text>) {
   procedures.add_routes(edit router)
   rollouts.add_routes(edit router)
   machines.add_routes(edit router)
+  checklists.add_routes(edit router)
   router.health("/healthz", () => true)
 }
 

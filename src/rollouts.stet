@@ -9,7 +9,7 @@ import server/row
 import server/verbs { Verbs }
 import ./access { Headquarters, User }
 import ./days
-import ./fields { Paging }
+import ./fields { GivenDate, Paging }
 import ./procedures { Procedure }
 
 pub fn add_routes(edit router: http.Router<Text>) {
@@ -22,7 +22,7 @@ data Rollout is Row { id: Int, region_id: Int, procedure_id: Int, revision: Int?
 Rollout is Json { writes_null = true }
 
 // A null revision withdraws the procedure. It has to be sent, so that nobody does that by mistake.
-data NewRollout is Json { region_id: Int, revision: Int??, first_day: Date }
+data NewRollout is Json { region_id: Int, revision: Int??, first_day: GivenDate }
 
 fn add_rollout(staff: Headquarters, edit tx: Tx, id: Int, new: NewRollout) -> Created<Rollout> {
   _ = error.found(tx.find<Procedure>(access.procedures_to_edit(staff), id))

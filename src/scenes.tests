@@ -122,3 +122,29 @@ pub fn Shop.remove(self, machine_id: Int, last_day: Text?) -> Reply {
     json.object().put("last_day", last_day).finish(),
   )
 }
+
+// The fields of each item in one of a reply's lists, as in "Mop done; Descale to_do". It leaves
+// out nulls.
+pub fn summary(reply: Reply, list: Str, names: [Str]) -> Text {
+  expect reply.status() == 200
+  var items = List<Text>()
+  for index in 0..reply.int_at("{list}.size") {
+    values = names.map(name => reply.json_at("{list}.{index}.{name}").replace(`"`, ""))
+    items.push(values.filter(value => value != "null").join(" "))
+  }
+
+  items.join("; ")
+}
+
+pub fn Shop.checklist(self, day: Str = "") -> Reply { @manager.get("{@path}/checklist?day={day}") }
+
+pub fn Shop.tasks(self, day: Str = "") -> Text {
+  summary(@checklist(day), "tasks", ["procedure", "machine", "status"])
+}
+
+// Adds a procedure that reaches the shop on March 2.
+pub fn Shop.adopt(self, name: Str, every_days: Int, kind_id: Int? = none) -> Int {
+  id = new_procedure(name, every_days, kind_id)
+  _ = created(roll_out(id, @region_id, 1, "2027-03-02"))
+  id
+}

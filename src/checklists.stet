@@ -1,0 +1,82 @@
+// A restaurant's list for one day. It isn't stored: it follows from the dated records.
+import format { Flat }
+import json { Json }
+import sql { Row }
+import time { Date }
+import server/db { Tx }
+import server/http
+import server/verbs { Verbs }
+import ./access { Viewer }
+import ./fields { GivenDate }
+import ./job { Status }
+import ./records { Label }
+
+pub fn add_routes(edit router: http.Router<Text>) {
+  router.query("GET /restaurants/:restaurant_id/checklist", show_checklist)
+}
+
+// `upcoming` has the periodic jobs that apply, but aren't due yet.
+data Checklist is Json { day: Date, tasks: List<Task> = [], upcoming: List<Task> = [] }
+
+data Task {
+  job: Flat<Label>,
+  revision: Int,
+  instructions: Text,
+  every_days: Int,
+  status: Status,
+  due_on: Date,
+  last_done_on: Date?,  // Before this day.
+}
+
+Task is Json { writes_null = true }
+
+data Wanted is http.Query { day: GivenDate? = none }
+
+fn show_checklist(viewer: Viewer, edit tx: Tx, wanted: Wanted) -> Checklist {
+  date = wanted.day else viewer.today
+  day = date.day_number()
+  known = records.load(viewer, edit tx, date, date)
+  instructions = load_instructions(viewer, edit tx, date)
+
+  var checklist = Checklist { day: date }
+  for key, status in known.book.statuses_on(day, viewer.today.day_number()) {
+    job = known.book.job(key) else panic("a status is a job's")
+    standard = job.standard_on(day) else panic("a job with a status has a standard")
+    task = Task {
+      job: Flat(known.label(key)),
+      revision: standard.revision,
+      instructions: instructions.get((key.procedure_id, standard.revision))
+        else panic("a standard's instructions were read"),
+      every_days: standard.every_days,
+      status,
+      due_on: Date.from_day_number(
+        job.due_on(day) else panic("a job with a standard has a due date")
+      ),
+      last_done_on: job.last_done(standard.work, day).map(last => Date.from_day_number(last)),
+    }
+
+    match status {
+      :done | :waived | :to_do | :missed => checklist.tasks.push(task)
+      :not_due => checklist.upcoming.push(task)
+      :closed => {}
+    }
+  }
+
+  checklist
+}
+
+data Wording is Row { procedure_id: Int, revision: Int, instructions: Text }
+
+// The instructions of each procedure's latest rollout by that date, by procedure and revision.
+fn load_instructions(viewer: Viewer, edit tx: Tx, date: Date) -> Map<(Int, Int), Text> {
+  rows = tx.all<Wording>("""
+    select procedure_id, revision, instructions from {access.revisions(viewer.user)}
+    where (procedure_id, revision) in (
+      select distinct on (rollout.procedure_id) rollout.procedure_id, rollout.revision
+      from {access.rollouts(viewer.user)}
+      where rollout.region_id = {viewer.region_id} and rollout.first_day <= {date}
+      order by rollout.procedure_id, rollout.first_day desc)
+    """)
+
+  Map.of(rows, row => ((row.procedure_id, row.revision), row.instructions))
+}
