@@ -59,6 +59,8 @@ fn find_user(edit tx: Tx, by: SignedIn<Text>) -> User {
   User { account: row.required(tx.find<Account>(Accounts.rows(), id)) }
 }
 
+pub fn User.id(self) -> Int { @account.id }
+
 // Someone who may see the restaurant in the path. Anyone else gets 404, as if it didn't exist.
 pub check Viewer {
   pub readonly user: User,
@@ -220,4 +222,15 @@ pub fn machines(viewer: Viewer) -> sql.Rows<Machines> {
 
 pub fn machines_to_edit(manager: Manager) -> Editable<Machines> {
   Machines.rows().restrict_to("restaurant_id = {manager.viewer.restaurant_id}")
+}
+
+pub type Completions {}
+Completions is tables.Shared { name = "completion" }
+
+pub fn completions(viewer: Viewer) -> sql.Rows<Completions> {
+  Completions.rows().read_only().where("restaurant_id = {viewer.restaurant_id}")
+}
+
+pub fn completions_to_edit(manager: Manager) -> Editable<Completions> {
+  Completions.rows().restrict_to("restaurant_id = {manager.viewer.restaurant_id}")
 }

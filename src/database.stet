@@ -91,5 +91,25 @@ pub Migrations is db.Schema {
           foreign key (restaurant_id, replaces_id) references machine (restaurant_id, id))
         """,
     ),
+    db.step(
+      "create_completion",
+      """
+        create table completion (
+          id bigserial primary key,
+          restaurant_id bigint not null references restaurant,
+          procedure_id bigint not null,
+          machine_id bigint,
+          day date not null,
+          revision bigint not null,
+          recorded_by bigint not null references account,
+          recorded_at timestamptz not null default now(),
+          foreign key (restaurant_id, machine_id) references machine (restaurant_id, id),
+          foreign key (procedure_id, revision) references revision (procedure_id, revision));
+        create unique index done_once_a_day
+          on completion (restaurant_id, procedure_id, coalesce(machine_id, 0), day);
+        create index completion_by_day on completion (restaurant_id, day, id)
+        """,
+    ),
+    db_rules.on_update("completion_is_final", "completion", "false"),
   ]
 }

@@ -79,6 +79,16 @@ fn end_service(manager: Manager, edit tx: Tx, machine: Machine, last_day: Date?)
     fail fields.day_is_over()
   }
 
+  // Otherwise the task would leave the list although it has been done.
+  done = tx.one<Int>("""
+    select id from {access.completions(manager.viewer)}
+    where day = {manager.viewer.today} and day > {last_day} and machine_id = {machine.id} limit 1
+    """)
+
+  if done is not none {
+    fail error.conflict("work on that machine was recorded today", code: "work_recorded")
+  }
+
   ended = Machine { ..machine, last_day }
   tx.save(access.machines_to_edit(manager), machine, ended)
   ended

@@ -11,6 +11,7 @@ import server/http
 import ./access { Role }
 import ./accounts
 import ./checklists
+import ./completions
 import ./database
 import ./machines
 import ./procedures
@@ -24,6 +25,7 @@ fn add_routes(edit router: http.Router<Text>) {
   rollouts.add_routes(edit router)
   machines.add_routes(edit router)
   checklists.add_routes(edit router)
+  completions.add_routes(edit router)
   router.health("/healthz", () => true)
 }
 

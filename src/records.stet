@@ -6,7 +6,7 @@ import server/db { Tx }
 import ./access { Viewer }
 import ./book { Book, JobKey, Plan, Unit }
 import ./days { Span }
-import ./job { Interval, Rollout, Standard }
+import ./job { Completion, Interval, Rollout, Standard }
 
 pub type Records {
   pub readonly book: Book,
@@ -31,6 +31,18 @@ pub fn Records.label(self, key: JobKey) -> Label {
 
 // The book is only right about the days from `first` to `last`.
 pub fn load(viewer: Viewer, edit tx: Tx, first: Date, last: Date) -> Records {
+  var records = load_jobs(viewer, edit tx, first, last)
+  records.load_completions(viewer, edit tx, first, last)
+  records
+}
+
+// Returns none if the job doesn't apply today. It reads none of the job's history.
+pub fn standard_today(viewer: Viewer, edit tx: Tx, key: JobKey) -> Standard? {
+  records = load_jobs(viewer, edit tx, viewer.today, viewer.today)
+  (try records.book.job(key)).standard_on(viewer.today.day_number())
+}
+
+fn load_jobs(viewer: Viewer, edit tx: Tx, first: Date, last: Date) -> Records {
   var records = Records {
     book: Book { first_day: viewer.first_day.day_number(), plans: Map(), machines: Map() },
     procedure_names: Map(),
@@ -93,5 +105,40 @@ fn Records.load_machines(edit self, viewer: Viewer, edit tx: Tx, first: Date, la
     }
 
     @machine_names[row.id] = row.name
+  }
+}
+
+data CompletionRow is Row { procedure_id: Int, machine_id: Int?, day: Date, work: Int }
+
+// Reads the completions on those days, and each job's last one before them, so the cost doesn't
+// grow with the restaurant's age. That one is enough because rollouts only go forward: if it was
+// for work that has since been replaced, so were all before it.
+fn Records.load_completions(edit self, viewer: Viewer, edit tx: Tx, first: Date, last: Date) {
+  keys = @book.keys().keys()
+  procedure_ids = keys.map(key => key.procedure_id)
+  machine_ids = keys.map(key => key.machine_id else 0)  // As in the index done_once_a_day.
+  completions = access.completions(viewer)
+  rows = tx.all<CompletionRow>("""
+    select done.procedure_id, done.machine_id, done.day, revision.work
+    from (
+      select procedure_id, machine_id, day, revision from {completions}
+      where day between {first} and {last}
+      union all
+      select latest.*
+      from unnest({procedure_ids}::bigint[], {machine_ids}::bigint[]) job (procedure_id, machine_id),
+      lateral (
+        select completion.procedure_id, completion.machine_id, completion.day, completion.revision
+        from {completions}
+        where completion.procedure_id = job.procedure_id
+          and coalesce(completion.machine_id, 0) = job.machine_id and completion.day < {first}
+        order by completion.day desc limit 1) latest) done
+    join {access.revisions(viewer.user)}
+      on revision.procedure_id = done.procedure_id and revision.revision = done.revision
+    """)
+
+  for row in rows {
+    key = JobKey { procedure_id: row.procedure_id, machine_id: row.machine_id }
+    @book.completions.get_or_insert(key, [])
+      .push(Completion { day: row.day.day_number(), work: row.work })
   }
 }

@@ -148,3 +148,9 @@ pub fn Shop.adopt(self, name: Str, every_days: Int, kind_id: Int? = none) -> Int
   _ = created(roll_out(id, @region_id, 1, "2027-03-02"))
   id
 }
+
+pub fn Shop.complete(self, day: Str, procedure_id: Int, machine_id: Int? = none) -> Reply {
+  body =
+    json.object().put("day", day).put("procedure_id", procedure_id).put("machine_id", machine_id)
+  @manager.post("{@path}/completions", body.finish())
+}
