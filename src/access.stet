@@ -105,6 +105,9 @@ pub Manager is verbs.Caller<Text> {
   }
 }
 
+// A manager may not, since they could erase their own misses.
+pub fn Manager.may_close_past_days(self) -> Bool { @viewer.user.account.role == :headquarters }
+
 // ## Tables
 
 pub type Editable<T> = sql.Writable<T, sql.Everyone>
@@ -233,4 +236,24 @@ pub fn completions(viewer: Viewer) -> sql.Rows<Completions> {
 
 pub fn completions_to_edit(manager: Manager) -> Editable<Completions> {
   Completions.rows().restrict_to("restaurant_id = {manager.viewer.restaurant_id}")
+}
+
+pub type Closures {}
+
+Closures is tables.Shared {
+  name = "closure"
+  fixed = ["restaurant_id", "first_day"]
+}
+
+pub Closures is row_ids.Table {
+  Key = Int
+  fn column() -> row_ids.Column { Closures.whole().ids_in("id") }
+}
+
+pub fn closures(viewer: Viewer) -> sql.Rows<Closures> {
+  Closures.rows().read_only().where("restaurant_id = {viewer.restaurant_id}")
+}
+
+pub fn closures_to_edit(manager: Manager) -> Editable<Closures> {
+  Closures.rows().restrict_to("restaurant_id = {manager.viewer.restaurant_id}")
 }

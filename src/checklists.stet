@@ -16,7 +16,12 @@ pub fn add_routes(edit router: http.Router<Text>) {
 }
 
 // `upcoming` has the periodic jobs that apply, but aren't due yet.
-data Checklist is Json { day: Date, tasks: List<Task> = [], upcoming: List<Task> = [] }
+data Checklist is Json {
+  day: Date,
+  is_closed: Bool,
+  tasks: List<Task> = [],
+  upcoming: List<Task> = [],
+}
 
 data Task {
   job: Flat<Label>,
@@ -38,7 +43,7 @@ fn show_checklist(viewer: Viewer, edit tx: Tx, wanted: Wanted) -> Checklist {
   known = records.load(viewer, edit tx, date, date)
   instructions = load_instructions(viewer, edit tx, date)
 
-  var checklist = Checklist { day: date }
+  var checklist = Checklist { day: date, is_closed: known.book.closures.any(span => span.has(day)) }
   for key, status in known.book.statuses_on(day, viewer.today.day_number()) {
     job = known.book.job(key) else panic("a status is a job's")
     standard = job.standard_on(day) else panic("a job with a status has a standard")

@@ -111,5 +111,19 @@ pub Migrations is db.Schema {
         """,
     ),
     db_rules.on_update("completion_is_final", "completion", "false"),
+    db.step(
+      "create_closure",
+      """
+        create table closure (
+          id bigserial primary key,
+          restaurant_id bigint not null references restaurant,
+          first_day date not null,
+          last_day date,
+          reason text not null,
+          recorded_by bigint not null references account,
+          recorded_at timestamptz not null default now());
+        create index closure_by_restaurant on closure (restaurant_id, id)
+        """,
+    ),
   ]
 }

@@ -1,8 +1,10 @@
 // The types and checks that the requests of several routes share.
 import error
+import json { Json }
 import time { Date }
 import server/owned
 import server/row
+import ./days { Span }
 
 // Reads a list's `after` and `limit` from the query string.
 pub type Paging = owned.Wanted<200>
@@ -16,6 +18,13 @@ pub type Prose = Text
 // Postgres has no year 0.
 pub type GivenDate = Date where it.year >= 1, "must be in the year 1 or later"
 
+pub type NewLastDay { last_day: GivenDate?? }
+pub NewLastDay is Json
+
+pub fn NewLastDay.date(self) -> Date? {
+  error.check_field("last_day", @last_day, "is needed, or null for no end")
+}
+
 // Refuses a change that would take effect on a day that's over, and so has been judged.
 pub fn check_not_over(day: Date, today: Date) {
   claim fails == (day < today)
@@ -23,7 +32,12 @@ pub fn check_not_over(day: Date, today: Date) {
   if day < today { fail day_is_over() }
 }
 
-pub fn day_is_over() -> error.Error {
+// Refuses a new last day that would add a day that's over to the span, or take one away.
+pub fn check_can_end(span: Span, last_day: Date?, today: Date) {
+  if not span.can_end_on(last_day?.day_number(), today.day_number()) { fail day_is_over() }
+}
+
+fn day_is_over() -> error.Error {
   error.conflict("that would change a day that's over", code: "day_is_over")
 }
 

@@ -10,7 +10,7 @@ import server/row_ids { Id }
 import server/verbs { Verbs }
 import ./access { Machines, Manager, Viewer }
 import ./days { Span }
-import ./fields { GivenDate, Name, Paging }
+import ./fields { Name, NewLastDay, Paging }
 
 pub fn add_routes(edit router: http.Router<Text>) {
   router.change("POST /restaurants/:restaurant_id/machines", add_machine)
@@ -64,20 +64,14 @@ fn list_machines(viewer: Viewer, edit tx: Tx, paging: Paging) -> Page<Machine> {
   tx.page<Machine>(access.machines(viewer), "id", paging.page())
 }
 
-data Removal is Json { last_day: GivenDate?? }
-
-fn set_last_day(manager: Manager, edit tx: Tx, id: Int, removal: Removal) -> Machine {
+fn set_last_day(manager: Manager, edit tx: Tx, id: Int, new: NewLastDay) -> Machine {
   machine = error.found(tx.find<Machine>(access.machines_to_edit(manager), id))
-  last_day =
-    error.check_field("last_day", removal.last_day, "is needed, or null to keep the machine")
-  end_service(manager, edit tx, machine, last_day)
+  end_service(manager, edit tx, machine, new.date())
 }
 
 fn end_service(manager: Manager, edit tx: Tx, machine: Machine, last_day: Date?) -> Machine {
   service = Span.between(machine.first_day, machine.last_day)
-  if not service.can_end_on(last_day?.day_number(), manager.viewer.today.day_number()) {
-    fail fields.day_is_over()
-  }
+  fields.check_can_end(service, last_day, manager.viewer.today)
 
   // Otherwise the task would leave the list although it has been done.
   done = tx.one<Int>("""

@@ -11,6 +11,7 @@ import server/http
 import ./access { Role }
 import ./accounts
 import ./checklists
+import ./closures
 import ./completions
 import ./database
 import ./machines
@@ -26,6 +27,7 @@ fn add_routes(edit router: http.Router<Text>) {
   machines.add_routes(edit router)
   checklists.add_routes(edit router)
   completions.add_routes(edit router)
+  closures.add_routes(edit router)
   router.health("/healthz", () => true)
 }
 

@@ -32,6 +32,7 @@ pub fn Records.label(self, key: JobKey) -> Label {
 // The book is only right about the days from `first` to `last`.
 pub fn load(viewer: Viewer, edit tx: Tx, first: Date, last: Date) -> Records {
   var records = load_jobs(viewer, edit tx, first, last)
+  records.load_closures(viewer, edit tx, first, last)
   records.load_completions(viewer, edit tx, first, last)
   records
 }
@@ -106,6 +107,17 @@ fn Records.load_machines(edit self, viewer: Viewer, edit tx: Tx, first: Date, la
 
     @machine_names[row.id] = row.name
   }
+}
+
+data ClosureRow is Row { first_day: Date, last_day: Date? }
+
+fn Records.load_closures(edit self, viewer: Viewer, edit tx: Tx, first: Date, last: Date) {
+  rows = tx.all<ClosureRow>("""
+    select * from {access.closures(viewer)}
+    where first_day <= {last} and (last_day is null or last_day >= {first})
+    """)
+
+  @book.closures = rows.map(row => Span.between(row.first_day, row.last_day))
 }
 
 data CompletionRow is Row { procedure_id: Int, machine_id: Int?, day: Date, work: Int }

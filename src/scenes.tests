@@ -154,3 +154,12 @@ pub fn Shop.complete(self, day: Str, procedure_id: Int, machine_id: Int? = none)
     json.object().put("day", day).put("procedure_id", procedure_id).put("machine_id", machine_id)
   @manager.post("{@path}/completions", body.finish())
 }
+
+pub fn Shop.close(self, first_day: Str, last_day: Text?) -> Reply {
+  body = json.object().put("first_day", first_day).put("last_day", last_day).put("reason", "Snow")
+  @manager.post("{@path}/closures", body.finish())
+}
+
+pub fn Shop.end_closure(self, id: Int, last_day: Text?) -> Reply {
+  @manager.put("{@path}/closures/{id}/last-day", json.object().put("last_day", last_day).finish())
+}
