@@ -108,6 +108,18 @@ pub Manager is verbs.Caller<Text> {
 // A manager may not, since they could erase their own misses.
 pub fn Manager.may_close_past_days(self) -> Bool { @viewer.user.account.role == :headquarters }
 
+// An inspector for the region of the restaurant in the path.
+pub check Inspector { pub readonly viewer: Viewer }
+
+pub Inspector is verbs.Caller<Text> {
+  checks = ["sees the restaurant", "inspector"]
+  fn admit(take by: SignedIn<Text>, given: AtRestaurant, edit tx: Tx) -> Inspector {
+    viewer = find_viewer(edit tx, by, given)
+    if viewer.user.account.role != :inspector { fail error.forbidden() }
+    Inspector { viewer }
+  }
+}
+
 // ## Tables
 
 pub type Editable<T> = sql.Writable<T, sql.Everyone>
@@ -256,4 +268,24 @@ pub fn closures(viewer: Viewer) -> sql.Rows<Closures> {
 
 pub fn closures_to_edit(manager: Manager) -> Editable<Closures> {
   Closures.rows().restrict_to("restaurant_id = {manager.viewer.restaurant_id}")
+}
+
+pub type Waivers {}
+
+Waivers is tables.Shared {
+  name = "waiver"
+  fixed = ["restaurant_id", "procedure_id", "machine_id", "first_day"]
+}
+
+pub Waivers is row_ids.Table {
+  Key = Int
+  fn column() -> row_ids.Column { Waivers.whole().ids_in("id") }
+}
+
+pub fn waivers(viewer: Viewer) -> sql.Rows<Waivers> {
+  Waivers.rows().read_only().where("restaurant_id = {viewer.restaurant_id}")
+}
+
+pub fn waivers_to_edit(inspector: Inspector) -> Editable<Waivers> {
+  Waivers.rows().restrict_to("restaurant_id = {inspector.viewer.restaurant_id}")
 }

@@ -125,5 +125,22 @@ pub Migrations is db.Schema {
         create index closure_by_restaurant on closure (restaurant_id, id)
         """,
     ),
+    db.step(
+      "create_waiver",
+      """
+        create table waiver (
+          id bigserial primary key,
+          restaurant_id bigint not null references restaurant,
+          procedure_id bigint not null references procedure,
+          machine_id bigint,
+          first_day date not null,
+          last_day date not null,
+          reason text not null,
+          granted_by bigint not null references account,
+          revoked_by bigint references account,
+          foreign key (restaurant_id, machine_id) references machine (restaurant_id, id));
+        create index waiver_by_restaurant on waiver (restaurant_id, last_day)
+        """,
+    ),
   ]
 }

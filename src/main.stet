@@ -18,6 +18,7 @@ import ./machines
 import ./procedures
 import ./restaurants
 import ./rollouts
+import ./waivers
 
 fn add_routes(edit router: http.Router<Text>) {
   restaurants.add_routes(edit router)
@@ -28,6 +29,7 @@ fn add_routes(edit router: http.Router<Text>) {
   checklists.add_routes(edit router)
   completions.add_routes(edit router)
   closures.add_routes(edit router)
+  waivers.add_routes(edit router)
   router.health("/healthz", () => true)
 }
 

@@ -4,7 +4,7 @@ import sql { Row }
 import time { Date }
 import server/db { Tx }
 import ./access { Viewer }
-import ./book { Book, JobKey, Plan, Unit }
+import ./book { Book, JobKey, Plan, Unit, Waiver }
 import ./days { Span }
 import ./job { Completion, Interval, Rollout, Standard }
 
@@ -33,6 +33,7 @@ pub fn Records.label(self, key: JobKey) -> Label {
 pub fn load(viewer: Viewer, edit tx: Tx, first: Date, last: Date) -> Records {
   var records = load_jobs(viewer, edit tx, first, last)
   records.load_closures(viewer, edit tx, first, last)
+  records.load_waivers(viewer, edit tx, first, last)
   records.load_completions(viewer, edit tx, first, last)
   records
 }
@@ -118,6 +119,19 @@ fn Records.load_closures(edit self, viewer: Viewer, edit tx: Tx, first: Date, la
     """)
 
   @book.closures = rows.map(row => Span.between(row.first_day, row.last_day))
+}
+
+data WaiverRow is Row { procedure_id: Int, machine_id: Int?, first_day: Date, last_day: Date }
+
+fn Records.load_waivers(edit self, viewer: Viewer, edit tx: Tx, first: Date, last: Date) {
+  rows = tx.all<WaiverRow>(
+    "select * from {access.waivers(viewer)} where first_day <= {last} and last_day >= {first}"
+  )
+  @book.waivers = rows.map(row => Waiver {
+    procedure_id: row.procedure_id,
+    machine_id: row.machine_id,
+    days: Span.between(row.first_day, row.last_day),
+  })
 }
 
 data CompletionRow is Row { procedure_id: Int, machine_id: Int?, day: Date, work: Int }

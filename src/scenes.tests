@@ -163,3 +163,23 @@ pub fn Shop.close(self, first_day: Str, last_day: Text?) -> Reply {
 pub fn Shop.end_closure(self, id: Int, last_day: Text?) -> Reply {
   @manager.put("{@path}/closures/{id}/last-day", json.object().put("last_day", last_day).finish())
 }
+
+pub fn Shop.waive(
+  self,
+  procedure_id: Int,
+  first_day: Str,
+  last_day: Str,
+  machine_id: Int? = none,
+) -> Reply {
+  body = json.object()
+    .put("procedure_id", procedure_id)
+    .put("machine_id", machine_id)
+    .put("first_day", first_day)
+    .put("last_day", last_day)
+    .put("reason", "A part is on order.")
+  @inspector.post("{@path}/waivers", body.finish())
+}
+
+pub fn Shop.revoke(self, waiver_id: Int) -> Reply {
+  @inspector.post("{@path}/waivers/{waiver_id}/revoke", "")
+}

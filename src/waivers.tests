@@ -1,0 +1,57 @@
+import keys
+import server/scenarios { day, move_clock }
+import ./scenes { Shop, admin, created, new_kind, new_shop, refusal, with_server }
+
+with scenarios
+with Keys, keys.KeyChecks = scenes.fake_keys()
+
+test "a waiver covers one machine or all of them, through its last day" {
+  with_server(() => {
+    (shop, fryer) = (new_shop(), new_kind("Fryer"))
+    filter = shop.adopt("Filter", 1, fryer)
+    left = created(shop.install(fryer, "2027-03-01", name: "Left"))
+    _ = created(shop.install(fryer, "2027-03-01", name: "Right"))
+    _ = created(shop.waive(filter, "2027-03-02", "2027-03-03", left))
+    _ = created(shop.waive(filter, "2027-03-03", "2027-03-03"))
+
+    move_clock(day * 3)
+    expect shop.tasks("2027-03-02") == "Filter Left waived; Filter Right missed"
+    expect shop.tasks("2027-03-03") == "Filter Left waived; Filter Right waived"
+    expect shop.tasks() == "Filter Left to_do; Filter Right to_do"
+  })
+}
+
+test "a revoked waiver still covers the day that has begun" {
+  with_server(() => {
+    shop = new_shop()
+    mop = shop.adopt("Mop", 1)
+    running = created(shop.waive(mop, "2027-03-02", "2027-03-09"))
+    planned = created(shop.waive(mop, "2027-03-04", "2027-03-09"))
+    over = created(shop.waive(mop, "2027-03-02", "2027-03-02"))
+
+    move_clock(day * 2)
+    for id in [running, planned] { expect shop.revoke(id).text_at("last_day") == "2027-03-03" }
+    expect refusal(shop.revoke(over)) == "409 day_is_over"
+
+    move_clock(day)
+    expect shop.revoke(running).text_at("last_day") == "2027-03-03"
+    expect shop.tasks("2027-03-03") == "Mop waived" and shop.tasks() == "Mop to_do"
+  })
+}
+
+test "only the region's inspector grants a waiver, and never for a day that's over" {
+  with_server(() => {
+    (shop, south) = (new_shop(), new_shop("South"))
+    mop = shop.adopt("Mop", 1)
+    statuses = [shop.manager, admin(), south.inspector].map(person => {
+      Shop { ..shop, inspector: person }.waive(mop, "2027-03-02", "2027-03-03").status()
+    })
+
+    expect statuses == [403, 403, 404]
+    expect refusal(shop.waive(mop, "2027-02-28", "2027-03-03")) == "409 day_is_over"
+    expect shop.waive(mop, "2027-03-03", "2027-03-02").status() == 400
+    fryer = created(shop.install(new_kind("Fryer"), "2027-03-01"))
+    expect shop.waive(mop, "2027-03-02", "2027-03-03", fryer).text_at("field") == "machine_id"
+    expect shop.manager.get("{shop.path}/waivers").int_at("items.size") == 0
+  })
+}
