@@ -286,6 +286,12 @@ pub fn waivers(viewer: Viewer) -> sql.Rows<Waivers> {
   Waivers.rows().read_only().where("restaurant_id = {viewer.restaurant_id}")
 }
 
+pub fn waivers_anywhere(user: User) -> sql.Rows<Waivers> {
+  Waivers.rows()
+    .read_only()
+    .where("restaurant_id in (select restaurant.id from {restaurants(user)})")
+}
+
 pub fn waivers_to_edit(inspector: Inspector) -> Editable<Waivers> {
   Waivers.rows().restrict_to("restaurant_id = {inspector.viewer.restaurant_id}")
 }

@@ -8,7 +8,8 @@ import server/http { Created }
 import server/row
 import server/row_ids { Id }
 import server/verbs { Verbs }
-import ./access { Inspector, Viewer, Waivers }
+import ./access { Inspector, User, Viewer, Waivers }
+import ./days
 import ./fields { Paging, Prose }
 import ./machines { Machine }
 import ./procedures { Procedure }
@@ -17,6 +18,7 @@ pub fn add_routes(edit router: http.Router<Text>) {
   router.change("POST /restaurants/:restaurant_id/waivers", grant)
   router.query("GET /restaurants/:restaurant_id/waivers", list_waivers)
   router.change("POST /restaurants/:restaurant_id/waivers/:id/revoke", revoke)
+  router.query("GET /reports/ending-waivers", list_ending)
 }
 
 const max_waivers = 10_000  // For each restaurant.
@@ -81,4 +83,54 @@ fn revoke(inspector: Inspector, edit tx: Tx, id: Int) -> Waiver {
   revoked = Waiver { ..waiver, last_day: viewer.today, revoked_by: viewer.user.id() }
   tx.save(waivers, waiver, revoked)
   revoked
+}
+
+type Notice = Int where 0 <= it <= 366
+data Wanted is http.Query { within_days: Notice = 7 }
+
+// It's renewed if another waiver covers as much on the day after it ends.
+data Ending is Row {
+  id: Int,
+  restaurant_id: Int,
+  restaurant: Text,
+  procedure_id: Int,
+  procedure: Text,
+  machine_id: Int?,
+  last_day: Date,
+  days_left: Int,
+  reason: Text,
+  is_renewed: Bool,
+}
+
+Ending is Json { writes_null = true }
+
+// The waivers whose last day is today or soon after, at all of the caller's restaurants.
+fn list_ending(user: User, edit tx: Tx, wanted: Wanted, paging: Paging) -> Page<Ending> {
+  (restaurants, waivers) = (access.restaurants(user), access.waivers_anywhere(user))
+
+  // Postgres isn't asked for these dates, since its time zones could differ from this program's.
+  zones = tx.all<Text>("select distinct time_zone from {restaurants}")
+  now = Clock.now()
+  todays = zones.map(zone => days.date_in(zone, now) else panic("a saved time zone exists"))
+
+  ending: sql.Rows<Ending> = """
+    select waiver.id, waiver.restaurant_id, restaurant.name as restaurant, waiver.procedure_id,
+      procedure.name as procedure, waiver.machine_id, waiver.last_day, waiver.reason,
+      waiver.last_day - zone.today as days_left,
+      exists (
+        select 1 from {waivers} next
+        where next.restaurant_id = waiver.restaurant_id and next.procedure_id = waiver.procedure_id
+          and (next.machine_id is null or next.machine_id = waiver.machine_id)
+          and next.first_day <= waiver.last_day + 1 and next.last_day > waiver.last_day
+      ) as is_renewed
+    from {waivers}
+    join {restaurants} on restaurant.id = waiver.restaurant_id
+    join {access.procedures(user)} on procedure.id = waiver.procedure_id
+    join unnest({zones}::text[], {todays}::date[]) zone (name, today)
+      on zone.name = restaurant.time_zone
+    where waiver.last_day between zone.today and zone.today + {wanted.within_days}::int
+      and waiver.first_day <= waiver.last_day
+    """
+
+  tx.page<Ending>(ending, "last_day, id", paging.page())
 }

@@ -1,6 +1,6 @@
 import keys
-import server/scenarios { day, move_clock }
-import ./scenes { Shop, admin, created, new_kind, new_shop, refusal, with_server }
+import server/scenarios { TestClient, day, move_clock }
+import ./scenes { Shop, admin, created, new_kind, new_shop, refusal, summary, with_server }
 
 with scenarios
 with Keys, keys.KeyChecks = scenes.fake_keys()
@@ -53,5 +53,32 @@ test "only the region's inspector grants a waiver, and never for a day that's ov
     fryer = created(shop.install(new_kind("Fryer"), "2027-03-01"))
     expect shop.waive(mop, "2027-03-02", "2027-03-03", fryer).text_at("field") == "machine_id"
     expect shop.manager.get("{shop.path}/waivers").int_at("items.size") == 0
+  })
+}
+
+fn ending(client: TestClient, query: Str = "") -> Text {
+  summary(client.get("/reports/ending-waivers?{query}"), "items", [
+    "restaurant", "days_left", "is_renewed",
+  ])
+}
+
+test "waivers that are about to end are reported by each restaurant's own date" {
+  with_server(() => {
+    (north, isle) = (new_shop("North"), new_shop("Isle", "Pacific/Honolulu"))
+    mop = north.adopt("Mop", 1)
+    for last_day in ["2027-03-01", "2027-03-02", "2027-03-10"] {
+      _ = created(north.waive(mop, "2027-03-01", last_day))
+    }
+
+    _ = created(isle.waive(mop, "2027-03-01", "2027-03-01"))
+    move_clock(day)  // It's still March 1 in Honolulu.
+    _ = north.revoke(created(north.waive(mop, "2027-03-04", "2027-03-05")))
+
+    expect ending(admin()) == "Isle 0 false; North 0 true"
+    expect ending(north.inspector, "within_days=8") == "North 0 true; North 8 false"
+    expect ending(isle.manager, "within_days=0") == "Isle 0 false"
+    next = admin().get("/reports/ending-waivers?limit=1").text_at("next")
+    expect ending(admin(), "after={next}") == "North 0 true"
+    expect admin().get("/reports/ending-waivers?within_days=-1").status() == 400
   })
 }
