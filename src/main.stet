@@ -16,6 +16,7 @@ import ./completions
 import ./database
 import ./machines
 import ./procedures
+import ./reports
 import ./restaurants
 import ./rollouts
 import ./waivers
@@ -30,6 +31,7 @@ fn add_routes(edit router: http.Router<Text>) {
   completions.add_routes(edit router)
   closures.add_routes(edit router)
   waivers.add_routes(edit router)
+  reports.add_routes(edit router)
   router.health("/healthz", () => true)
 }
 

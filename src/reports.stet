@@ -1,0 +1,78 @@
+// Reports on a restaurant's past openings.
+import error
+import format { Flat }
+import json { Json }
+import time { Date }
+import server/db
+import server/http
+import server/verbs { Verbs }
+import ./access { Viewer }
+import ./fields { GivenDate }
+import ./records { Label, Records }
+
+// These read one snapshot, and give its connection back before they judge the days.
+pub fn add_routes(edit router: http.Router<Text>) {
+  router.read("GET /restaurants/:restaurant_id/reports/missed", show_missed)
+}
+
+const usual_days = 30
+const max_days = 92
+
+data Wanted is http.Query { first_day: GivenDate? = none, last_day: GivenDate? = none }
+data Period { first: Date, last: Date }
+
+fn Wanted.period(self, viewer: Viewer) -> Period {
+  last: Date = @last_day else viewer.today
+  usual_first = max(last.day_number() - usual_days + 1, viewer.first_day.day_number())
+  first: Date = @first_day else min(Date.from_day_number(usual_first), last)
+  error.check(first <= last, "last_day is before first_day")
+  error.check(time.days_between(first, last) < max_days, "a report covers at most {max_days} days")
+  Period { first, last }
+}
+
+data Miss is Json { day: Date, job: Flat<Label>, revision: Int, every_days: Int }
+
+// If there's a `next_day`, the list stops before it. Send that as first_day to get the rest.
+data MissedReport {
+  first_day: Date,
+  last_day: Date,
+  missed: List<Miss> = [],
+  next_day: Date? = none,
+}
+
+MissedReport is Json { writes_null = true }
+
+// A page ends with the day that brings it to this many.
+const page_size = 2000
+
+fn show_missed(viewer: Viewer, request: http.Request, wanted: Wanted) -> MissedReport {
+  period = wanted.period(viewer)
+  known = db.snapshot(tx => records.load(viewer, edit tx, period.first, period.last))
+  today = viewer.today
+  request.compute(() => list_missed(known, period, today))
+}
+
+fn list_missed(known: Records, period: Period, today: Date) -> MissedReport {
+  var report = MissedReport { first_day: period.first, last_day: period.last }
+  for date in period.first.through(period.last) {
+    if date >= today { break }
+    if report.missed.size >= page_size {
+      report.next_day = date
+      break
+    }
+
+    day = date.day_number()
+    for key, status in known.book.statuses_on(day, today.day_number()) {
+      if status != :missed { continue }
+      standard = known.book.job(key)?.standard_on(day) else panic("a missed job has a standard")
+      report.missed.push(Miss {
+        day: date,
+        job: Flat(known.label(key)),
+        revision: standard.revision,
+        every_days: standard.every_days,
+      })
+    }
+  }
+
+  report
+}

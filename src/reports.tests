@@ -1,0 +1,50 @@
+import keys
+import server/scenarios { day, move_clock }
+import ./scenes { Shop, created, new_kind, new_shop, revise, roll_out, summary, with_server }
+
+with scenarios
+with Keys, keys.KeyChecks = scenes.fake_keys()
+
+fn missed(shop: Shop, query: Str = "") -> Text {
+  summary(shop.inspector.get("{shop.path}/reports/missed?{query}"), "missed", [
+    "day", "procedure", "revision",
+  ])
+}
+
+test "missed work leaves out what was done, closed, waived or not over" {
+  with_server(() => {
+    shop = new_shop()
+    mop = shop.adopt("Mop", 1)
+    _ = revise(mop, 1)
+    _ = created(roll_out(mop, shop.region_id, 2, "2027-03-06"))
+    _ = created(shop.close("2027-03-04", "2027-03-04"))
+    _ = created(shop.waive(mop, "2027-03-05", "2027-03-05"))
+    move_clock(day * 2)
+    _ = created(shop.complete("2027-03-03", mop))
+
+    move_clock(day * 4)
+    expect missed(shop) == "2027-03-02 Mop 1; 2027-03-06 Mop 2"
+    expect missed(shop, "first_day=2027-03-03&last_day=2027-04-01") == "2027-03-06 Mop 2"
+    expect missed(shop, "last_day=2027-03-02") == "2027-03-02 Mop 1"
+    expect missed(shop, "last_day=0001-01-01") == ""
+    for bad in ["first_day=2027-03-08", "first_day=2026-12-05"] {
+      expect shop.manager.get("{shop.path}/reports/missed?{bad}").status() == 400
+    }
+  })
+}
+
+test "a long list of misses comes in pages of whole days" {
+  with_server(() => {
+    (shop, fryer) = (new_shop(), new_kind("Fryer"))
+    for _ in 0..5 {
+      _ = shop.adopt("Filter", 1, fryer)
+      _ = created(shop.install(fryer, "2027-03-01"))
+    }
+
+    move_clock(day * 91)
+    first = shop.manager.get("{shop.path}/reports/missed?first_day=2027-03-01")
+    expect first.int_at("missed.size") == 80 * 25 and first.text_at("next_day") == "2027-05-21"
+    rest = shop.manager.get("{shop.path}/reports/missed?first_day=2027-05-21")
+    expect rest.int_at("missed.size") == 10 * 25 and rest.json_at("next_day") == "null"
+  })
+}
