@@ -38,6 +38,15 @@ pub fn load(viewer: Viewer, edit tx: Tx, first: Date, last: Date) -> Records {
   records
 }
 
+// Like `load`, but it can also trace a job that was overdue on `first` back to its first miss.
+pub fn load_with_arrears(viewer: Viewer, edit tx: Tx, first: Date, last: Date) -> Records {
+  var records = load_jobs(viewer, edit tx, first, last)
+  records.load_closures(viewer, edit tx, viewer.first_day, last)
+  records.load_waivers(viewer, edit tx, viewer.first_day, last)
+  records.load_completions(viewer, edit tx, first, last)
+  records
+}
+
 // Returns none if the job doesn't apply today. It reads none of the job's history.
 pub fn standard_today(viewer: Viewer, edit tx: Tx, key: JobKey) -> Standard? {
   records = load_jobs(viewer, edit tx, viewer.today, viewer.today)

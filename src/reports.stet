@@ -8,11 +8,13 @@ import server/http
 import server/verbs { Verbs }
 import ./access { Viewer }
 import ./fields { GivenDate }
+import ./overdue { Outcome }
 import ./records { Label, Records }
 
 // These read one snapshot, and give its connection back before they judge the days.
 pub fn add_routes(edit router: http.Router<Text>) {
   router.read("GET /restaurants/:restaurant_id/reports/missed", show_missed)
+  router.read("GET /restaurants/:restaurant_id/reports/overdue", show_overdue)
 }
 
 const usual_days = 30
@@ -75,4 +77,49 @@ fn list_missed(known: Records, period: Period, today: Date) -> MissedReport {
   }
 
   report
+}
+
+// `every_days` is the interval that applied on the last missed day.
+data Stretch {
+  job: Flat<Label>,
+  every_days: Int,
+  first_missed_on: Date,
+  last_missed_on: Date,
+  missed_days: Int,
+  ended_on: Date?,
+  outcome: Outcome?,
+}
+
+Stretch is Json { writes_null = true }
+
+data OverdueReport is Json { first_day: Date, last_day: Date, stretches: List<Stretch> }
+
+fn show_overdue(viewer: Viewer, request: http.Request, wanted: Wanted) -> OverdueReport {
+  period = wanted.period(viewer)
+  known = db.snapshot(tx => records.load_with_arrears(viewer, edit tx, period.first, period.last))
+  today = viewer.today
+  request.compute(() => list_overdue(known, period, today))
+}
+
+fn list_overdue(known: Records, period: Period, today: Date) -> OverdueReport {
+  (first, last) = (period.first.day_number(), period.last.day_number())
+  var stretches = List<Stretch>()
+  for key in known.book.keys() {
+    job = known.book.job(key) else panic("each key is a job's")
+    for stretch in overdue.stretches(job, first, last, today.day_number()) {
+      standard = job.standard_on(stretch.last_missed) else panic("a missed job has a standard")
+      stretches.push(Stretch {
+        job: Flat(known.label(key)),
+        every_days: standard.every_days,
+        first_missed_on: Date.from_day_number(stretch.first_missed),
+        last_missed_on: Date.from_day_number(stretch.last_missed),
+        missed_days: stretch.missed_days,
+        ended_on: stretch.ending.map(ending => Date.from_day_number(ending.day)),
+        outcome: stretch.ending?.outcome,
+      })
+    }
+  }
+
+  stretches.sort_by(stretch => stretch.first_missed_on)
+  OverdueReport { first_day: period.first, last_day: period.last, stretches }
 }

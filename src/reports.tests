@@ -48,3 +48,25 @@ test "a long list of misses comes in pages of whole days" {
     expect rest.int_at("missed.size") == 10 * 25 and rest.json_at("next_day") == "null"
   })
 }
+
+fn overdue_in(shop: Shop, query: Str = "") -> Text {
+  shown = ["first_missed_on", "last_missed_on", "missed_days", "outcome", "ended_on"]
+  summary(shop.manager.get("{shop.path}/reports/overdue?{query}"), "stretches", shown)
+}
+
+test "an overdue stretch is traced back before the period, past closures and waivers" {
+  with_server(() => {
+    shop = new_shop()
+    drains = shop.adopt("Drains", 7)
+    _ = created(shop.close("2027-03-09", "2027-03-09"))
+    _ = created(shop.waive(drains, "2027-03-11", "2027-03-12"))
+    move_clock(day)
+    _ = created(shop.complete("2027-03-02", drains))
+
+    move_clock(day * 14)
+    expect overdue_in(shop, "first_day=2027-03-15") == "2027-03-10 2027-03-15 4"
+    _ = created(shop.complete("2027-03-16", drains))
+    expect overdue_in(shop) == "2027-03-10 2027-03-15 4 done 2027-03-16"
+    expect overdue_in(shop, "first_day=2027-03-16") == ""
+  })
+}
