@@ -1,0 +1,251 @@
+// Compares the server with a diary that's kept as a clerk would keep it. The clerk writes each
+// day's page that night, from the state of the kitchen, and never looks at it again. The server
+// works every day out afresh, so they only agree if nothing that came later has changed one.
+import keys
+import random
+import time { Date }
+import server/scenarios { Reply, move_clock }
+import ./scenes { Shop, created, new_kind, new_shop, roll_out, summary, with_server }
+
+with scenarios
+with Keys, keys.KeyChecks = scenes.fake_keys()
+
+// The diary counts days from 2027-03-01.
+fn date(day: Int) -> Text {
+  "{Date.of(2027, 3, 1)?.plus_days(day) else panic("it's a near date")}"
+}
+
+data Version { every_days: Int, is_new_work: Bool }
+
+data Manual {
+  id: Int,
+  kind: Int?,
+  versions: List<Version>,
+  arrivals: Map<Int, Int?> = Map(),  // The revision that arrives on each day.
+  in_force: Int? = none,
+  newest_seen: Int = 0,
+}
+
+data Appliance { id: Int, kind: Int, first: Int, last: Int = 999 }
+data Excuse { id: Int, manual: Int, machine: Int?, first: Int, last: Int }
+data Run { job: Text, first: Int, last: Int, count: Int, end: Int = 999, outcome: Text = "" }
+
+// The card that hangs by a machine, for one procedure.
+data Card { last_done: Int? = none, due_since: Int? = none, run: Run? = none }
+
+data Diary {
+  today: Int = 0,
+  manuals: List<Manual>,
+  appliances: List<Appliance> = [],
+  excuses: List<Excuse> = [],
+  closed: Set<Int> = Set(),
+  ticked: Set<(Int, Int?)> = Set(),
+  cards: Map<(Int, Int?), Card> = Map(),
+  pages: List<Text> = [],
+  misses: List<Text> = [],
+  runs: List<Run> = [],
+}
+
+fn is_accepted(reply: Reply) -> Bool {
+  expect reply.status() is 200 | 201 | 409
+  reply.status() != 409
+}
+
+// Makes one request, which is often for a day that's over, and notes it if the server accepts it.
+fn Diary.act(edit self, shop: Shop, edit rng: random.Rng) {
+  first = @today + rng.below(5) - 1
+  last = first + rng.below(3)
+  edit manual = @manuals[rng.below(@manuals.size)]
+  own = @appliances.filter(appliance => appliance.kind == manual.kind)
+  recent = own.last_items(3)
+  machine: Int? = if recent.is_empty() { none } else { recent[rng.below(recent.size)].id }
+
+  match rng.below(30) {
+    0..=2 => {
+      version = Version { every_days: 1 + rng.below(8), is_new_work: rng.below(3) == 0 }
+      _ = created(scenes.revise(manual.id, version.every_days, version.is_new_work))
+      manual.versions.push(version)
+    }
+    3..=5 => {
+      revision: Int? = if rng.below(6) == 0 {
+        none
+      } else {
+        1 + max(manual.versions.size - 1 - rng.below(2), 0)
+      }
+
+      if is_accepted(roll_out(manual.id, shop.region_id, revision, date(first))) {
+        manual.arrivals[first] = revision
+      }
+    }
+    6 | 7 => {
+      kind = manual.kind else return
+      replaced = if rng.below(2) == 0 { machine } else { none }
+      reply = shop.install(kind, date(first), replaced)
+      if not is_accepted(reply) { return }
+      for edit appliance in @appliances {
+        if appliance.id == replaced { appliance.last = min(appliance.last, first - 1) }
+      }
+
+      @appliances.push(Appliance { id: reply.int_at("id"), kind, first })
+    }
+    8 => {
+      if not is_accepted(shop.remove(machine else return, date(last - 1))) { return }
+      for edit appliance in @appliances {
+        if appliance.id == machine { appliance.last = last - 1 }
+      }
+    }
+    9 => if is_accepted(shop.close(date(first), date(last))) {
+      for day in first..=last { @closed.add(day) }
+    }
+    10 | 11 => {
+      named = if rng.below(2) == 0 { machine } else { none }
+      reply = shop.waive(manual.id, date(first), date(last), named)
+      if not is_accepted(reply) { return }
+      @excuses.push(Excuse {
+        id: reply.int_at("id"),
+        manual: manual.id,
+        machine: named,
+        first,
+        last,
+      })
+    }
+    12 => {
+      edit excuse = @excuses.last() else return
+      if is_accepted(shop.revoke(excuse.id)) { excuse.last = min(excuse.last, @today) }
+    }
+    else => {
+      day = if rng.below(6) == 0 { first } else { @today }
+      if is_accepted(shop.complete(date(day), manual.id, machine)) {
+        @ticked.add((manual.id, machine))
+      }
+    }
+  }
+}
+
+fn Card.end_run(edit self, edit runs: List<Run>, day: Int, outcome: Str) {
+  @due_since = none
+  if @run.take() is some(run) { runs.push(Run { ..run, end: day, outcome }) }
+}
+
+fn Diary.take_in_revisions(edit self) {
+  for edit manual in @manuals {
+    manual.in_force = manual.arrivals.get(@today) else continue
+    revision = manual.in_force else continue
+    is_new_work = manual.versions[manual.newest_seen..revision].any(version => version.is_new_work)
+    manual.newest_seen = revision
+    for key, edit card in @cards {
+      if key.0 != manual.id or not is_new_work { continue }
+      card.end_run(edit @runs, @today, "lapsed")
+      card.last_done = none
+    }
+  }
+}
+
+fn Diary.write_page(edit self) {
+  day = @today
+  var lines = List<Text>()
+  for manual in @manuals {
+    var places: List<(Int?, Bool)> = if manual.kind is none { [(none, true)] } else { [] }
+    for each in @appliances {
+      if each.kind == manual.kind { places.push((each.id, each.first <= day <= each.last)) }
+    }
+
+    for (machine, is_there) in places {
+      edit card = @cards.get_or_insert((manual.id, machine), Card {})
+      revision = (if is_there { manual.in_force } else { none }) else {
+        card.end_run(edit @runs, day, "lapsed")
+        continue
+      }
+
+      job = if machine is some(id) { "{manual.id} {id}" } else { "{manual.id}" }
+      next = card.last_done.map(last => last + manual.versions[revision - 1].every_days) else day
+      if next <= day { card.due_since = card.due_since else day }
+      due_on = date(if next <= day { card.due_since else day } else { next })
+      is_waived = @excuses.any(excuse => {
+        excuse.manual == manual.id
+          and (excuse.machine is none or excuse.machine == machine)
+          and excuse.first <= day <= excuse.last
+      })
+
+      if @ticked.has((manual.id, machine)) {
+        lines.push("{job} {revision} {due_on} done")
+        card.end_run(edit @runs, day, "done")
+        card.last_done = day
+      } else if next > day {
+        card.end_run(edit @runs, day, "lapsed")
+      } else if not @closed.has(day) {
+        lines.push("{job} {revision} {due_on} {if is_waived { "waived" } else { "missed" }}")
+        if is_waived { continue }
+        @misses.push("{date(day)} {job} {revision}")
+        run = card.run else Run { job, first: day, last: day, count: 0 }
+        card.run = Run { ..run, last: day, count: run.count + 1 }
+      }
+    }
+  }
+
+  @pages.push(lines.join("; "))
+  @ticked = Set()
+}
+
+fn Diary.runs_since(self, day: Int) -> List<Text> {
+  runs = @runs.filter(run => run.end > day) + @cards.filter_map((_, card) => card.run)
+  runs.map(run => {
+    ending = if run.outcome.is_empty() { "" } else { " {run.outcome} {date(run.end)}" }
+    "{run.job} {date(run.first)} {date(run.last)} {run.count}{ending}"
+  })
+}
+
+const days_kept = 40
+
+test "after weeks of changes, every past list and report matches the diary" {
+  set_time_limit(5m)
+  var rng = random.new(u64(each(0..6)))
+  with_server(() => {
+    shop = new_shop()
+    kinds: List<Int> = [new_kind("Fryer"), new_kind("Oven")]
+    var diary = Diary { manuals: [] }
+    for (kind, every_days) in [
+      (none, 1),
+      (some(kinds[0]), 3),
+      (some(kinds[0]), 1),
+      (some(kinds[1]), 6),
+    ] {
+      id = shop.adopt("Job", every_days, kind)
+      versions: List<Version> = [Version { every_days, is_new_work: true }]
+      diary.manuals.push(Manual { id, kind, versions, arrivals: Map.of_pairs([(1, some(1))]) })
+    }
+
+    for kind in kinds {
+      diary.appliances.push(Appliance { id: created(shop.install(kind, date(0))), kind, first: 0 })
+    }
+
+    for _ in 0..days_kept {
+      diary.take_in_revisions()
+      for _ in 0..5 { diary.act(shop, edit rng) }
+      diary.write_page()
+      diary.today += 1
+      move_clock(24h)
+    }
+
+    for day, page in diary.pages {
+      shown = ["procedure_id", "machine_id", "revision", "due_on", "status"]
+      expect (day, summary(shop.checklist(date(day)), "tasks", shown)) == (day, page)
+    }
+
+    for first in [0, 13, 27, days_kept - 1] {
+      period = "first_day={date(first)}&last_day={date(days_kept - 1)}"
+      missed = shop.manager.get("{shop.path}/reports/missed?{period}")
+      expect summary(missed, "missed", ["day", "procedure_id", "machine_id", "revision"])
+        == diary.misses.filter(miss => miss >= date(first)).join("; ")
+
+      columns = [
+        "procedure_id", "machine_id", "first_missed_on", "last_missed_on", "missed_days", "outcome",
+        "ended_on",
+      ]
+      stretches =
+        summary(shop.manager.get("{shop.path}/reports/overdue?{period}"), "stretches", columns)
+      expect stretches.split_text("; ").filter(line => not line.is_empty()).sorted().join("; ")
+        == diary.runs_since(first).sorted().join("; ")
+    }
+  })
+}
