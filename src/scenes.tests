@@ -63,7 +63,15 @@ pub fn new_shop(
   time_zone: Str = "UTC",
   first_day: Str = "2027-03-01",
 ) -> Shop {
-  region_id = new_region(name)
+  shop_in(new_region(name), name, time_zone, first_day)
+}
+
+pub fn shop_in(
+  region_id: Int,
+  name: Str,
+  time_zone: Str = "UTC",
+  first_day: Str = "2027-03-01",
+) -> Shop {
   id = created(post_restaurant(region_id, time_zone, first_day, name))
   Shop {
     id,
