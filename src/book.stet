@@ -10,15 +10,12 @@ pub data Unit { kind_id: Int, in_service: Span }
 // A job has no machine if it's done for the whole restaurant.
 pub data JobKey { procedure_id: Int, machine_id: Int? }
 
-// With no machine, it covers each one that the procedure is done to.
-pub data Waiver { procedure_id: Int, machine_id: Int?, days: Span }
-
 pub data Book {
   first_day: Day,
   plans: Map<Int, Plan>,
   machines: Map<Int, Unit>,
-  closures: List<Span> = [],
-  waivers: List<Waiver> = [],
+  closed_days: Frozen<Set<Day>> = Frozen.of(Set<Day>()),
+  waivers: Map<JobKey, List<Span>> = Map(),  // One with no machine covers each of them.
   completions: Map<JobKey, List<Completion>> = Map(),
 }
 
@@ -31,7 +28,7 @@ pub fn Book.job(self, key: JobKey) -> Job? {
 
   // It has its own procedure's rollouts, and applies while the restaurant and machine are there.
   claim if result is some(job) and @plans.get(key.procedure_id) is some(plan) {
-    job.rollouts == plan.rollouts and job.closures == @closures
+    job.rollouts == plan.rollouts and job.closed_days == @closed_days
   }
 
   claim if result is some(job) {
@@ -44,12 +41,8 @@ pub fn Book.job(self, key: JobKey) -> Job? {
   claim if result is some(job) {
     every span: Span {
       job.waivers.has(span)
-        == (@waivers.has(Waiver { procedure_id: key.procedure_id, machine_id: none, days: span })
-          or @waivers.has(Waiver {
-            procedure_id: key.procedure_id,
-            machine_id: key.machine_id,
-            days: span,
-          }))
+        == ((@waivers.get(key) else []).has(span)
+          or (@waivers.get(JobKey { ..key, machine_id: none }) else []).has(span))
     }
   }
 
@@ -63,17 +56,18 @@ pub fn Book.job(self, key: JobKey) -> Job? {
     return none
   }
 
+  var waivers: List<Span> = @waivers.get(key) else []
+  if key.machine_id is not none {
+    waivers += @waivers.get(JobKey { ..key, machine_id: none }) else []
+  }
+
   Job {
     in_service,
     rollouts: plan.rollouts,
-    closures: @closures,
-    waivers: @waivers.filter(waiver => waiver.covers(key)).map(waiver => waiver.days),
+    closed_days: @closed_days,
+    waivers,
     completions: @completions.get(key) else [],
   }
-}
-
-fn Waiver.covers(self, key: JobKey) -> Bool {
-  @procedure_id == key.procedure_id and (@machine_id is none or @machine_id == key.machine_id)
 }
 
 spec fn Book.has_job(self, key: JobKey) -> Bool {

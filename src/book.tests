@@ -39,9 +39,9 @@ test "a replacement has neither the old machine's history nor its waiver" {
     book.completions[oil_in(id)] = [Completion { day: 15, work: 1 }]
   }
 
-  book.waivers.push(Waiver { procedure_id: filter_oil, machine_id: 1, days: Span { first: 0 } })
+  book.waivers[oil_in(1)] = [Span { first: 0 }]
   expect book.statuses_on(20, today: 20).values() == [:to_do, :not_due, :to_do]
 
-  book.waivers.push(Waiver { procedure_id: filter_oil, machine_id: none, days: Span { first: 0 } })
+  book.waivers[JobKey { procedure_id: filter_oil, machine_id: none }] = [Span { first: 0 }]
   expect book.statuses_on(20, today: 20).values() == [:to_do, :not_due, :waived]
 }

@@ -9,10 +9,10 @@ import server/verbs { Verbs }
 import ./access { Viewer }
 import ./fields { GivenDate }
 import ./job { Status }
-import ./records { Label }
+import ./records { Label, Records }
 
 pub fn add_routes(edit router: http.Router<Text>) {
-  router.query("GET /restaurants/:restaurant_id/checklist", show_checklist)
+  router.read("GET /restaurants/:restaurant_id/checklist", show_checklist)
 }
 
 // `upcoming` has the periodic jobs that apply, but aren't due yet.
@@ -37,14 +37,23 @@ Task is Json { writes_null = true }
 
 data Wanted is http.Query { day: GivenDate? = none }
 
-fn show_checklist(viewer: Viewer, edit tx: Tx, wanted: Wanted) -> Checklist {
-  date = wanted.day else viewer.today
-  day = date.day_number()
-  known = records.load(viewer, edit tx, date, date)
-  instructions = load_instructions(viewer, edit tx, date)
+fn show_checklist(viewer: Viewer, request: http.Request, wanted: Wanted) -> Checklist {
+  today = viewer.today
+  date: Date = wanted.day else today
+  (known, instructions) = db.snapshot(tx => {
+    (records.load(viewer, edit tx, date, date), load_instructions(viewer, edit tx, date))
+  })
 
-  var checklist = Checklist { day: date, is_closed: known.book.closures.any(span => span.has(day)) }
-  for key, status in known.book.statuses_on(day, viewer.today.day_number()) {
+  request.compute(() => build(known, instructions, date, today))
+}
+
+// By procedure and revision.
+type Instructions = Map<(Int, Int), Text>
+
+fn build(known: Records, instructions: Instructions, date: Date, today: Date) -> Checklist {
+  day = date.day_number()
+  var checklist = Checklist { day: date, is_closed: known.book.closed_days.has(day) }
+  for key, status in known.book.statuses_on(day, today.day_number()) {
     job = known.book.job(key) else panic("a status is a job's")
     standard = job.standard_on(day) else panic("a job with a status has a standard")
     task = Task {
@@ -72,8 +81,8 @@ fn show_checklist(viewer: Viewer, edit tx: Tx, wanted: Wanted) -> Checklist {
 
 data Wording is Row { procedure_id: Int, revision: Int, instructions: Text }
 
-// The instructions of each procedure's latest rollout by that date, by procedure and revision.
-fn load_instructions(viewer: Viewer, edit tx: Tx, date: Date) -> Map<(Int, Int), Text> {
+// The instructions of each procedure's latest rollout by that date.
+fn load_instructions(viewer: Viewer, edit tx: Tx, date: Date) -> Instructions {
   rows = tx.all<Wording>("""
     select procedure_id, revision, instructions from {access.revisions(viewer.user)}
     where (procedure_id, revision) in (

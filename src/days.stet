@@ -34,6 +34,19 @@ pub fn Span.can_end_on(self, last: Day?, today: Day) -> Bool {
   (@last else today) >= today - 1 and (last else today) >= today - 1
 }
 
+// The days from `first` to `last` that are in any of the spans. It visits each day once, however
+// many of them overlap.
+pub fn covered_by(spans: [Span], first: Day, last: Day) -> Set<Day> {
+  var covered = Set<Day>(), next: Int = first
+  for span in spans.sorted_by(span => span.first) {
+    end = min(span.last else last, last)
+    for day in max(span.first, next)..=end { covered.add(day) }
+    next = max(next, end + 1)
+  }
+
+  covered
+}
+
 // The date at that moment in a time zone. Returns none if there's no zone of that name.
 pub fn date_in(time_zone: Str, now: Moment) -> Date? {
   (try tzdata.load(time_zone)).to_local(now).date

@@ -20,7 +20,7 @@ pub data Completion { day: Day, work: Int }
 pub data Job {
   in_service: Span,  // The days when both the restaurant and the machine were there.
   rollouts: List<Rollout>,
-  closures: List<Span> = [],
+  closed_days: Frozen<Set<Day>> = Frozen.of(Set<Day>()),  // All of a restaurant's jobs share these.
   waivers: List<Span> = [],
   completions: List<Completion> = [],
 }
@@ -86,9 +86,7 @@ pub fn Job.status_on(self, day: Day, today: Day) -> Status? {
 
   // Nor for a day that isn't over, a closed day or a waived task.
   claim if result == :missed {
-    day < today
-      and every span in @closures { not span.has(day) }
-      and every span in @waivers { not span.has(day) }
+    day < today and not @closed_days.has(day) and every span in @waivers { not span.has(day) }
   }
 
   // A day is a miss exactly if the work was owed, and wasn't done within the interval that the
@@ -98,7 +96,7 @@ pub fn Job.status_on(self, day: Day, today: Day) -> Status? {
 
   standard = try @standard_on(day)
   if @completions.has(Completion { day, work: standard.work }) { return :done }
-  if @closures.any(closure => closure.has(day)) { return :closed }
+  if @closed_days.has(day) { return :closed }
   if not @is_due(standard, day) { return :not_due }
   if @waivers.any(waiver => waiver.has(day)) { return :waived }
   if day < today { :missed } else { :to_do }
@@ -106,7 +104,7 @@ pub fn Job.status_on(self, day: Day, today: Day) -> Status? {
 
 spec fn Job.is_owed(self, day: Day) -> Bool {
   standard = @standard_on(day) else return false
-  every closure in @closures { not closure.has(day) }
+  not @closed_days.has(day)
     and every waiver in @waivers { not waiver.has(day) }
     and every done in @completions {
       not (done.work == standard.work and day - standard.every_days < done.day <= day)
@@ -152,7 +150,7 @@ pub fn Job.due_on(self, day: Day) -> Day? {
 pub proof fn later_records_are_ignored(then: Job, now: Job, day: Day, today: Day, later: Day) {
   require day < today <= later
   require then.in_service.has(day) == now.in_service.has(day)
-  require then.closures.any(span => span.has(day)) == now.closures.any(span => span.has(day))
+  require then.closed_days.has(day) == now.closed_days.has(day)
   require then.waivers.any(span => span.has(day)) == now.waivers.any(span => span.has(day))
   require then.rollouts.filter(rollout => rollout.first_day <= day)
     == now.rollouts.filter(rollout => rollout.first_day <= day)

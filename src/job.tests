@@ -59,7 +59,7 @@ test "a withdrawn procedure doesn't apply until it's rolled out again" {
 test "closed and waived days aren't misses, and don't stop the clock" {
   job = Job {
     ..descaling(done_on: [10]),
-    closures: [Span { first: 40, last: 40 }],
+    closed_days: Frozen.of(Set.of<Day>([40])),
     waivers: [Span { first: 39, last: 42 }],
   }
 

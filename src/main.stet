@@ -27,11 +27,16 @@ fn add_routes(edit router: http.Router<Text>) {
   procedures.add_routes(edit router)
   rollouts.add_routes(edit router)
   machines.add_routes(edit router)
-  checklists.add_routes(edit router)
   completions.add_routes(edit router)
   closures.add_routes(edit router)
   waivers.add_routes(edit router)
-  reports.add_routes(edit router)
+
+  // Judging a large restaurant's days can take longer than a request is usually given.
+  router.with(http.Options { cpu: 1s, slow: :finish }, group => {
+    checklists.add_routes(edit group)
+    reports.add_routes(edit group)
+  })
+
   router.health("/healthz", () => true)
 }
 

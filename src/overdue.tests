@@ -36,7 +36,7 @@ test "a period shows whole any stretch that was running in it" {
 test "closed and waived days neither count nor end a stretch" {
   job = Job {
     ..weekly([14]),
-    closures: [Span { first: 7, last: 7 }, Span { first: 9, last: 9 }],
+    closed_days: Frozen.of(Set.of<Day>([7, 9])),
     waivers: [Span { first: 10, last: 11 }],
   }
 

@@ -4,7 +4,7 @@ import sql { Row }
 import time { Date }
 import server/db { Tx }
 import ./access { Viewer }
-import ./book { Book, JobKey, Plan, Unit, Waiver }
+import ./book { Book, JobKey, Plan, Unit }
 import ./days { Span }
 import ./job { Completion, Interval, Rollout, Standard }
 
@@ -39,9 +39,10 @@ pub fn load(viewer: Viewer, edit tx: Tx, first: Date, last: Date) -> Records {
 }
 
 // Like `load`, but it can also trace a job that was overdue on `first` back to its first miss.
+// It's only right about days that have begun.
 pub fn load_with_arrears(viewer: Viewer, edit tx: Tx, first: Date, last: Date) -> Records {
   var records = load_jobs(viewer, edit tx, first, last)
-  records.load_closures(viewer, edit tx, viewer.first_day, last)
+  records.load_closures(viewer, edit tx, viewer.first_day, min(last, viewer.today))
   records.load_waivers(viewer, edit tx, viewer.first_day, last)
   records.load_completions(viewer, edit tx, first, last)
   records
@@ -127,7 +128,8 @@ fn Records.load_closures(edit self, viewer: Viewer, edit tx: Tx, first: Date, la
     where first_day <= {last} and (last_day is null or last_day >= {first})
     """)
 
-  @book.closures = rows.map(row => Span.between(row.first_day, row.last_day))
+  closures = rows.map(row => Span.between(row.first_day, row.last_day))
+  @book.closed_days = Frozen.of(days.covered_by(closures, first.day_number(), last.day_number()))
 }
 
 data WaiverRow is Row { procedure_id: Int, machine_id: Int?, first_day: Date, last_day: Date }
@@ -136,11 +138,10 @@ fn Records.load_waivers(edit self, viewer: Viewer, edit tx: Tx, first: Date, las
   rows = tx.all<WaiverRow>(
     "select * from {access.waivers(viewer)} where first_day <= {last} and last_day >= {first}"
   )
-  @book.waivers = rows.map(row => Waiver {
-    procedure_id: row.procedure_id,
-    machine_id: row.machine_id,
-    days: Span.between(row.first_day, row.last_day),
-  })
+  for row in rows {
+    key = JobKey { procedure_id: row.procedure_id, machine_id: row.machine_id }
+    @book.waivers.get_or_insert(key, []).push(Span.between(row.first_day, row.last_day))
+  }
 }
 
 data CompletionRow is Row { procedure_id: Int, machine_id: Int?, day: Date, work: Int }

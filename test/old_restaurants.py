@@ -1,0 +1,115 @@
+#!/usr/bin/env python3
+"""Runs the built server on ten years of records, which are written straight to its database.
+
+Restaurant 1 is a busy one. Restaurant 2 is at every quota, and has never done any work.
+Restaurant 3 has as many machines, and has done every job on each of the last 92 days.
+"""
+import datetime, json, os, subprocess, time, urllib.request
+
+TOKEN = "a token for this script alone"
+URL = os.environ["URL"]
+
+# A zone where it's about noon, so that the date doesn't change during the run.
+now = datetime.datetime.now(datetime.timezone.utc)
+zone = f"Etc/GMT{now.hour - 12:+d}"
+today = now.date()
+
+
+def ago(days):
+    return (today - datetime.timedelta(days)).isoformat()
+
+
+# Each of 20 kinds has 3 procedures, which are done every 1, 7 and 30 days and revised each year.
+RECORDS = f"""
+insert into region (name) values ('North');
+insert into restaurant (region_id, name, time_zone, first_day)
+  select 1, 'Number ' || n, '{zone}', '{ago(3650)}' from generate_series(1, 3) n;
+insert into equipment_kind (name) select 'Kind ' || n from generate_series(1, 20) n;
+insert into procedure (name, kind_id) select 'Job ' || n, n / 3 + 1 from generate_series(0, 59) n;
+insert into revision (procedure_id, revision, work, instructions, every_days)
+  select id, n, 1, repeat('x', 4000), (array[30, 1, 7])[id % 3 + 1]
+  from procedure, generate_series(1, 10) n;
+insert into rollout (region_id, procedure_id, revision, first_day)
+  select 1, procedure_id, revision, date '{ago(3650)}' + 365 * (revision::int - 1) from revision;
+insert into machine (restaurant_id, kind_id, name, first_day)
+  select (n + 1900) / 1000, n % 20 + 1, 'Machine ' || n, '{ago(3650)}'
+  from generate_series(0, 2099) n order by n;
+
+-- All of the work, on time, until 10 days ago.
+insert into completion (restaurant_id, procedure_id, machine_id, day, revision, recorded_by)
+  select 1, procedure.id, machine.id, date '{today}' - n, 1, 1
+  from machine join procedure using (kind_id), generate_series(10, 3650) n
+  where restaurant_id = 1 and (n - 10) % (array[30, 1, 7])[procedure.id % 3 + 1] = 0;
+
+insert into completion (restaurant_id, procedure_id, machine_id, day, revision, recorded_by)
+  select 3, procedure.id, machine.id, date '{today}' - n, 1, 1
+  from machine join procedure using (kind_id), generate_series(0, 91) n where restaurant_id = 3;
+
+-- Every other day until 100 days ago is closed, several times over.
+insert into closure (restaurant_id, first_day, last_day, reason, recorded_by)
+  select 2, day, day, 'Snow', 1
+  from (select date '{ago(3650)}' + n % 1775 * 2 as day from generate_series(1, 10000) n) days;
+insert into waiver (restaurant_id, procedure_id, first_day, last_day, reason, granted_by)
+  select 2, n % 60 + 1, '{ago(0)}', date '{today}' + n % 300, 'Parts', 1
+  from generate_series(1, 10000) n;
+analyze restaurant, procedure, revision, rollout, machine, completion, closure, waiver;
+"""
+
+
+def call(path, body=None):
+    headers = {"authorization": f"Bearer {TOKEN}", "content-type": "application/json"}
+    data = json.dumps(body).encode() if body else None
+    started = time.monotonic()
+    with urllib.request.urlopen(urllib.request.Request(URL + path, data, headers)) as reply:
+        content = reply.read()
+    print(f"{time.monotonic() - started:6.2f} s {len(content):9} bytes  {path}", flush=True)
+    return json.loads(content)
+
+
+def wait_until_up():
+    for _ in range(300):
+        try:
+            return urllib.request.urlopen(URL + "/healthz").close()
+        except OSError:
+            time.sleep(0.1)
+    raise SystemExit("the server didn't start")
+
+
+def check_busy_restaurant():
+    checklist = call("/restaurants/1/checklist")
+    assert (len(checklist["tasks"]), len(checklist["upcoming"])) == (200, 100)
+    report = call(f"/restaurants/1/reports/missed?first_day={ago(91)}")
+    assert len(report["missed"]) == 100 * 9 + 100 * 3 and report["next_day"] is None
+    stretches = call(f"/restaurants/1/reports/overdue?first_day={ago(91)}")["stretches"]
+    assert [each["missed_days"] for each in stretches] == [9] * 100 + [3] * 100
+    call("/restaurants/1/completions", {"day": ago(0), "procedure_id": 1, "machine_id": 1})
+    assert len(call("/restaurants/1/completions")["items"]) == 200
+
+
+def check_full_restaurant():
+    assert len(call("/restaurants/2/checklist")["tasks"]) == 3000
+    report = call(f"/restaurants/2/reports/missed?first_day={ago(91)}")
+    assert len(report["missed"]) == 3000 and report["next_day"] == ago(90)
+    stretches = call(f"/restaurants/2/reports/overdue?first_day={ago(91)}")["stretches"]
+    assert [each["missed_days"] for each in stretches] == [3650 - 1775] * 3000
+    assert len(call("/reports/ending-waivers?within_days=366")["items"]) == 200
+    call("/restaurants/2/completions", {"day": ago(0), "procedure_id": 1, "machine_id": 101})
+
+
+def check_diligent_restaurant():
+    assert {task["status"] for task in call("/restaurants/3/checklist")["tasks"]} == {"done"}
+    assert call(f"/restaurants/3/reports/missed?first_day={ago(91)}")["missed"] == []
+    assert call(f"/restaurants/3/reports/overdue?first_day={ago(91)}")["stretches"] == []
+
+
+server = subprocess.Popen([os.environ["PROGRAM"]], env={**os.environ, "ADMIN_TOKEN": TOKEN})
+try:
+    wait_until_up()
+    psql = ["psql", "-q", "-v", "ON_ERROR_STOP=1", os.environ["DATABASE_URL"]]
+    subprocess.run(psql, input=RECORDS, text=True, check=True)
+    check_busy_restaurant()
+    check_full_restaurant()
+    check_diligent_restaurant()
+finally:
+    server.terminate()
+    server.wait()
