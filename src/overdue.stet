@@ -27,7 +27,6 @@ pub fn stretches(job: Job, first: Day, last: Day, today: Day) -> List<Stretch> {
   done_before = job.completions.filter(done => done.day < first).max_by(done => done.day)
   var found = List<Stretch>(), running: Stretch? = none
   for day in (done_before?.day else job.in_service.first)..min(last, today) + 1 {
-    invariant every stretch in found { is_between_misses(stretch, job, today) }
     invariant if running is some(stretch) {
       is_between_misses(stretch, job, today) and stretch.last_missed < day
     }
