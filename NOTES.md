@@ -25,3 +25,30 @@ SPEC.md doesn't settle these. Each says what the service does until the owner de
    isn't over. All other work that was due and not done is reported.
 6. A manager reaches only their own restaurant, and an inspector only their own region. Only an
    inspector grants a waiver, and only headquarters sets a standard.
+
+## Other rules
+- A rollout or a withdrawal can't start, or be canceled, on a day that has begun at any restaurant
+  that its region already tracks. So it starts tomorrow at the earliest, unless there's none yet.
+- A restaurant's or a machine's first day may be today, and its tasks are then owed today. If it
+  comes after the opening, give tomorrow.
+- Each rollout of a procedure to a region starts after the one before, and never has an older
+  revision. To go back, publish the old text as a new revision.
+- A region that skips a revision that was new work still starts that work afresh.
+- A shorter interval never makes a job due before the revision arrived. A job that was already due,
+  and still is, keeps its due date.
+- A procedure that's withdrawn and rolled out again keeps its history, unless it's new work.
+- A procedure's name and kind of equipment are fixed. To change them, withdraw it and add another.
+- Any job that applies today may be completed, even if it's early, waived or on a closed day. Its
+  next due date counts from then.
+- A replacement ends the old machine's service the day before its own first day. It doesn't get a
+  waiver that named the old machine.
+- A machine can't be taken out of a day on which work on it was recorded, and a day with recorded
+  work can't be closed. Once a closed day is over, nobody can reopen it.
+- A last day that's before the first calls off a machine's arrival or a closure.
+- A revoked waiver still covers the rest of that day. To extend a waiver, grant another.
+- Daily tasks have overdue stretches too. Closed and waived days neither end a stretch nor count in
+  it. It lapses if the job stops being due without being done.
+- A list for a future day supposes that nothing more is done before then.
+- A restaurant that the caller can't see gets 404.
+- An interval is at most 3,660 days, and the report on waivers looks at most 366 days ahead. A
+  restaurant can have 1,000 machines, 10,000 closures and 10,000 waivers, including past ones.

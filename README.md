@@ -1,3 +1,89 @@
 # This Morning's Opening Checklist
 
-An HTTP service on Postgres that builds each restaurant's daily tasks. SPEC.md describes it.
+An HTTP service on Postgres for a restaurant franchise. It builds each restaurant's daily tasks from
+dated standards, installed equipment and waivers, and records what was done. It reports missed work,
+overdue stretches and waivers that are about to end. A past opening is judged by what applied then.
+
+## Running it
+It needs Postgres 14 or later, and creates its own tables. Set DATABASE_URL to an empty database.
+
+    stet build
+    export ADMIN_TOKEN=$(openssl rand -hex 16)
+    tmp/main &
+
+It listens on 127.0.0.1:8080, unless you set HOST or PORT. ADMIN_TOKEN signs in as headquarters.
+This sets up one restaurant, ticks a task off and shows the morning's list:
+
+    api() { curl -s "127.0.0.1:8080$1" -H "Authorization: Bearer $ADMIN_TOKEN" ${2:+--json} ${2:+"$2"}; echo; }
+    today=$(TZ=America/Chicago date +%F)
+
+    api /regions '{"name": "Midwest"}'
+    api /equipment-kinds '{"name": "Fryer"}'
+    api /procedures '{"name": "Boil out", "kind_id": 1}'
+    api /procedures/1/revisions '{"instructions": "Drain, boil and rinse.", "every_days": 14}'
+    api /procedures/1/rollouts '{"region_id": 1, "revision": 1, "first_day": "2027-01-01"}'
+    api /restaurants '{"region_id": 1, "name": "Main Street", "time_zone": "America/Chicago", "first_day": "'$today'"}'
+    api /restaurants/1/machines '{"kind_id": 1, "name": "Left fryer", "first_day": "'$today'"}'
+    api /restaurants/1/completions '{"day": "'$today'", "procedure_id": 1, "machine_id": 1}'
+    api /restaurants/1/checklist
+
+## Routes
+Requests and replies are JSON, and each caller sends a bearer token. A field with a `?` is optional.
+Dates are the restaurant's own, and a `last_day` is included. A write that's repeated with the same
+`Idempotency-Key` gets the first reply.
+
+| Headquarters | Body |
+|-|-|
+| `POST /regions`, `POST /equipment-kinds` | `name` |
+| `POST /restaurants` | `region_id`, `name`, `time_zone`, `first_day` |
+| `POST /accounts` | `name` and `role`: `headquarters`, `manager` with a `restaurant_id`, or `inspector` with a `region_id` |
+| `POST` or `DELETE /accounts/:id/token` | None. It issues a new token, or revokes the one there is |
+| `POST /procedures` | `name`, `kind_id?`. With no kind, it's done once for the whole restaurant |
+| `POST /procedures/:id/revisions` | `instructions`, `every_days` (1 is daily), `is_new_work?` |
+| `POST /procedures/:id/rollouts` | `region_id`, `first_day`, `revision` (null withdraws the procedure) |
+| `DELETE /rollouts/:id` | None. It cancels one that hasn't begun |
+
+| Under `/restaurants/:id` | Who | Body |
+|-|-|-|
+| `POST /machines` | Manager | `kind_id`, `name`, `first_day`, `replaces_id?` |
+| `POST /closures` | Manager | `first_day`, `last_day` (null for no end), `reason` |
+| `PUT /machines/:id/last-day`, `PUT /closures/:id/last-day` | Manager | `last_day` (null for no end) |
+| `POST /completions` | Manager | `day`, `procedure_id`, `machine_id?` |
+| `DELETE /completions/:id` | Manager | None. It undoes one of today's |
+| `POST /waivers` | Inspector | `procedure_id`, `first_day`, `last_day`, `reason`, `machine_id?` (without it, every machine) |
+| `POST /waivers/:id/revoke` | Inspector | None |
+
+Headquarters may also do what a manager does. A `GET` of each collection above lists it as `items`,
+in pages: send the reply's `next` as `?after=`. Completions also take `?day=`. Everyone can read the
+regions and the standards, and only headquarters the accounts.
+
+| Anyone who can see the restaurant | Reply |
+|-|-|
+| `GET /restaurants/:id/checklist?day=` | That day's `tasks`, each `to_do`, `done`, `waived` or `missed`, and the `upcoming` jobs that aren't due yet. It's today's by default |
+| `GET /restaurants/:id/reports/missed?first_day=&last_day=` | Each task that was `missed` on each day. If there's a `next_day`, send it as `first_day` for the rest |
+| `GET /restaurants/:id/reports/overdue?first_day=&last_day=` | The `stretches` of misses that were running in that period, each from its start, with its `outcome`: `done`, `lapsed`, or null if it was still open |
+| `GET /reports/ending-waivers?within_days=` | The waivers that end that soon (7 days by default) at all of the caller's restaurants, and whether each `is_renewed` |
+
+The first two reports cover the last 30 days by default, and at most 92. A request that the rules
+refuse gets 409 with a `code`, such as `day_is_over`. NOTES.md has those rules.
+
+## What's proved, and what's tested
+These are proved of the code that judges a restaurant's records, whatever they are:
+- A day is judged by the latest rollout that had begun by then. Nothing is missed before a standard
+  arrives, or on a machine that wasn't there.
+- A task is missed exactly if its day is over, it was neither closed nor waived, and the same work
+  wasn't done within that standard's interval.
+- A job has only its own machine's completions, so a replacement starts with none.
+- A day has one status for each procedure and machine that applied, and no others.
+- Records for later days don't change a finished day's standard or status.
+- The check on a new last day for a machine or a closure never lets a finished day in or out.
+- An overdue stretch begins and ends on missed days.
+
+The rest is only tested. That includes reading the records from Postgres, turning statuses into
+replies, which revisions count as the same work, the exact due dates and lengths of stretches, the
+routes' refusals of backdated changes, and who may call what. One test makes weeks of random changes
+through the server, and compares every past list and report with a diary that's written a day at a
+time. A script runs the built server on ten years of records.
+
+Postgres checks on every write that a task is completed at most once a day, and that no revision,
+rollout or completion is edited.
