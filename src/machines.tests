@@ -1,6 +1,6 @@
 import keys
-import server/scenarios { day, move_clock }
-import ./scenes { created, new_kind, new_shop, refusal, with_server }
+import server/scenarios { Reply, day, move_clock }
+import ./scenes { Shop, created, new_kind, new_shop, refusal, summary, with_server }
 
 with scenarios
 with Keys, keys.KeyChecks = scenes.fake_keys()
@@ -43,5 +43,125 @@ test "only the restaurant's own manager records its equipment" {
     expect north.install(fryer + 1, "2027-03-02").text_at("field") == "kind_id"
     expect north.inspector.put("{north.path}/machines/{id}/last-day", `{"last_day":null}`).status()
       == 403
+  })
+}
+
+// ## Calling a replacement off
+
+fn march(number: Int) -> Text { "2027-03-{number.zero_pad(2)}" }
+
+// A shop whose fryer, Old, has a daily oil test and a 14-day boil-out from March 1.
+data Kitchen { shop: Shop, fryer: Int, oil: Int, boil: Int, old_id: Int }
+
+fn with_kitchen(scene: fn(Kitchen)) {
+  with_server(() => {
+    (region, fryer) = (scenes.new_region("North"), new_kind("Fryer"))
+    (oil, boil) = (scenes.new_procedure("Oil", 1, fryer), scenes.new_procedure("Boil", 14, fryer))
+    for id in [oil, boil] { _ = created(scenes.roll_out(id, region, 1, march(1))) }
+    shop = scenes.shop_in(region, "North")
+    old_id = created(shop.install(fryer, march(1), name: "Old"))
+    scene(Kitchen { shop, fryer, oil, boil, old_id })
+  })
+}
+
+data Order { id: Int, first: Int }
+
+// Records a replacement for Old.
+fn Kitchen.order(self, name: Str = "New", first: Int = 3) -> Order {
+  Order { id: created(@shop.install(@fryer, march(first), @old_id, name)), first }
+}
+
+fn Kitchen.give(self, id: Int, last_day: Text?) {
+  expect @shop.remove(id, last_day).status() == 200
+}
+
+fn Kitchen.call_off(self, order: Order) { @give(order.id, march(order.first - 1)) }
+
+fn Kitchen.last_days(self) -> Text {
+  summary(@shop.manager.get("{@shop.path}/machines"), "items", ["name", "last_day"])
+}
+
+test "calling off a replacement gives the old machine back its tasks, due dates and waivers" {
+  with_kitchen(kitchen => {
+    shop = kitchen.shop
+    _ = created(shop.complete(march(1), kitchen.boil, kitchen.old_id))
+    _ = created(shop.waive(kitchen.oil, march(4), march(4), kitchen.old_id))
+    kitchen.call_off(kitchen.order())
+    expect kitchen.last_days() == "Old; New 2027-03-02"
+    expect shop.tasks(march(3)) == "Oil Old to_do" and shop.tasks(march(4)) == "Oil Old waived"
+    expect summary(shop.checklist(march(3)), "upcoming", ["procedure", "machine", "due_on"])
+      == "Boil Old 2027-03-15"
+  })
+}
+
+test "when a delivery slips, the old machine's work is owed until the new date" {
+  is_called_off_first = each(true, false)
+  with_kitchen(kitchen => {
+    new = kitchen.order()
+    if is_called_off_first { kitchen.call_off(new) }
+    _ = kitchen.order("Later", 10)
+    if not is_called_off_first { kitchen.call_off(new) }
+    expect kitchen.last_days() == "Old 2027-03-09; New 2027-03-02; Later"
+
+    move_clock(day * 10)
+    report = kitchen.shop.manager.get("{kitchen.shop.path}/reports/missed")
+    missed = summary(report, "missed", ["procedure", "machine", "day"])
+    expect missed.split_text("; ").filter(miss => miss.starts_with("Oil")).join("; ")
+      == List.filled_by(9, i => "Oil Old {march(i + 1)}").join("; ") + "; Oil Later 2027-03-10"
+  })
+}
+
+test "a last day that was given before a replacement counts once that's called off" {
+  with_kitchen(kitchen => {
+    kitchen.give(kitchen.old_id, march(20))
+    new = kitchen.order()
+    expect kitchen.last_days() == "Old 2027-03-02; New"
+    for _ in 0..2 {
+      kitchen.call_off(new)
+      expect kitchen.last_days() == "Old 2027-03-20; New 2027-03-02"
+    }
+  })
+}
+
+test "a last day that was given since a replacement outlasts its calling off" {
+  last_day = march(each(1, 2, 20))
+  with_kitchen(kitchen => {
+    new = kitchen.order()
+    kitchen.give(kitchen.old_id, last_day)
+    kitchen.call_off(new)
+    expect kitchen.last_days() == "Old {last_day}; New 2027-03-02"
+  })
+}
+
+test "a replacement can't be called on again for a day when the old machine was worked on" {
+  with_kitchen(kitchen => {
+    (shop, new) = (kitchen.shop, kitchen.order())
+    move_clock(day * 2)
+    kitchen.call_off(new)
+    expect shop.tasks() == "Oil Old to_do; Boil Old to_do"
+    _ = created(shop.complete(march(3), kitchen.oil, kitchen.old_id))
+    expect refusal(shop.remove(new.id, none)) == "409 work_recorded"
+    expect kitchen.last_days() == "Old; New 2027-03-02"
+  })
+}
+
+test "a replacement that's called on again ends the old machine's service" {
+  with_kitchen(kitchen => {
+    new = kitchen.order()
+    kitchen.call_off(new)
+    kitchen.give(new.id, none)
+    expect kitchen.last_days() == "Old 2027-03-02; New"
+    expect kitchen.shop.tasks(march(3)) == "Oil New to_do; Boil New to_do"
+  })
+}
+
+test "removing a replacement that arrived doesn't bring the old machine back" {
+  with_kitchen(kitchen => {
+    new = kitchen.order()
+    move_clock(day * 3)
+    expect refusal(kitchen.shop.remove(new.id, march(2))) == "409 day_is_over"
+    kitchen.give(new.id, march(3))
+    expect kitchen.last_days() == "Old 2027-03-02; New 2027-03-03"
+    expect kitchen.shop.tasks() == ""
   })
 }
