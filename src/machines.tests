@@ -1,5 +1,7 @@
 import keys
+import random
 import server/scenarios { Reply, day, move_clock }
+import ./fleet { Fleet, no_end }
 import ./scenes { Shop, created, new_kind, new_shop, refusal, summary, with_server }
 
 with scenarios
@@ -163,5 +165,82 @@ test "removing a replacement that arrived doesn't bring the old machine back" {
     kitchen.give(new.id, march(3))
     expect kitchen.last_days() == "Old 2027-03-02; New 2027-03-03"
     expect kitchen.shop.tasks() == ""
+  })
+}
+
+// ## Random orders, against a model
+
+data Trial { fleet: Fleet = Fleet(), today: Int = 1, worked_on: List<Int> = [] }
+
+// Expects a change to be refused exactly if it would alter a day that's over or hide today's work.
+fn Trial.is_accepted(self, reply: Reply, after: Fleet) -> Bool {
+  changes_the_past = @fleet.appliances.any(machine => {
+    (was, now) = (@fleet.last(machine.id), after.last(machine.id))
+    machine.first < @today and min(was, @today - 1) != min(now, @today - 1)
+  })
+
+  if changes_the_past {
+    expect refusal(reply) == "409 day_is_over"
+  } else if @worked_on.any(id => not after.is_there(id, @today)) {
+    expect refusal(reply) == "409 work_recorded"
+  } else {
+    expect reply.status() is 200 | 201
+  }
+
+  reply.status() != 409
+}
+
+// It keeps to a few machines and days, so that replacements tie, compete and replace each other.
+fn Trial.act(edit self, kitchen: Kitchen, edit rng: random.Rng) {
+  shop = kitchen.shop
+  recent = @fleet.appliances.last_items(6)
+  machine = recent[rng.below(recent.size)]
+  var after = copy @fleet
+  match rng.below(10) {
+    0..=2 => {
+      first = @today + rng.below(4)
+      after.add(0, kitchen.fryer, first, machine.id)
+      reply = shop.install(kitchen.fryer, march(first), machine.id)
+      if @is_accepted(reply, after) { @fleet.add(created(reply), kitchen.fryer, first, machine.id) }
+    }
+    3..=7 => {
+      last = match rng.below(3) {
+        0 => max(machine.first - 1 - rng.below(2), 1)
+        1 => no_end
+        else => max(@today + rng.below(7) - 2, 1)
+      }
+
+      after.give(machine.id, last)
+      reply = shop.remove(machine.id, if last == no_end { none } else { march(last) })
+      if @is_accepted(reply, after) { @fleet = after }
+    }
+    else => if @fleet.is_there(machine.id, @today) and not @worked_on.has(machine.id) {
+      _ = created(shop.complete(march(@today), kitchen.oil, machine.id))
+      @worked_on.push(machine.id)
+    }
+  }
+}
+
+test "each machine's last day is as if no called-off replacement had been recorded" {
+  set_time_limit(5m)
+  var rng = random.new(u64(each(0..10)))
+  with_kitchen(kitchen => {
+    var trial = Trial {}
+    trial.fleet.add(kitchen.old_id, kitchen.fryer, 1)
+    for _ in 0..4 {
+      for _ in 0..25 {
+        trial.act(kitchen, edit rng)
+        expected = trial.fleet.appliances.map(machine => {
+          last = trial.fleet.last(machine.id)
+          if last == no_end { "{machine.id}" } else { "{machine.id} {march(last)}" }
+        })
+
+        listed = kitchen.shop.manager.get("{kitchen.shop.path}/machines")
+        expect summary(listed, "items", ["id", "last_day"]) == expected.join("; ")
+      }
+
+      trial = Trial { fleet: trial.fleet, today: trial.today + 1 }
+      move_clock(day)
+    }
   })
 }

@@ -5,6 +5,7 @@ import keys
 import random
 import time { Date }
 import server/scenarios { Reply, move_clock }
+import ./fleet { Fleet, no_end }
 import ./scenes { Shop, created, new_kind, new_shop, roll_out, summary, with_server }
 
 with scenarios
@@ -26,7 +27,6 @@ data Manual {
   newest_seen: Int = 0,
 }
 
-data Appliance { id: Int, kind: Int, first: Int, last: Int = 999 }
 data Excuse { id: Int, manual: Int, machine: Int?, first: Int, last: Int }
 data Run { job: Text, first: Int, last: Int, count: Int, end: Int = 999, outcome: Text = "" }
 
@@ -36,7 +36,7 @@ data Card { last_done: Int? = none, due_since: Int? = none, run: Run? = none }
 data Diary {
   today: Int = 0,
   manuals: List<Manual>,
-  appliances: List<Appliance> = [],
+  fleet: Fleet = Fleet(),
   excuses: List<Excuse> = [],
   closed: Set<Int> = Set(),
   ticked: Set<(Int, Int?)> = Set(),
@@ -56,11 +56,11 @@ fn Diary.act(edit self, shop: Shop, edit rng: random.Rng) {
   first = @today + rng.below(5) - 1
   last = first + rng.below(3)
   edit manual = @manuals[rng.below(@manuals.size)]
-  own = @appliances.filter(appliance => appliance.kind == manual.kind)
+  own = @fleet.appliances.filter(appliance => appliance.kind == manual.kind)
   recent = own.last_items(3)
   machine: Int? = if recent.is_empty() { none } else { recent[rng.below(recent.size)].id }
 
-  match rng.below(30) {
+  match rng.below(33) {
     0..=2 => {
       version = Version { every_days: 1 + rng.below(8), is_new_work: rng.below(3) == 0 }
       _ = created(scenes.revise(manual.id, version.every_days, version.is_new_work))
@@ -81,18 +81,11 @@ fn Diary.act(edit self, shop: Shop, edit rng: random.Rng) {
       kind = manual.kind else return
       replaced = if rng.below(2) == 0 { machine } else { none }
       reply = shop.install(kind, date(first), replaced)
-      if not is_accepted(reply) { return }
-      for edit appliance in @appliances {
-        if appliance.id == replaced { appliance.last = min(appliance.last, first - 1) }
-      }
-
-      @appliances.push(Appliance { id: reply.int_at("id"), kind, first })
+      if is_accepted(reply) { @fleet.add(reply.int_at("id"), kind, first, replaced) }
     }
     8 => {
-      if not is_accepted(shop.remove(machine else return, date(last - 1))) { return }
-      for edit appliance in @appliances {
-        if appliance.id == machine { appliance.last = last - 1 }
-      }
+      id = machine else return
+      if is_accepted(shop.remove(id, date(last - 1))) { @fleet.give(id, last - 1) }
     }
     9 => if is_accepted(shop.close(date(first), date(last))) {
       for day in first..=last { @closed.add(day) }
@@ -112,6 +105,12 @@ fn Diary.act(edit self, shop: Shop, edit rng: random.Rng) {
     12 => {
       edit excuse = @excuses.last() else return
       if is_accepted(shop.revoke(excuse.id)) { excuse.last = min(excuse.last, @today) }
+    }
+    13..=15 => {
+      // Calls the latest replacement off, or on again.
+      order = @fleet.appliances.last_where(appliance => appliance.replaces is not none) else return
+      (id, until) = (order.id, if @fleet.arrives(order.id) { order.first - 1 } else { no_end })
+      if is_accepted(shop.remove(id, date(until))) { @fleet.give(id, until) }
     }
     else => {
       day = if rng.below(6) == 0 { first } else { @today }
@@ -146,8 +145,8 @@ fn Diary.write_page(edit self) {
   var lines = List<Text>()
   for manual in @manuals {
     var places: List<(Int?, Bool)> = if manual.kind is none { [(none, true)] } else { [] }
-    for each in @appliances {
-      if each.kind == manual.kind { places.push((each.id, each.first <= day <= each.last)) }
+    for each in @fleet.appliances {
+      if each.kind == manual.kind { places.push((each.id, @fleet.is_there(each.id, day))) }
     }
 
     for (machine, is_there) in places {
@@ -216,7 +215,7 @@ test "after weeks of changes, every past list and report matches the diary" {
     }
 
     for kind in kinds {
-      diary.appliances.push(Appliance { id: created(shop.install(kind, date(0))), kind, first: 0 })
+      diary.fleet.add(created(shop.install(kind, date(0))), kind, 0)
     }
 
     for _ in 0..days_kept {

@@ -1,0 +1,63 @@
+// A slow model of one restaurant's machines, for tests. It stores no last day. It keeps all that it
+// was told of each machine, and reads that through as if the replacements that aren't coming had
+// never been recorded.
+
+pub const no_end = 999
+
+type Entry = given_last_day(Int) | replaced_by(Int)
+
+pub type Appliance {
+  pub readonly id: Int,
+  pub readonly kind: Int,
+  pub readonly first: Int,
+  pub readonly replaces: Int?,
+  entries: List<Entry> = [],
+}
+
+pub type Fleet { pub readonly appliances: List<Appliance> }
+
+pub fn Fleet.new() -> Fleet { Fleet { appliances: [] } }
+
+fn Fleet.place(self, id: Int) -> Int {
+  @appliances.find_where(appliance => appliance.id == id) else panic("it was added")
+}
+
+pub fn Fleet.last(self, id: Int) -> Int {
+  var last = no_end
+  for entry in @appliances[@place(id)].entries {
+    match entry {
+      :given_last_day(day) => last = day
+      :replaced_by(other) => if @arrives(other) {
+        last = min(last, @appliances[@place(other)].first - 1)
+      }
+    }
+  }
+
+  last
+}
+
+pub fn Fleet.is_there(self, id: Int, day: Int) -> Bool {
+  @appliances[@place(id)].first <= day <= @last(id)
+}
+
+pub fn Fleet.arrives(self, id: Int) -> Bool { @is_there(id, @appliances[@place(id)].first) }
+
+pub fn Fleet.add(edit self, id: Int, kind: Int, first: Int, replaces: Int? = none) {
+  @appliances.push(Appliance { id, kind, first, replaces })
+  if replaces is some(replaced) { @note(replaced, :replaced_by(id)) }
+}
+
+// Each called-off replacement is noted afresh, so that it counts as newly recorded if it now
+// arrives.
+pub fn Fleet.give(edit self, id: Int, last: Int) {
+  called_off = @appliances.filter(appliance => not @arrives(appliance.id))
+  @note(id, :given_last_day(last))
+  for appliance in called_off {
+    if appliance.replaces is some(replaced) { @note(replaced, :replaced_by(appliance.id)) }
+  }
+}
+
+fn Fleet.note(edit self, id: Int, entry: Entry) {
+  place = @place(id)
+  @appliances[place].entries.push(entry)
+}
