@@ -13,6 +13,9 @@ SPEC.md doesn't settle these. Each says what the service does until the owner de
   a job that falls due in them is on the first list after them.
 - **Does a waiver outlast a revision?** Yes, even one that's new work. It's for the procedure.
 - **Can a restaurant change its region or time zone?** No, since its past is judged by them.
+- **Is a replacement called off if it's itself replaced, by its own first day?** Yes, since it never
+  arrives, so the old machine comes back. To swap one order for another, call the first off and
+  record the second as replacing the old machine.
 
 ## What must always hold
 1. A restaurant is never faulted under a standard that hadn't reached it.
@@ -25,6 +28,8 @@ SPEC.md doesn't settle these. Each says what the service does until the owner de
    isn't over. All other work that was due and not done is reported.
 6. A manager reaches only their own restaurant, and an inspector only their own region. Only an
    inspector grants a waiver, and only headquarters sets a standard.
+7. A replacement that's called off takes no task off any list. Calling one off, or on again, never
+   changes a day that's over. README.md has the exception for older records.
 
 ## Other rules
 - A rollout or a withdrawal can't start, or be canceled, on a day that has begun at any restaurant
@@ -41,7 +46,8 @@ SPEC.md doesn't settle these. Each says what the service does until the owner de
 - Any job that applies today may be completed, even if it's early, waived or on a closed day. Its
   next due date counts from then.
 - A replacement ends the old machine's service the day before its own first day. It doesn't get a
-  waiver that named the old machine.
+  waiver that named the old machine. A last day that a manager then gives the old machine overrules
+  it, even a later one, so both can be in service.
 - A machine can't be taken out of a day on which work on it was recorded, and a day with recorded
   work can't be closed. Once a closed day is over, nobody can reopen it.
 - A last day that's before the first calls off a machine's arrival or a closure.

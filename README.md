@@ -67,6 +67,19 @@ regions and the standards, and only headquarters the accounts.
 The first two reports cover the last 30 days by default, and at most 92. A request that the rules
 refuse gets 409 with a `code`, such as `day_is_over`. NOTES.md has those rules.
 
+## Calling off a replacement
+To call a replacement off, give it a `last_day` before its `first_day`. The old machine gets the last
+day that it would have had if that replacement had never been recorded, and keeps its completions,
+due dates and waivers. A last day that a manager gave it still counts, and so do other replacements.
+If the replacement is later given a last day that lets it arrive, it counts as newly recorded, with
+the same refusals. Removing one that did arrive doesn't bring the old machine back.
+
+**Older records.** Builds before the migration `add_machine_given_last_day` didn't keep a replaced
+machine's earlier last day. If a last day that they left is the eve of a replacement that isn't called
+off, the machine is taken to have had none of its own. Any other counts as a manager's, so what was
+already called off stays as it is. Stop those builds before you upgrade, since a last day that they
+set afterward isn't kept as a manager's.
+
 ## What's proved, and what's tested
 These are proved of the code that judges a restaurant's records, whatever they are:
 - A day is judged by the latest rollout that had begun by then. Nothing is missed before a standard

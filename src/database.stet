@@ -142,5 +142,25 @@ pub Migrations is db.Schema {
         create index waiver_by_restaurant on waiver (restaurant_id, last_day)
         """,
     ),
+    // A machine's last_day is the earliest of its given_last_day, which is the manager's, and the
+    // eve of each replacement that arrives. A replacement is_overruled, and left out of that, if
+    // the manager's came after it. README.md has the rule for the rows that are already there.
+    db.step(
+      "add_machine_given_last_day",
+      """
+        alter table machine
+          add column given_last_day date,
+          add column is_overruled boolean not null default false;
+        update machine set given_last_day = last_day
+          where last_day is not null and not exists (
+            select 1 from machine replacement
+            where replacement.replaces_id = machine.id
+              and replacement.first_day - 1 = machine.last_day
+              and (replacement.last_day is null or replacement.last_day >= replacement.first_day));
+        update machine set is_overruled = true from machine replaced
+          where replaced.id = machine.replaces_id
+            and (replaced.last_day is null or replaced.last_day >= machine.first_day)
+        """,
+    ),
   ]
 }

@@ -57,7 +57,9 @@ pub fn Fleet.give(edit self, id: Int, last: Int) {
   }
 }
 
+// A repeated entry moves to the end. Keeping both would make long chains too slow to read.
 fn Fleet.note(edit self, id: Int, entry: Entry) {
   place = @place(id)
+  @appliances[place].entries.retain(earlier => earlier != entry)
   @appliances[place].entries.push(entry)
 }

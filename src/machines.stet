@@ -33,6 +33,8 @@ pub data Machine is Row {
 
 Machine is Json { writes_null = true }
 
+fn Machine.is_called_off(self) -> Bool { @last_day is some(last) and last < @first_day }
+
 data NewMachine is Json { kind_id: Int, name: Name, first_day: Date, replaces_id: Int? }
 
 // A replacement is a new row, so it has none of the old machine's completions or waivers.
@@ -64,11 +66,17 @@ fn list_machines(viewer: Viewer, edit tx: Tx, paging: Paging) -> Page<Machine> {
   tx.page<Machine>(access.machines(viewer), "id", paging.page())
 }
 
+// The manager's word overrules the machine's replacements so far, so the two can run side by side.
 fn set_last_day(manager: Manager, edit tx: Tx, id: Int, new: NewLastDay) -> Machine {
-  machine = error.found(tx.find<Machine>(access.machines_to_edit(manager), id))
-  end_service(manager, edit tx, machine, new.date())
+  machines = access.machines_to_edit(manager)
+  machine = error.found(tx.find<Machine>(machines, id))
+  last_day = new.date()
+  tx.execute("update {machines} set given_last_day = {last_day} where id = {id}")
+  tx.execute("update {machines} set is_overruled = true where replaces_id = {id}")
+  end_service(manager, edit tx, machine, last_day)
 }
 
+// Every change of a last day goes through here. A refusal undoes the whole request.
 fn end_service(manager: Manager, edit tx: Tx, machine: Machine, last_day: Date?) -> Machine {
   service = Span.between(machine.first_day, machine.last_day)
   fields.check_can_end(service, last_day, manager.viewer.today)
@@ -85,5 +93,28 @@ fn end_service(manager: Manager, edit tx: Tx, machine: Machine, last_day: Date?)
 
   ended = Machine { ..machine, last_day }
   tx.save(access.machines_to_edit(manager), machine, ended)
+  if ended.is_called_off() != machine.is_called_off() { update_replaced(manager, edit tx, ended) }
   ended
+}
+
+// Works the old machine's last day out again, once its replacement is called off or on again.
+fn update_replaced(manager: Manager, edit tx: Tx, replacement: Machine) {
+  id = replacement.replaces_id else return
+  machines = access.machines_to_edit(manager)
+
+  // One that's on again counts as newly recorded.
+  if not replacement.is_called_off() {
+    tx.execute("update {machines} set is_overruled = false where id = {replacement.id}")
+  }
+
+  // In `least`, a null is no end.
+  last_day = row.required(tx.one<Date?>("""
+    select least(machine.given_last_day, (
+      select min(other.first_day) - 1 from {machines} other
+      where other.replaces_id = {id} and not other.is_overruled
+        and (other.last_day is null or other.last_day >= other.first_day)))
+    from {machines} where machine.id = {id}
+    """))
+
+  _ = end_service(manager, edit tx, row.required(tx.find<Machine>(machines, id)), last_day)
 }

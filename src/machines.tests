@@ -1,7 +1,10 @@
 import keys
 import random
 import server/scenarios { Reply, day, move_clock }
+import server/test_db
+import ./database
 import ./fleet { Fleet, no_end }
+import ./main
 import ./scenes { Shop, created, new_kind, new_shop, refusal, summary, with_server }
 
 with scenarios
@@ -50,7 +53,8 @@ test "only the restaurant's own manager records its equipment" {
 
 // ## Calling a replacement off
 
-fn march(number: Int) -> Text { "2027-03-{number.zero_pad(2)}" }
+// March 0 is the last day of February.
+fn march(number: Int) -> Text { scenes.date(number - 1) }
 
 // A shop whose fryer, Old, has a daily oil test and a 14-day boil-out from March 1.
 data Kitchen { shop: Shop, fryer: Int, oil: Int, boil: Int, old_id: Int }
@@ -168,6 +172,69 @@ test "removing a replacement that arrived doesn't bring the old machine back" {
   })
 }
 
+test "a call-off doesn't revive a replacement that the manager had overruled" {
+  with_kitchen(kitchen => {
+    later = kitchen.order("Later", 10)
+    kitchen.give(kitchen.old_id, march(20))
+    kitchen.call_off(kitchen.order())
+    kitchen.give(later.id, march(25))
+    expect kitchen.last_days() == "Old 2027-03-20; Later 2027-03-25; New 2027-03-02"
+
+    kitchen.call_off(later)
+    kitchen.give(later.id, none)
+    expect kitchen.last_days() == "Old 2027-03-09; Later; New 2027-03-02"
+  })
+}
+
+test "a replacement that's replaced before it can arrive is called off" {
+  with_kitchen(kitchen => {
+    newer = created(kitchen.shop.install(kitchen.fryer, march(3), kitchen.order().id, "Newer"))
+    expect kitchen.last_days() == "Old; New 2027-03-02; Newer"
+    kitchen.give(newer, march(2))
+    expect kitchen.last_days() == "Old 2027-03-02; New; Newer 2027-03-02"
+  })
+}
+
+// Each machine with a capital letter is replaced by those with its small one.
+const older_records: Sql = """
+  insert into region (name) values ('North');
+  insert into restaurant (region_id, name, time_zone, first_day)
+    values (1, 'North', 'UTC', '2027-03-01');
+  insert into equipment_kind (name) values ('Fryer');
+  insert into machine (restaurant_id, kind_id, name, first_day, last_day, replaces_id) values
+    (1, 1, 'A', '2027-03-01', '2027-03-02', null),
+    (1, 1, 'B', '2027-03-01', '2027-03-01', null),
+    (1, 1, 'C', '2027-03-01', '2027-03-20', null),
+    (1, 1, 'D', '2027-03-01', '2027-03-02', null),
+    (1, 1, 'a', '2027-03-03', null, 1),
+    (1, 1, 'b', '2027-03-03', null, 2),
+    (1, 1, 'c', '2027-03-03', null, 3),
+    (1, 1, 'd', '2027-03-03', '2027-03-02', 4),
+    (1, 1, 'a', '2027-03-10', null, 1),
+    (1, 1, 'c', '2027-03-10', null, 3),
+    (1, 1, 'd', '2027-03-10', null, 4)
+  """
+
+test "an older record's last day is a manager's, unless it's the eve of a coming replacement" {
+  before_given_last_day = database.Migrations.steps[..14]
+  test_db.run(main.main, before_given_last_day, inserts: [older_records], () => {
+    (admin, path) = (scenes.admin(), "/restaurants/1/machines")
+    rounds: List<(List<Int>, Str)> = [
+      ([], "A 2027-03-02"),
+      ([5, 6, 7, 8], "A 2027-03-09"),
+      ([9, 10, 11], "A"),
+    ]
+    for (called_off, a) in rounds {
+      for id in called_off {
+        expect admin.put("{path}/{id}/last-day", `{"last_day":"2027-03-02"}`).status() == 200
+      }
+
+      expect summary(admin.get("{path}?limit=4"), "items", ["name", "last_day"])
+        == "{a}; B 2027-03-01; C 2027-03-20; D 2027-03-02"
+    }
+  })
+}
+
 // ## Random orders, against a model
 
 data Trial { fleet: Fleet = Fleet(), today: Int = 1, worked_on: List<Int> = [] }
@@ -205,9 +272,9 @@ fn Trial.act(edit self, kitchen: Kitchen, edit rng: random.Rng) {
     }
     3..=7 => {
       last = match rng.below(3) {
-        0 => max(machine.first - 1 - rng.below(2), 1)
+        0 => machine.first - 1 - rng.below(2)
         1 => no_end
-        else => max(@today + rng.below(7) - 2, 1)
+        else => @today + rng.below(7) - 2
       }
 
       after.give(machine.id, last)

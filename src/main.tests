@@ -3,18 +3,12 @@
 // works every day out afresh, so they only agree if nothing that came later has changed one.
 import keys
 import random
-import time { Date }
 import server/scenarios { Reply, move_clock }
 import ./fleet { Fleet, no_end }
-import ./scenes { Shop, created, new_kind, new_shop, roll_out, summary, with_server }
+import ./scenes { Shop, created, date, new_kind, new_shop, roll_out, summary, with_server }
 
 with scenarios
 with Keys, keys.KeyChecks = scenes.fake_keys()
-
-// The diary counts days from 2027-03-01.
-fn date(day: Int) -> Text {
-  "{Date.of(2027, 3, 1)?.plus_days(day) else panic("it's a near date")}"
-}
 
 data Version { every_days: Int, is_new_work: Bool }
 

@@ -2,6 +2,7 @@
 // clock. The clock starts on Monday 2027-03-01, just after 09:00 UTC.
 import json
 import keys { FakeKeys }
+import time { Date }
 import server/db { Schema }
 import server/scenarios { Reply, TestClient, as_user }
 import server/test_db
@@ -22,6 +23,11 @@ pub fn with_token(name: Str, token: Str) -> TestClient {
 }
 
 pub fn admin() -> TestClient { with_token("admin", admin_token) }
+
+// The date that's so many days after 2027-03-01.
+pub fn date(day: Int) -> Text {
+  "{Date.of(2027, 3, 1)?.plus_days(day) else panic("it's a near date")}"
+}
 
 // A refusal's status and code, such as "409 name_taken".
 pub fn refusal(reply: Reply) -> Text { "{reply.status()} {reply.text_at("code")}" }
