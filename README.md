@@ -94,9 +94,11 @@ These are proved of the code that judges a restaurant's records, whatever they a
 
 The rest is only tested. That includes reading the records from Postgres, turning statuses into
 replies, which revisions count as the same work, the exact due dates and lengths of stretches, the
-routes' refusals of backdated changes, and who may call what. One test makes weeks of random changes
-through the server, and compares every past list and report with a diary that's written a day at a
-time. A script runs the built server on ten years of records.
+routes' refusals of backdated changes, the last day that a call-off restores, and who may call what.
+One test makes weeks of random changes through the server, and compares every past list and report
+with a diary that's written a day at a time. Another calls replacements off and on at random, and
+compares each last day and refusal with a model. A script runs the built server on ten years of
+records.
 
 Postgres checks on every write that a task is completed at most once a day, and that no revision,
 rollout or completion is edited.

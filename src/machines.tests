@@ -1,5 +1,6 @@
 import keys
 import random
+import tasks
 import server/scenarios { Reply, day, move_clock }
 import server/test_db
 import ./database
@@ -192,6 +193,35 @@ test "a replacement that's replaced before it can arrive is called off" {
     expect kitchen.last_days() == "Old; New 2027-03-02; Newer"
     kitchen.give(newer, march(2))
     expect kitchen.last_days() == "Old 2027-03-02; New; Newer 2027-03-02"
+  })
+}
+
+test "replacements that are called off and recorded at the same moment all count" {
+  with_kitchen(kitchen => {
+    orders = [kitchen.order(), kitchen.order("Spare", 5)]
+    _ = tasks.map_index(3, i => {
+      if i < 2 { kitchen.call_off(orders[i]) } else { _ = kitchen.order("Later", 10) }
+    })
+
+    expect kitchen.last_days() == "Old 2027-03-09; New 2027-03-02; Spare 2027-03-04; Later"
+  })
+}
+
+test "the old machine can't be serviced as its replacement is called on for that day" {
+  with_kitchen(kitchen => {
+    (shop, new) = (kitchen.shop, kitchen.order())
+    kitchen.call_off(new)
+    move_clock(day * 2)
+    statuses = tasks.map_index(2, i => {
+      if i == 0 {
+        return shop.complete(march(3), kitchen.oil, kitchen.old_id).status()
+      }
+
+      shop.remove(new.id, none).status()
+    })
+
+    expect (statuses == [201, 409] and kitchen.last_days() == "Old; New 2027-03-02")
+      or (statuses == [409, 200] and kitchen.last_days() == "Old 2027-03-02; New")
   })
 }
 

@@ -3,6 +3,7 @@
 
 Restaurant 1 is a busy one. Restaurant 2 is at every quota, and has never done any work.
 Restaurant 3 has as many machines, and has done every job on each of the last 92 days.
+Restaurant 4 fills its quota with one chain of replacements, which are all due tomorrow.
 """
 import datetime, json, os, subprocess, time, urllib.request
 
@@ -23,7 +24,7 @@ def ago(days):
 RECORDS = f"""
 insert into region (name) values ('North');
 insert into restaurant (region_id, name, time_zone, first_day)
-  select 1, 'Number ' || n, '{zone}', '{ago(3650)}' from generate_series(1, 3) n;
+  select 1, 'Number ' || n, '{zone}', '{ago(3650)}' from generate_series(1, 4) n;
 insert into equipment_kind (name) select 'Kind ' || n from generate_series(1, 20) n;
 insert into procedure (name, kind_id) select 'Job ' || n, n / 3 + 1 from generate_series(0, 59) n;
 insert into revision (procedure_id, revision, work, instructions, every_days)
@@ -34,6 +35,12 @@ insert into rollout (region_id, procedure_id, revision, first_day)
 insert into machine (restaurant_id, kind_id, name, first_day)
   select (n + 1900) / 1000, n % 20 + 1, 'Machine ' || n, '{ago(3650)}'
   from generate_series(0, 2099) n order by n;
+
+-- Each replaces the one before, so every other one is called off.
+insert into machine (restaurant_id, kind_id, name, first_day, last_day, replaces_id)
+  select 4, 1, 'Order ' || n, '{ago(-1)}', case when n % 2 = 0 then date '{today}' end,
+    nullif(2099 + n, 2100)
+  from generate_series(1, 999) n order by n;
 
 -- All of the work, on time, until 10 days ago.
 insert into completion (restaurant_id, procedure_id, machine_id, day, revision, recorded_by)
@@ -56,11 +63,12 @@ analyze restaurant, procedure, revision, rollout, machine, completion, closure, 
 """
 
 
-def call(path, body=None):
+def call(path, body=None, method=None):
     headers = {"authorization": f"Bearer {TOKEN}", "content-type": "application/json"}
     data = json.dumps(body).encode() if body else None
     started = time.monotonic()
-    with urllib.request.urlopen(urllib.request.Request(URL + path, data, headers)) as reply:
+    request = urllib.request.Request(URL + path, data, headers, method=method)
+    with urllib.request.urlopen(request) as reply:
         content = reply.read()
     print(f"{time.monotonic() - started:6.2f} s {len(content):9} bytes  {path}", flush=True)
     return json.loads(content)
@@ -102,6 +110,18 @@ def check_diligent_restaurant():
     assert call(f"/restaurants/3/reports/overdue?first_day={ago(91)}")["stretches"] == []
 
 
+def check_chain_of_replacements():
+    def arriving():
+        tasks = call(f"/restaurants/4/checklist?day={ago(-1)}")["tasks"]
+        return {task["machine_id"] for task in tasks}
+
+    last = {"kind_id": 1, "name": "Last", "first_day": ago(-1), "replaces_id": 3099}
+    assert call("/restaurants/4/machines", last)["id"] == 3100
+    assert arriving() == set(range(2102, 3101, 2))
+    call("/restaurants/4/machines/3100/last-day", {"last_day": ago(0)}, "PUT")
+    assert arriving() == set(range(2101, 3100, 2))
+
+
 server = subprocess.Popen([os.environ["PROGRAM"]], env={**os.environ, "ADMIN_TOKEN": TOKEN})
 try:
     wait_until_up()
@@ -110,6 +130,7 @@ try:
     check_busy_restaurant()
     check_full_restaurant()
     check_diligent_restaurant()
+    check_chain_of_replacements()
 finally:
     server.terminate()
     server.wait()
