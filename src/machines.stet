@@ -93,6 +93,8 @@ fn end_service(manager: Manager, edit tx: Tx, machine: Machine, last_day: Date?)
 
   ended = Machine { ..machine, last_day }
   tx.save(access.machines_to_edit(manager), machine, ended)
+
+  // allow(may-not-terminate): a machine only replaces an older one, of at most max_machines.
   if ended.is_called_off() != machine.is_called_off() { update_replaced(manager, edit tx, ended) }
   ended
 }
