@@ -1,7 +1,11 @@
 import keys
 import server/access_test { Customer }
-import server/scenarios { move_clock }
-import ./scenes { admin, created, new_kind, new_procedure, new_region, roll_out, with_server }
+import server/scenarios { Reply, move_clock }
+import server/two_worlds
+import ./scenes {
+  Shop, admin, created, new_kind, new_procedure, new_region, new_shop, roll_out, shop_in, summary,
+  with_server,
+}
 
 with scenarios
 with Keys, keys.KeyChecks = scenes.fake_keys()
@@ -19,7 +23,7 @@ fn set_up_shop(name: Str) -> Customer {
   (region, kind) = (new_region(name), new_kind(name))
   filter = new_procedure("Filter", 1, kind)
   _ = created(roll_out(filter, region, 1, "2027-03-01"))
-  shop = scenes.shop_in(region, name)
+  shop = shop_in(region, name)
   machines = [0, 1, 2].map(_ => created(shop.install(kind, "2027-03-01", name: "{name}'s fryer")))
   _ = created(admin().post("/accounts", `{"name":"Director","role":"headquarters"}`))
 
@@ -65,4 +69,94 @@ test "each route keeps restaurants apart, and keeps to its roles" {
     :shared_input("POST /restaurants/:restaurant_id/machines", "kind_id"),
     :shared_input("POST /restaurants/:restaurant_id/waivers", "procedure_id"),
   ])
+}
+
+// ## Neighbors
+// The test above gives each restaurant a region of its own, so it can't tell the two apart.
+
+// Two restaurants in one region, on March 2. Each has a fryer, and two daily tasks from that day.
+data Street { own: Shop, next_door: Shop, mop: Int, filter: Int, fryer: Int, their_fryer: Int }
+
+fn new_street() -> Street {
+  (own, fryer) = (new_shop(), new_kind("Fryer"))
+  next_door = shop_in(own.region_id, "Next door")
+  (mop, filter) = (own.adopt("Mop", 1), own.adopt("Filter", 1, fryer))
+  _ = created(own.install(fryer, "2027-03-01", name: "Ours"))
+  their_fryer = created(next_door.install(fryer, "2027-03-01", name: "Theirs"))
+  move_clock(24h)
+  Street { own, next_door, mop, filter, fryer, their_fryer }
+}
+
+test "a neighbor's closure, waiver or completion doesn't count here, whoever asks" {
+  with_server(() => {
+    Street { own, next_door, mop, filter, .. } = new_street()
+    _ = created(next_door.complete("2027-03-02", mop))
+    _ = created(next_door.waive(mop, "2027-03-03", "2027-03-03"))
+    _ = created(next_door.waive(filter, "2027-03-03", "2027-03-03"))
+    _ = created(next_door.close("2027-03-04", "2027-03-04"))
+
+    move_clock(72h)
+    for person in [own.manager, own.inspector, admin()] {
+      shop = Shop { ..own, manager: person }
+      for day in ["2027-03-02", "2027-03-03", "2027-03-04"] {
+        expect shop.tasks(day) == "Mop missed; Filter Ours missed"
+      }
+
+      expect summary(shop.checklist(), "tasks", ["due_on", "last_done_on"])
+        == "2027-03-02; 2027-03-02"
+      expect person.get("{own.path}/reports/missed").int_at("missed.size") == 6
+      overdue = person.get("{own.path}/reports/overdue")
+      expect summary(overdue, "stretches", ["first_missed_on", "missed_days"])
+        == "2027-03-02 3; 2027-03-02 3"
+      for list in ["completions", "waivers", "closures"] {
+        expect person.get("{own.path}/{list}").int_at("items.size") == 0
+      }
+    }
+  })
+}
+
+test "a neighbor's records can't be changed from here, and stop nothing here" {
+  with_server(() => {
+    Street { own, next_door, mop, filter, fryer, their_fryer } = new_street()
+    completion = created(next_door.complete("2027-03-02", mop))
+    waiver = created(next_door.waive(mop, "2027-03-03", "2027-03-09"))
+    closure = created(next_door.close("2027-03-04", none))
+
+    expect own.manager.delete("{own.path}/completions/{completion}").status() == 404
+    expect own.revoke(waiver).status() == 404
+    expect own.end_closure(closure, "2027-03-04").status() == 404
+    expect own.remove(their_fryer, "2027-03-04").status() == 404
+    expect own.install(fryer, "2027-03-04", their_fryer).text_at("field") == "replaces_id"
+    expect own.waive(filter, "2027-03-04", "2027-03-04", their_fryer).text_at("field")
+      == "machine_id"
+
+    expect own.close("2027-03-02", "2027-03-02").status() == 201
+    expect own.complete("2027-03-02", mop).status() == 201
+  })
+}
+
+// Ids are counted across the franchise, so both worlds get as many records of each kind.
+fn Street.record_next_door(self, is_early: Bool) -> Reply {
+  (shop, first_day) = (@next_door, if is_early { "2027-03-03" } else { "2027-04-05" })
+  procedure = if is_early { @mop } else { @filter }
+  machine: Int? = if is_early { none } else { @their_fryer }
+  _ = created(shop.complete("2027-03-02", procedure, machine))
+  _ = created(shop.waive(procedure, first_day, first_day, machine))
+  _ = created(shop.install(@fryer, first_day, @their_fryer, "Due {first_day}"))
+  shop.close(first_day, none)
+}
+
+test "nothing that a manager is sent depends on what a neighbor has recorded" {
+  set_time_limit(10m)
+  two_worlds.run(with_server, worlds => {
+    street = new_street()
+    _ = worlds.secretly_either(
+      owner: street.next_door.manager,
+      outsiders: [street.own.manager],
+      () => street.record_next_door(is_early: true),
+      () => street.record_next_door(is_early: false),
+    )
+
+    move_clock(48h)
+  })
 }
