@@ -82,3 +82,50 @@ test "waivers that are about to end are reported by each restaurant's own date" 
     expect admin().get("/reports/ending-waivers?within_days=-1").status() == 400
   })
 }
+
+type Cover = left | right | both
+
+// Another waiver than the one that's ending, which is for Filter until March 3.
+data Other {
+  cover: Cover,
+  procedure: Str = "Filter",
+  first_day: Str = "2027-03-04",
+  last_day: Str = "2027-03-09",
+  is_next_door: Bool = false,
+  is_revoked: Bool = false,
+}
+
+test "a waiver is only renewed by one that covers all of its work on the next day" {
+  (cover, other, is_renewed) = each(
+    (Cover.left, Other { cover: :left }, true),
+    (Cover.left, Other { cover: :both }, true),
+    (Cover.both, Other { cover: :both }, true),
+    (Cover.left, Other { cover: :left, first_day: "2027-03-01", last_day: "2027-03-04" }, true),
+    (Cover.left, Other { cover: :right }, false),
+    (Cover.both, Other { cover: :left }, false),
+    (Cover.left, Other { cover: :left, procedure: "Boil" }, false),
+    (Cover.left, Other { cover: :left, first_day: "2027-03-05" }, false),
+    (Cover.left, Other { cover: :left, first_day: "2027-03-01", last_day: "2027-03-03" }, false),
+    (Cover.both, Other { cover: :both, is_next_door: true }, false),
+    (Cover.both, Other { cover: :both, is_revoked: true }, false),
+  )
+
+  with_server(() => {
+    (shop, fryer) = (new_shop(), new_kind("Fryer"))
+    (filter, boil) = (shop.adopt("Filter", 1, fryer), shop.adopt("Boil", 1, fryer))
+    left: Int? = created(shop.install(fryer, "2027-03-01"))
+    right: Int? = created(shop.install(fryer, "2027-03-01"))
+    named: List<Int?> = [left, right, none]
+    id = created(shop.waive(filter, "2027-03-01", "2027-03-03", named[Int(cover)]))
+
+    place = if other.is_next_door { scenes.shop_in(shop.region_id, "Next door") } else { shop }
+    procedure = if other.procedure == "Boil" { boil } else { filter }
+    other_id =
+      created(place.waive(procedure, other.first_day, other.last_day, named[Int(other.cover)]))
+    if other.is_revoked { expect place.revoke(other_id).status() == 200 }
+
+    // The inspector also sees the neighbor's waivers.
+    report = shop.inspector.get("/reports/ending-waivers?limit=1")
+    expect summary(report, "items", ["id", "is_renewed"]) == "{id} {is_renewed}"
+  })
+}
