@@ -22,7 +22,18 @@ data Manual {
 }
 
 data Excuse { id: Int, manual: Int, machine: Int?, first: Int, last: Int }
-data Run { job: Text, first: Int, last: Int, count: Int, end: Int = 999, outcome: Text = "" }
+
+data Run {
+  job: Text,
+  first: Int,
+  last: Int,
+  every_days: Int,
+  count: Int,
+  end: Int = 999,
+  outcome: Text = "",
+}
+
+data Page { is_closed: Bool, tasks: List<Text> = [], upcoming: List<Text> = [] }
 
 // The card that hangs by a machine, for one procedure.
 data Card { last_done: Int? = none, due_since: Int? = none, run: Run? = none }
@@ -35,7 +46,7 @@ data Diary {
   closed: Set<Int> = Set(),
   ticked: Set<(Int, Int?)> = Set(),
   cards: Map<(Int, Int?), Card> = Map(),
-  pages: List<Text> = [],
+  pages: List<Page> = [],
   misses: List<Text> = [],
   runs: List<Run> = [],
 }
@@ -136,7 +147,7 @@ fn Diary.take_in_revisions(edit self) {
 
 fn Diary.write_page(edit self) {
   day = @today
-  var lines = List<Text>()
+  var page = Page { is_closed: @closed.has(day) }
   for manual in @manuals {
     var places: List<(Int?, Bool)> = if manual.kind is none { [(none, true)] } else { [] }
     for each in @fleet.appliances {
@@ -151,9 +162,12 @@ fn Diary.write_page(edit self) {
       }
 
       job = if machine is some(id) { "{manual.id} {id}" } else { "{manual.id}" }
-      next = card.last_done.map(last => last + manual.versions[revision - 1].every_days) else day
+      every_days = manual.versions[revision - 1].every_days
+      next = card.last_done.map(last => last + every_days) else day
       if next <= day { card.due_since = card.due_since else day }
       due_on = date(if next <= day { card.due_since else day } else { next })
+      history = if card.last_done is some(last) { " {date(last)}" } else { "" }
+      line = "{job} {revision} {every_days} {due_on}{history}"
       is_waived = @excuses.any(excuse => {
         excuse.manual == manual.id
           and (excuse.machine is none or excuse.machine == machine)
@@ -161,22 +175,23 @@ fn Diary.write_page(edit self) {
       })
 
       if @ticked.has((manual.id, machine)) {
-        lines.push("{job} {revision} {due_on} done")
+        page.tasks.push("{line} done")
         card.end_run(edit @runs, day, "done")
         card.last_done = day
       } else if next > day {
+        if not page.is_closed { page.upcoming.push("{line} not_due") }
         card.end_run(edit @runs, day, "lapsed")
-      } else if not @closed.has(day) {
-        lines.push("{job} {revision} {due_on} {if is_waived { "waived" } else { "missed" }}")
+      } else if not page.is_closed {
+        page.tasks.push("{line} {if is_waived { "waived" } else { "missed" }}")
         if is_waived { continue }
-        @misses.push("{date(day)} {job} {revision}")
-        run = card.run else Run { job, first: day, last: day, count: 0 }
-        card.run = Run { ..run, last: day, count: run.count + 1 }
+        @misses.push("{date(day)} {job} {revision} {every_days}")
+        run = card.run else Run { job, first: day, last: day, every_days, count: 0 }
+        card.run = Run { ..run, last: day, every_days, count: run.count + 1 }
       }
     }
   }
 
-  @pages.push(lines.join("; "))
+  @pages.push(page)
   @ticked = Set()
 }
 
@@ -184,7 +199,7 @@ fn Diary.runs_since(self, day: Int) -> List<Text> {
   runs = @runs.filter(run => run.end > day) + @cards.filter_map((_, card) => card.run)
   runs.map(run => {
     ending = if run.outcome.is_empty() { "" } else { " {run.outcome} {date(run.end)}" }
-    "{run.job} {date(run.first)} {date(run.last)} {run.count}{ending}"
+    "{run.job} {date(run.first)} {date(run.last)} {run.every_days} {run.count}{ending}"
   })
 }
 
@@ -221,19 +236,25 @@ test "after weeks of changes, every past list and report matches the diary" {
     }
 
     for day, page in diary.pages {
-      shown = ["procedure_id", "machine_id", "revision", "due_on", "status"]
-      expect (day, summary(shop.checklist(date(day)), "tasks", shown)) == (day, page)
+      shown = [
+        "procedure_id", "machine_id", "revision", "every_days", "due_on", "last_done_on", "status",
+      ]
+      list = shop.checklist(date(day))
+      expect (day, list.json_at("is_closed")) == (day, "{page.is_closed}")
+      expect (day, summary(list, "tasks", shown)) == (day, page.tasks.join("; "))
+      expect (day, summary(list, "upcoming", shown)) == (day, page.upcoming.join("; "))
     }
 
     for first in [0, 13, 27, days_kept - 1] {
       period = "first_day={date(first)}&last_day={date(days_kept - 1)}"
       missed = shop.manager.get("{shop.path}/reports/missed?{period}")
-      expect summary(missed, "missed", ["day", "procedure_id", "machine_id", "revision"])
-        == diary.misses.filter(miss => miss >= date(first)).join("; ")
+      expect summary(missed, "missed", [
+        "day", "procedure_id", "machine_id", "revision", "every_days",
+      ]) == diary.misses.filter(miss => miss >= date(first)).join("; ")
 
       columns = [
-        "procedure_id", "machine_id", "first_missed_on", "last_missed_on", "missed_days", "outcome",
-        "ended_on",
+        "procedure_id", "machine_id", "first_missed_on", "last_missed_on", "every_days",
+        "missed_days", "outcome", "ended_on",
       ]
       stretches =
         summary(shop.manager.get("{shop.path}/reports/overdue?{period}"), "stretches", columns)

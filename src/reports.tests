@@ -70,3 +70,20 @@ test "an overdue stretch is traced back before the period, past closures and wai
     expect overdue_in(shop, "first_day=2027-03-16") == ""
   })
 }
+
+test "a stretch has the interval of its last missed day" {
+  with_server(() => {
+    shop = new_shop()
+    drains = shop.adopt("Drains", 7)
+    for (every_days, first_day) in [(3, "2027-03-04"), (5, "2027-03-06")] {
+      revision = revise(drains, every_days).int_at("revision")
+      _ = created(roll_out(drains, shop.region_id, revision, first_day))
+    }
+
+    move_clock(day * 5)
+    _ = created(shop.complete("2027-03-06", drains))
+    report = shop.manager.get("{shop.path}/reports/overdue")
+    expect summary(report, "stretches", ["first_missed_on", "last_missed_on", "every_days"])
+      == "2027-03-02 2027-03-05 3"
+  })
+}
