@@ -1,7 +1,7 @@
 // Groups a job's missed days into stretches.
 import json { Json }
 import ./days { Day }
-import ./job { Job, Status }
+import ./job { Job, Standard, Status }
 
 // A stretch has `lapsed` if the job stopped being due without being done, as when the machine was
 // removed or the procedure was replaced by new work.
@@ -12,7 +12,7 @@ pub data Ending { day: Day, outcome: Outcome }
 
 // Closed and waived days inside a stretch don't end it, and aren't counted.
 pub data Stretch {
-  work: Int,
+  standard: Standard,  // That of the last missed day.
   first_missed: Day,
   last_missed: Day,
   missed_days: Int,
@@ -22,17 +22,54 @@ pub data Stretch {
 // The stretches that were running on any day from `first` to `last`, as they stood on `last`. One
 // that began earlier is given from its start.
 pub fn stretches(job: Job, first: Day, last: Day, today: Day) -> List<Stretch> {
-  claim every stretch in result { is_between_misses(stretch, job, today) }
+  // Every miss in the period is in a stretch, and no day is in two.
+  claim every day: Day {
+    if first <= day <= last and job.status_on(day, today) == :missed { covers(result, day) }
+  }
+
+  claim are_apart(result)
+  claim every stretch in result { stretch.counts_its_misses(job, today) }
+  claim every stretch in result { stretch.ends_rightly(job, first, last, today) }
+  claim if has_only_listed_work(job) {
+    every stretch in result { is_settled_by(job, stretch.first_missed, today) }
+  }
 
   done_before = job.completions.filter(done => done.day < first).max_by(done => done.day)
   var found = List<Stretch>(), running: Stretch? = none
   for day in (done_before?.day else job.in_service.first)..min(last, today) + 1 {
+    invariant are_apart(found)
+    invariant every stretch in found {
+      stretch.counts_its_misses(job, today)
+        and stretch.ends_rightly(job, first, last, today)
+        and stretch.last_missed < day
+    }
+
     invariant if running is some(stretch) {
-      is_between_misses(stretch, job, today) and stretch.last_missed < day
+      stretch.counts_its_misses(job, today)
+        and stretch.last_missed < day
+        and stretch.ending is none
+        and stretch.runs_until(job, day, today)
+        and every other in found { other.last_missed < stretch.first_missed }
+    }
+
+    invariant if running is some(stretch) {
+      misses(job, stretch.first_missed, day, today) == stretch.missed_days
+    }
+
+    invariant every earlier: Day {
+      if first <= earlier < day and job.status_on(earlier, today) == :missed {
+        covers(found, earlier) or (running is some(stretch) and stretch.has(earlier))
+      }
+    }
+
+    invariant if has_only_listed_work(job) {
+      is_settled_by(job, running?.first_missed else day, today)
+        and every stretch in found { is_settled_by(job, stretch.first_missed, today) }
     }
 
     (standard, status) = (job.standard_on(day), job.status_on(day, today))
-    if running is some(stretch) and outcome(status, standard?.work == stretch.work) is some(how) {
+    if running is some(stretch)
+        and outcome(status, standard?.work == stretch.standard.work) is some(how) {
       if day > first {
         found.push(Stretch { ..stretch, ending: Ending { day, outcome: how } })
       }
@@ -41,11 +78,11 @@ pub fn stretches(job: Job, first: Day, last: Day, today: Day) -> List<Stretch> {
     }
 
     if status != :missed { continue }
-    if running is some(stretch) {
-      running = Stretch { ..stretch, last_missed: day, missed_days: stretch.missed_days + 1 }
-    } else {
-      work = standard?.work else panic("a missed job has a standard")
-      running = Stretch { work, first_missed: day, last_missed: day, missed_days: 1 }
+    running = Stretch {
+      standard: standard else panic("a missed job has a standard"),
+      first_missed: running?.first_missed else day,
+      last_missed: day,
+      missed_days: (running?.missed_days else 0) + 1,
     }
   }
 
@@ -64,8 +101,79 @@ fn outcome(status: Status?, is_same_work: Bool) -> Outcome? {
   }
 }
 
-spec fn is_between_misses(stretch: Stretch, job: Job, today: Day) -> Bool {
-  job.status_on(stretch.first_missed, today) == :missed
-    and job.status_on(stretch.last_missed, today) == :missed
-    and 1 <= stretch.missed_days <= stretch.last_missed - stretch.first_missed + 1
+// ## The terms of the claims
+
+spec fn Stretch.has(self, day: Day) -> Bool { @first_missed <= day <= @last_missed }
+
+spec fn covers(stretches: [Stretch], day: Day) -> Bool {
+  any stretch in stretches { stretch.has(day) }
+}
+
+spec fn are_apart(stretches: [Stretch]) -> Bool {
+  every j in 0..stretches.size {
+    every i in 0..j { stretches[i].last_missed < stretches[j].first_missed }
+  }
+}
+
+// How many days were missed, from `from` up to the eve of `until`.
+spec fn misses(job: Job, from: Day, until: Int, today: Day) -> Int {
+  range_list(from, until)
+    .count(number => Day.of(number) is some(day) and job.status_on(day, today) == :missed)
+}
+
+// It begins and ends on missed days, has the last one's standard, and counts the misses between.
+spec fn Stretch.counts_its_misses(self, job: Job, today: Day) -> Bool {
+  job.status_on(@first_missed, today) == :missed
+    and job.status_on(@last_missed, today) == :missed
+    and job.standard_on(@last_missed) == @standard
+    and @missed_days == misses(job, @first_missed, @last_missed + 1, today)
+    and 1 <= @missed_days <= @last_missed - @first_missed + 1
+}
+
+// Whether work that was overdue before that day still is after it.
+spec fn stays_overdue(job: Job, work: Int, day: Day, today: Day) -> Bool {
+  job.standard_on(day)?.work == work
+    and job.status_on(day, today) is some(:closed | :waived | :to_do | :missed)
+}
+
+// Nothing ends it before `until`, and it has every miss before then.
+spec fn Stretch.runs_until(self, job: Job, until: Int, today: Day) -> Bool {
+  every day: Day {
+    if @first_missed <= day < until {
+      stays_overdue(job, @standard.work, day, today)
+        and (day <= @last_missed or job.status_on(day, today) != :missed)
+    }
+  }
+}
+
+// It was running in the period, and ends on the first day that its work is no longer overdue.
+spec fn Stretch.ends_rightly(self, job: Job, first: Day, last: Day, today: Day) -> Bool {
+  through = min(last, today)
+  end = @ending
+    else return first <= today and @last_missed <= last and @runs_until(job, through + 1, today)
+
+  is_done =
+    job.standard_on(end.day)?.work == @standard.work and job.status_on(end.day, today) == :done
+  max(first, @last_missed) < end.day <= through
+    and @runs_until(job, end.day, today)
+    and not stays_overdue(job, @standard.work, end.day, today)
+    and (end.outcome == :done) == is_done
+}
+
+// Each completion is of the work that applied on its day, as the route that records one sees to.
+spec fn has_only_listed_work(job: Job) -> Bool {
+  every done in job.completions { job.standard_on(done.day)?.work == done.work }
+}
+
+// No earlier miss was still overdue on that day, so a stretch from there is given from its start.
+spec fn is_settled_by(job: Job, until: Int, today: Day) -> Bool {
+  every missed: Day {
+    if missed < until
+        and job.status_on(missed, today) == :missed
+        and job.standard_on(missed) is some(standard) {
+      any day: Day {
+        missed < day <= until and not stays_overdue(job, standard.work, day, today)
+      }
+    }
+  }
 }

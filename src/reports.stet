@@ -107,10 +107,9 @@ fn list_overdue(known: Records, period: Period, today: Date) -> OverdueReport {
   for key in known.book.keys() {
     job = known.book.job(key) else panic("each key is a job's")
     for stretch in overdue.stretches(job, first, last, today.day_number()) {
-      standard = job.standard_on(stretch.last_missed) else panic("a missed job has a standard")
       stretches.push(Stretch {
         job: Flat(known.label(key)),
-        every_days: standard.every_days,
+        every_days: stretch.standard.every_days,
         first_missed_on: Date.from_day_number(stretch.first_missed),
         last_missed_on: Date.from_day_number(stretch.last_missed),
         missed_days: stretch.missed_days,
