@@ -10,6 +10,10 @@ pub type Day = time.DayNumber
 pub data Span { first: Day, last: Day? = none }
 
 pub fn Span.between(first: Date, last: Date?) -> Span {
+  claim every date: Date {
+    result.has(date.day_number()) == (first <= date and date <= (last else date))
+  }
+
   Span { first: first.day_number(), last: last.map(date => date.day_number()) }
 }
 
@@ -37,10 +41,32 @@ pub fn Span.can_end_on(self, last: Day?, today: Day) -> Bool {
 // The days from `first` to `last` that are in any of the spans. It visits each day once, however
 // many of them overlap.
 pub fn covered_by(spans: [Span], first: Day, last: Day) -> Set<Day> {
+  claim every day: Day {
+    result.has(day) == (first <= day <= last and spans.any(span => span.has(day)))
+  }
+
   var covered = Set<Day>(), next: Int = first
-  for span in spans.sorted_by(span => span.first) {
+  sorted = spans.sorted_by(span => span.first)
+  for at, span in sorted {
+    invariant every day: Day {
+      covered.has(day) == (first <= day <= last and sorted[..at].any(done => done.has(day)))
+    }
+
+    invariant next >= first and every day: Day {
+      if at < sorted.size and max(sorted[at].first, first) <= day < next { covered.has(day) }
+    }
+
     end = min(span.last else last, last)
-    for day in max(span.first, next)..=end { covered.add(day) }
+    spec before = covered
+    start = max(span.first, next)
+    for day in start..end + 1 {
+      invariant every each: Day {
+        covered.has(each) == (before.has(each) or start <= each < day)
+      }
+
+      covered.add(day)
+    }
+
     next = max(next, end + 1)
   }
 

@@ -4,7 +4,7 @@ import json { Json }
 import time { Date }
 import server/owned
 import server/row
-import ./days { Span }
+import ./days { Day, Span }
 
 // Reads a list's `after` and `limit` from the query string.
 pub type Paging = owned.Wanted<200>
@@ -34,6 +34,17 @@ pub fn check_not_over(day: Date, today: Date) {
 
 // Refuses a new last day that would add a day that's over to the span, or take one away.
 pub fn check_can_end(span: Span, last_day: Date?, today: Date) {
+  spec changed = Span { first: span.first, last: last_day?.day_number() }
+  spec yesterday = today.day_number() - 1
+  claim if succeeds {
+    every day: Day { day > yesterday or span.has(day) == changed.has(day) }
+  }
+
+  // It only refuses to move an end from or to a day before yesterday, in a span that has begun.
+  claim fails
+    == (span.first <= yesterday
+      and min(span.last else yesterday, yesterday) != min(changed.last else yesterday, yesterday))
+
   if not span.can_end_on(last_day?.day_number(), today.day_number()) { fail day_is_over() }
 }
 

@@ -94,6 +94,13 @@ pub fn Job.status_on(self, day: Day, today: Day) -> Status? {
   claim (result == :missed) == (day < today and @is_owed(day))
   claim (result == :to_do) == (day >= today and @is_owed(day))
 
+  // Nor is a task left off the list, or shown as done or excused, without a record that says so.
+  claim (result is none) == (@standard_on(day) is none)
+  claim (result == :done)
+    == @completions.any(done => done.day == day and @standard_on(day)?.work == done.work)
+  claim if result == :closed { @closed_days.has(day) }
+  claim if result == :waived { @waivers.any(span => span.has(day)) }
+
   standard = try @standard_on(day)
   if @completions.has(Completion { day, work: standard.work }) { return :done }
   if @closed_days.has(day) { return :closed }
