@@ -18,7 +18,13 @@ pub type Records {
 pub data Label { procedure_id: Int, procedure: Text, machine_id: Int?, machine: Text? }
 pub Label is Json { writes_null = true }
 
+pub spec fn Label.key(self) -> JobKey {
+  JobKey { procedure_id: @procedure_id, machine_id: @machine_id }
+}
+
 pub fn Records.label(self, key: JobKey) -> Label {
+  claim result.key() == key
+
   Label {
     procedure_id: key.procedure_id,
     procedure: @procedure_names.get(key.procedure_id) else panic("a job's procedure was read"),

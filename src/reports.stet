@@ -7,6 +7,7 @@ import server/db
 import server/http
 import server/verbs { Verbs }
 import ./access { Viewer }
+import ./book { JobKey }
 import ./fields { GivenDate }
 import ./overdue { Outcome }
 import ./records { Label, Records }
@@ -55,28 +56,112 @@ fn show_missed(viewer: Viewer, request: http.Request, wanted: Wanted) -> MissedR
 }
 
 fn list_missed(known: Records, period: Period, today: Date) -> MissedReport {
+  // Nobody is faulted twice, or for anything but a miss under the standard of its day.
+  claim has_no_repeats(result.missed)
+  claim every miss in result.missed {
+    period.first <= miss.day <= period.last and miss.is_true(known, today)
+  }
+
+  // Every miss is on this page, or on a day that's left for the next.
+  claim every date: Date {
+    if period.first <= date <= period.last
+        and not (result.next_day is some(next) and date >= next) {
+      has_misses_on(result.missed, known, date, today)
+    }
+  }
+
+  // The next page moves on, and repeats nothing.
+  claim if result.next_day is some(next) {
+    period.first < next <= period.last and every miss in result.missed { miss.day < next }
+  }
+
   var report = MissedReport { first_day: period.first, last_day: period.last }
-  for date in period.first.through(period.last) {
+  for at, date in period.first.through(period.last) {
+    invariant report.next_day is none and has_no_repeats(report.missed)
+    invariant every miss in report.missed {
+      period.first <= miss.day <= period.last
+        and miss.day.day_number() < period.first.day_number() + at
+        and miss.is_true(known, today)
+    }
+
+    invariant every earlier: Date {
+      if period.first <= earlier and earlier.day_number() < period.first.day_number() + at {
+        has_misses_on(report.missed, known, earlier, today)
+      }
+    }
+
     if date >= today { break }
     if report.missed.size >= page_size {
       report.next_day = date
       break
     }
 
-    day = date.day_number()
-    for key, status in known.book.statuses_on(day, today.day_number()) {
-      if status != :missed { continue }
-      standard = known.book.job(key)?.standard_on(day) else panic("a missed job has a standard")
-      report.missed.push(Miss {
-        day: date,
-        job: Flat(known.label(key)),
-        revision: standard.revision,
-        every_days: standard.every_days,
-      })
-    }
+    report.missed.append(misses_on(known, date, today))
   }
 
   report
+}
+
+fn misses_on(known: Records, date: Date, today: Date) -> List<Miss> {
+  claim every miss in result { miss.day == date and miss.is_true(known, today) }
+  claim has_misses_on(result, known, date, today)
+  claim has_no_repeats(result)
+
+  day = date.day_number()
+  statuses = known.book.statuses_on(day, today.day_number())
+  var misses = List<Miss>()
+  for key, status in statuses {
+    invariant every miss in misses {
+      miss.day == date and miss.is_true(known, today) and not _rest.has(miss.job.value.key())
+    }
+
+    invariant every other: JobKey {
+      if is_missed(known, other, date, today) and not _rest.has(other) {
+        any miss in misses { miss.job.value.key() == other }
+      }
+    }
+
+    invariant has_no_repeats(misses)
+
+    if status != :missed { continue }
+    standard = known.book.job(key)?.standard_on(day) else panic("a missed job has a standard")
+    misses.push(Miss {
+      day: date,
+      job: Flat(known.label(key)),
+      revision: standard.revision,
+      every_days: standard.every_days,
+    })
+  }
+
+  misses
+}
+
+spec fn is_missed(known: Records, key: JobKey, date: Date, today: Date) -> Bool {
+  known.book.job(key)?.status_on(date.day_number(), today.day_number()) == :missed
+}
+
+spec fn Miss.is_true(self, known: Records, today: Date) -> Bool {
+  key = @job.value.key()
+  standard = known.book.job(key)?.standard_on(@day.day_number()) else return false
+  is_missed(known, key, @day, today)
+    and @revision == standard.revision
+    and @every_days == standard.every_days
+}
+
+spec fn has_no_repeats(misses: [Miss]) -> Bool {
+  every j in 0..misses.size {
+    every i in 0..j {
+      misses[i].day != misses[j].day or misses[i].job.value.key() != misses[j].job.value.key()
+    }
+  }
+}
+
+spec fn has_misses_on(misses: [Miss], known: Records, date: Date, today: Date) -> Bool {
+  every key: JobKey {
+    if is_missed(known, key, date, today) {
+      any miss in misses { miss.day == date and miss.job.value.key() == key }
+    }
+  }
 }
 
 // `every_days` is the interval that applied on the last missed day.
