@@ -7,6 +7,7 @@ import server/db { Tx }
 import server/http
 import server/verbs { Verbs }
 import ./access { Viewer }
+import ./book { JobKey }
 import ./fields { GivenDate }
 import ./job { Status }
 import ./records { Label, Records }
@@ -51,9 +52,30 @@ fn show_checklist(viewer: Viewer, request: http.Request, wanted: Wanted) -> Chec
 type Instructions = Map<(Int, Int), Text>
 
 fn build(known: Records, instructions: Instructions, date: Date, today: Date) -> Checklist {
+  // Each job that was due or done is a task exactly once, and no other is.
+  claim every key: JobKey {
+    times_listed(result.tasks, key) == if is_task(known, key, date, today) { 1 } else { 0 }
+  }
+
+  claim every task in result.tasks { task.is_true(known, date, today) }
+  claim every task in result.upcoming {
+    task.status == :not_due and task.is_true(known, date, today)
+  }
+
   day = date.day_number()
+  statuses = known.book.statuses_on(day, today.day_number())
   var checklist = Checklist { day: date, is_closed: known.book.closed_days.has(day) }
-  for key, status in known.book.statuses_on(day, today.day_number()) {
+  for key, status in statuses {
+    invariant every other: JobKey {
+      times_listed(checklist.tasks, other)
+        == if is_task(known, other, date, today) and not _rest.has(other) { 1 } else { 0 }
+    }
+
+    invariant every task in checklist.tasks { task.is_true(known, date, today) }
+    invariant every task in checklist.upcoming {
+      task.status == :not_due and task.is_true(known, date, today)
+    }
+
     job = known.book.job(key) else panic("a status is a job's")
     standard = job.standard_on(day) else panic("a job with a status has a standard")
     task = Task {
@@ -77,6 +99,24 @@ fn build(known: Records, instructions: Instructions, date: Date, today: Date) ->
   }
 
   checklist
+}
+
+spec fn times_listed(tasks: [Task], key: JobKey) -> Int {
+  tasks.count(task => task.job.value.key() == key)
+}
+
+spec fn is_task(known: Records, key: JobKey, date: Date, today: Date) -> Bool {
+  known.book.job(key)?.status_on(date.day_number(), today.day_number())
+    is some(:done | :waived | :to_do | :missed)
+}
+
+// It shows its own job's status and standard on that day.
+spec fn Task.is_true(self, known: Records, date: Date, today: Date) -> Bool {
+  job = known.book.job(@job.value.key()) else return false
+  standard = job.standard_on(date.day_number()) else return false
+  job.status_on(date.day_number(), today.day_number()) == @status
+    and @revision == standard.revision
+    and @every_days == standard.every_days
 }
 
 data Wording is Row { procedure_id: Int, revision: Int, instructions: Text }
