@@ -162,5 +162,36 @@ pub Migrations is db.Schema {
             and (replaced.last_day is null or replaced.last_day >= machine.first_day)
         """,
     ),
+    db.step(
+      "index_machine_by_replaced",
+      "create index concurrently if not exists machine_by_replaced on machine (replaces_id)",
+    ),
+    // An older build that was left running may have set last days that break the next rule. Each
+    // is kept, as a manager's.
+    db.step(
+      "keep_stray_last_days",
+      """
+        update machine set given_last_day = last_day
+          where last_day is distinct from least(given_last_day, (
+            select min(other.first_day) - 1 from machine other
+            where other.replaces_id = machine.id and not other.is_overruled
+              and (other.last_day is null or other.last_day >= other.first_day)));
+        update machine set is_overruled = true from machine replaced
+          where replaced.id = machine.replaces_id and not machine.is_overruled
+            and (machine.last_day is null or machine.last_day >= machine.first_day)
+            and (replaced.last_day is null or replaced.last_day >= machine.first_day)
+        """,
+    ),
+    // In `least`, a null is no end.
+    db_rules.always(
+      "last_day_follows_replacements",
+      "machine",
+      """
+        machine.last_day is not distinct from least(machine.given_last_day, (
+          select min(other.first_day) - 1 from machine other
+          where other.replaces_id = machine.id and not other.is_overruled
+            and (other.last_day is null or other.last_day >= other.first_day)))
+        """,
+    ),
   ]
 }

@@ -33,6 +33,30 @@ test "the database itself refuses to rewrite a standard or a completion, or to r
   })
 }
 
+test "the database itself keeps a machine's last day in step with its replacements" {
+  with_server(() => {
+    (shop, fryer) = (new_shop(), new_kind("Fryer"))
+    _ = created(shop.install(fryer, "2027-03-10", created(shop.install(fryer, "2027-03-01"))))
+    expect not is_saved("update machine set last_day = '2027-03-08' where id = 1")
+    expect not is_saved("update machine set given_last_day = '2027-03-08' where id = 1")
+    expect not is_saved("update machine set is_overruled = true where id = 2")
+    expect not is_saved("delete from machine where id = 2")
+    expect not is_saved("""
+      insert into machine (restaurant_id, kind_id, name, first_day, replaces_id)
+      values (1, 1, 'Sooner', '2027-03-05', 1)
+      """)
+
+    // A call-off has to bring the old machine back.
+    expect not is_saved(
+      "update machine set last_day = '2027-03-09', given_last_day = '2027-03-09' where id = 2"
+    )
+    expect is_saved("""
+      update machine set last_day = case when id = 2 then date '2027-03-09' end,
+        given_last_day = case when id = 2 then date '2027-03-09' end
+      """)
+  })
+}
+
 test "a restaurant's machines, closures and waivers stop at their quotas" {
   with_server(() => {
     (shop, fryer) = (new_shop(), new_kind("Fryer"))

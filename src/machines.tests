@@ -265,6 +265,23 @@ test "an older record's last day is a manager's, unless it's the eve of a coming
   })
 }
 
+// They're as an older build would leave them, if it went on serving after that migration. A's is
+// the only last day that follows from its replacements.
+test "a last day that an older build set after the upgrade is kept, as a manager's" {
+  before_the_rule = database.Migrations.steps[..15]
+  test_db.run(main.main, before_the_rule, inserts: [older_records], () => {
+    (admin, path) = (scenes.admin(), "/restaurants/1/machines")
+    expect summary(admin.get(path), "items", ["name", "last_day"])
+      == "A 2027-03-02; B 2027-03-01; C 2027-03-20; D 2027-03-02; a; b; c; d 2027-03-02; a; c; d"
+    for id in 5..=11 {
+      expect admin.put("{path}/{id}/last-day", `{"last_day":"2027-03-02"}`).status() == 200
+    }
+
+    expect summary(admin.get("{path}?limit=4"), "items", ["name", "last_day"])
+      == "A; B 2027-03-01; C 2027-03-20; D 2027-03-02"
+  })
+}
+
 // ## Random orders, against a model
 
 data Trial { fleet: Fleet = Fleet(), today: Int = 1, worked_on: List<Int> = [] }
