@@ -193,5 +193,53 @@ pub Migrations is db.Schema {
             and (other.last_day is null or other.last_day >= other.first_day)))
         """,
     ),
+    // The next steps guard rule 2, in case a route or another program forgets to. They're plain
+    // triggers, since one of db_rules can't call these functions.
+    //
+    // Postgres's clock and time zones may differ from this program's, and it mustn't refuse what a
+    // route allows. So its day turns two hours late, and a zone that it lacks is the last on Earth.
+    db.step(
+      "create_today_at",
+      """
+        create function today_in(time_zone text) returns date language plpgsql stable as $$
+        declare moment timestamptz := now() - interval '2 hours';
+        begin
+          return (moment at time zone time_zone)::date;
+        exception when invalid_parameter_value then
+          return (moment at time zone interval '-12 hours')::date;
+        end $$;
+        create function today_at(restaurant_id bigint) returns date language sql stable as $$
+          select today_in(time_zone) from restaurant where id = restaurant_id
+        $$;
+        create function refuse() returns trigger language plpgsql as $$
+        begin
+          raise check_violation using message = 'it broke the rule ' || tg_name, constraint = tg_name;
+        end $$
+        """,
+    ),
+    db.step(
+      "guard_past_completions",
+      """
+        create trigger completion_is_not_backdated after insert on completion for each row
+          when (new.day < today_at(new.restaurant_id)) execute function refuse();
+        create trigger past_completion_is_kept after delete on completion for each row
+          when (old.day < today_at(old.restaurant_id)) execute function refuse()
+        """,
+    ),
+    db.step(
+      "guard_begun_rollouts",
+      """
+        create function has_begun(rollout rollout) returns boolean language sql stable as $$
+          select exists (
+            select 1 from restaurant
+            where restaurant.region_id = rollout.region_id
+              and greatest(restaurant.first_day, rollout.first_day) <= today_in(time_zone))
+        $$;
+        create trigger rollout_is_not_backdated after insert on rollout for each row
+          when (has_begun(new)) execute function refuse();
+        create trigger begun_rollout_is_kept after delete on rollout for each row
+          when (has_begun(old)) execute function refuse()
+        """,
+    ),
   ]
 }

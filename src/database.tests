@@ -2,19 +2,30 @@ import keys
 import sql
 import server/scenarios { day, move_clock }
 import server/test_db
-import ./scenes { created, new_kind, new_shop, refusal, with_server }
+import ./scenes { created, new_kind, new_procedure, new_shop, refusal, with_server }
 
 with scenarios
 with Keys, keys.KeyChecks = scenes.fake_keys()
 
-// Sends a statement straight to the database, as another program might.
-fn is_saved(statement: Sql) -> Bool {
+// Sends a statement straight to the database, as another program might. Returns why it was refused,
+// or none if it changed some rows.
+fn send(statement: Sql) -> Text? {
   with db.Pool = db.new_pool(), db.Db = test_db.of_scene() {
-    _ = db.execute(db.unchecked<sql.Statement>(statement)) catch _ { return false }
+    changed = db.execute(db.unchecked<sql.Statement>(statement)) catch e { return "{e.detail()}" }
+    expect changed > 0
   }
 
-  true
+  none
 }
+
+fn is_saved(statement: Sql) -> Bool { send(statement) is none }
+
+fn breaks(rule: Str, statement: Sql) -> Bool { send(statement) is some(why) and why.contains(rule) }
+
+const mop_on_march_2: Sql = """
+  insert into completion (restaurant_id, procedure_id, day, revision, recorded_by)
+  values (1, 1, '2027-03-02', 1, 1)
+  """
 
 test "the database itself refuses to rewrite a standard or a completion, or to repeat one" {
   with_server(() => {
@@ -22,13 +33,10 @@ test "the database itself refuses to rewrite a standard or a completion, or to r
     mop = shop.adopt("Mop", 1)
     move_clock(day)
     _ = created(shop.complete("2027-03-02", mop))
-    expect not is_saved("update revision set every_days = 2")
-    expect not is_saved("update rollout set first_day = '2027-03-01'")
-    expect not is_saved("update completion set day = '2027-03-01'")
-    expect not is_saved("""
-      insert into completion (restaurant_id, procedure_id, day, revision, recorded_by)
-      values (1, 1, '2027-03-02', 1, 1)
-      """)
+    expect breaks("revision_is_final", "update revision set every_days = 2")
+    expect breaks("rollout_is_final", "update rollout set first_day = '2027-03-01'")
+    expect breaks("completion_is_final", "update completion set day = '2027-03-01'")
+    expect breaks("done_once_a_day", mop_on_march_2)
     expect is_saved("update region set name = 'Far North'")
   })
 }
@@ -37,18 +45,20 @@ test "the database itself keeps a machine's last day in step with its replacemen
   with_server(() => {
     (shop, fryer) = (new_shop(), new_kind("Fryer"))
     _ = created(shop.install(fryer, "2027-03-10", created(shop.install(fryer, "2027-03-01"))))
-    expect not is_saved("update machine set last_day = '2027-03-08' where id = 1")
-    expect not is_saved("update machine set given_last_day = '2027-03-08' where id = 1")
-    expect not is_saved("update machine set is_overruled = true where id = 2")
-    expect not is_saved("delete from machine where id = 2")
-    expect not is_saved("""
+    rule = "last_day_follows_replacements"
+    expect breaks(rule, "update machine set last_day = '2027-03-08' where id = 1")
+    expect breaks(rule, "update machine set given_last_day = '2027-03-08' where id = 1")
+    expect breaks(rule, "update machine set is_overruled = true where id = 2")
+    expect breaks(rule, "delete from machine where id = 2")
+    expect breaks(rule, """
       insert into machine (restaurant_id, kind_id, name, first_day, replaces_id)
       values (1, 1, 'Sooner', '2027-03-05', 1)
       """)
 
     // A call-off has to bring the old machine back.
-    expect not is_saved(
-      "update machine set last_day = '2027-03-09', given_last_day = '2027-03-09' where id = 2"
+    expect breaks(
+      rule,
+      "update machine set last_day = '2027-03-09', given_last_day = '2027-03-09' where id = 2",
     )
     expect is_saved("""
       update machine set last_day = case when id = 2 then date '2027-03-09' end,
@@ -80,5 +90,77 @@ test "a restaurant's machines, closures and waivers stop at their quotas" {
     expect refusal(shop.install(fryer, "2027-03-01")) == "409 over_quota"
     expect refusal(shop.close("2027-03-01", none)) == "409 over_quota"
     expect refusal(shop.waive(mop, "2027-03-01", "2027-03-01")) == "409 over_quota"
+  })
+}
+
+// ## Days that are over
+
+test "the database itself keeps a finished day's completions as they were" {
+  with_server(() => {
+    shop = new_shop()
+    (_, drains) = (shop.adopt("Mop", 1), shop.adopt("Drains", 1))
+    move_clock(day)
+    expect is_saved(mop_on_march_2) and is_saved("delete from completion")
+    _ = created(shop.complete("2027-03-02", drains))
+
+    move_clock(day)
+    expect breaks("completion_is_not_backdated", mop_on_march_2)
+    expect breaks("past_completion_is_kept", "delete from completion")
+    expect shop.tasks("2027-03-02") == "Mop missed; Drains done"
+  })
+}
+
+test "the database's day turns two hours after the restaurant's own" {
+  (zone, until_march_3) =
+    each(("UTC", 39h), ("Pacific/Kiritimati", 25h), ("Pacific/Pago_Pago", 50h))
+  with_server(() => {
+    shop = new_shop(time_zone: zone)
+    mop = shop.adopt("Mop", 1)
+    move_clock(until_march_3 - 5m)
+    id = created(shop.complete("2027-03-02", mop))
+
+    move_clock(10m)
+    expect refusal(shop.manager.delete("{shop.path}/completions/{id}")) == "409 day_is_over"
+
+    move_clock(110m)
+    expect is_saved("delete from completion") and is_saved(mop_on_march_2)
+
+    move_clock(10m)
+    expect breaks("past_completion_is_kept", "delete from completion")
+  })
+}
+
+test "in a time zone that Postgres lacks, a day is guarded once it's over everywhere" {
+  with_server(() => {
+    _ = (scenes.new_region("North"), new_procedure("Mop", 1))
+    expect is_saved("""
+      insert into restaurant (region_id, name, time_zone, first_day)
+      values (1, 'North', 'Atlantic/Atlantis', '2027-03-01')
+      """)
+
+    move_clock(53h - 5m)  // It's 01:55 on March 3 at UTC-12.
+    expect is_saved(mop_on_march_2)
+    move_clock(10m)
+    expect breaks("past_completion_is_kept", "delete from completion")
+  })
+}
+
+const withdraw_from_march_2: Sql =
+  "insert into rollout (region_id, procedure_id, first_day) values (1, 1, '2027-03-02')"
+
+test "the database itself keeps the rollouts that have begun anywhere in their region" {
+  with_server(() => {
+    shop = new_shop()
+    _ = created(scenes.post_restaurant(shop.region_id, "Pacific/Auckland"))
+    (mop, _) = (new_procedure("Mop", 1), shop.adopt("Drains", 1))
+    unopened = new_shop("South", first_day: "2027-03-09")
+    _ = created(scenes.roll_out(mop, unopened.region_id, 1, "2020-01-01"))
+    expect is_saved(withdraw_from_march_2)
+    expect is_saved("delete from rollout where revision is null")
+
+    move_clock(5h)  // It's 03:00 on March 2 in Auckland.
+    expect breaks("rollout_is_not_backdated", withdraw_from_march_2)
+    expect breaks("begun_rollout_is_kept", "delete from rollout where region_id = 1")
+    expect is_saved("delete from rollout where region_id = 2")
   })
 }

@@ -74,6 +74,17 @@ def call(path, body=None, method=None):
     return json.loads(content)
 
 
+def load_records():
+    """The database refuses records for days that are over, so this lifts those rules meanwhile."""
+    def switch(how):
+        tables = ["rollout", "completion"]
+        return "".join(f"alter table {t} {how} trigger {t}_is_not_backdated;" for t in tables)
+
+    psql = ["psql", "-q", "-v", "ON_ERROR_STOP=1", os.environ["DATABASE_URL"]]
+    statements = switch("disable") + RECORDS + switch("enable")
+    subprocess.run(psql, input=statements, text=True, check=True)
+
+
 def wait_until_up():
     for _ in range(300):
         try:
@@ -125,8 +136,7 @@ def check_chain_of_replacements():
 server = subprocess.Popen([os.environ["PROGRAM"]], env={**os.environ, "ADMIN_TOKEN": TOKEN})
 try:
     wait_until_up()
-    psql = ["psql", "-q", "-v", "ON_ERROR_STOP=1", os.environ["DATABASE_URL"]]
-    subprocess.run(psql, input=RECORDS, text=True, check=True)
+    load_records()
     check_busy_restaurant()
     check_full_restaurant()
     check_diligent_restaurant()
