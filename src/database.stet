@@ -241,5 +241,67 @@ pub Migrations is db.Schema {
           when (has_begun(old)) execute function refuse()
         """,
     ),
+    // The days of a span that are over at the restaurant. In `least`, a null is no end.
+    db.step(
+      "create_past_days",
+      """
+        create function past_days(restaurant_id bigint, first_day date, last_day date)
+        returns daterange language sql stable as $$
+          select daterange(first_day, greatest(first_day, least(last_day + 1, today_at(restaurant_id))))
+        $$
+        """,
+    ),
+    db.step(
+      "guard_past_machines",
+      """
+        create function past_days(span machine) returns daterange language sql stable as $$
+          select past_days(span.restaurant_id, span.first_day, span.last_day)
+        $$;
+        create trigger machine_is_not_backdated after insert on machine for each row
+          when (not isempty(past_days(new))) execute function refuse();
+        create trigger past_machine_is_kept after delete on machine for each row
+          when (not isempty(past_days(old))) execute function refuse();
+        create trigger machine_keeps_its_past after update on machine for each row
+          when (past_days(new) <> past_days(old)
+            or (new.id, new.restaurant_id, new.kind_id) <> (old.id, old.restaurant_id, old.kind_id))
+          execute function refuse()
+        """,
+    ),
+    db.step(
+      "guard_past_closures",
+      """
+        create function past_days(span closure) returns daterange language sql stable as $$
+          select past_days(span.restaurant_id, span.first_day, span.last_day)
+        $$;
+        create function is_headquarters(account_id bigint) returns boolean language sql stable as $$
+          select role = 'headquarters' from account where id = account_id
+        $$;
+        create trigger closure_is_not_backdated after insert on closure for each row
+          when (not isempty(past_days(new)) and not is_headquarters(new.recorded_by))
+          execute function refuse();
+        create trigger past_closure_is_kept after delete on closure for each row
+          when (not isempty(past_days(old))) execute function refuse();
+        create trigger closure_keeps_its_past after update on closure for each row
+          when (past_days(new) <> past_days(old) or new.restaurant_id <> old.restaurant_id)
+          execute function refuse()
+        """,
+    ),
+    db.step(
+      "guard_past_waivers",
+      """
+        create function past_days(span waiver) returns daterange language sql stable as $$
+          select past_days(span.restaurant_id, span.first_day, span.last_day)
+        $$;
+        create trigger waiver_is_not_backdated after insert on waiver for each row
+          when (not isempty(past_days(new))) execute function refuse();
+        create trigger past_waiver_is_kept after delete on waiver for each row
+          when (not isempty(past_days(old))) execute function refuse();
+        create trigger waiver_keeps_its_past after update on waiver for each row
+          when (past_days(new) <> past_days(old)
+            or (new.restaurant_id, new.procedure_id, new.machine_id)
+              is distinct from (old.restaurant_id, old.procedure_id, old.machine_id))
+          execute function refuse()
+        """,
+    ),
   ]
 }

@@ -164,3 +164,97 @@ test "the database itself keeps the rollouts that have begun anywhere in their r
     expect is_saved("delete from rollout where region_id = 2")
   })
 }
+
+// It's March 4 at two restaurants. The first has a fryer, a closure and a waiver of Filter, each
+// from March 2 to March 9, and then a second of each that's just for March 4.
+fn with_spans(scene: fn()) {
+  with_server(() => {
+    (shop, _) = (new_shop(), new_shop("South"))
+    (fryer, _) = (new_kind("Fryer"), new_kind("Oven"))
+    (filter, _) = (shop.adopt("Filter", 1, fryer), shop.adopt("Mop", 1))
+    for (first, last) in [("2027-03-02", "2027-03-09"), ("2027-03-04", "2027-03-04")] {
+      expect shop.remove(created(shop.install(fryer, first)), last).status() == 200
+      _ = (created(shop.close(first, last)), created(shop.waive(filter, first, last)))
+    }
+
+    move_clock(day * 3)
+    scene()
+  })
+}
+
+test "the database itself keeps the finished days on which a machine was there" {
+  with_spans(() => {
+    expect breaks("past_machine_is_kept", "delete from machine where id = 1")
+    expect breaks(
+      "machine_is_not_backdated",
+      """
+        insert into machine (restaurant_id, kind_id, name, first_day) values (1, 1, 'Late', '2027-03-03')
+        """,
+    )
+
+    rule = "machine_keeps_its_past"
+    expect breaks(rule, "update machine set first_day = '2027-03-01' where id = 1")
+    expect breaks(rule, "update machine set first_day = '2027-03-03' where id = 2")
+    expect breaks(rule, "update machine set id = 9 where id = 1")
+    expect breaks(rule, "update machine set kind_id = 2 where id = 1")
+    expect breaks(rule, "update machine set restaurant_id = 2 where id = 1")
+    expect is_saved("delete from machine where id = 2")
+    expect breaks(rule, "update machine set last_day = '2027-03-02', given_last_day = '2027-03-02'")
+    expect is_saved("update machine set last_day = '2027-03-03', given_last_day = '2027-03-03'")
+
+    move_clock(day)
+    expect breaks(rule, "update machine set last_day = null, given_last_day = null")
+  })
+}
+
+test "the database itself keeps finished days closed, and only lets headquarters close another" {
+  with_spans(() => {
+    expect breaks("past_closure_is_kept", "delete from closure where id = 1")
+
+    rule = "closure_keeps_its_past"
+    expect breaks(rule, "update closure set first_day = '2027-03-03' where id = 2")
+    expect breaks(rule, "update closure set restaurant_id = 2 where id = 1")
+    expect is_saved("delete from closure where id = 2")
+    expect breaks(rule, "update closure set last_day = '2027-03-02'")
+    expect is_saved("update closure set last_day = '2027-03-03'")
+
+    move_clock(day)
+    expect breaks(rule, "update closure set last_day = null")
+    expect breaks(
+      "closure_is_not_backdated",
+      """
+        insert into closure (restaurant_id, first_day, reason, recorded_by)
+        select 1, '2027-03-04', 'Snow', id from account where restaurant_id = 1
+        """,
+    )
+    expect is_saved("""
+      insert into closure (restaurant_id, first_day, reason, recorded_by)
+      select 1, '2027-03-04', 'Snow', id from account where role = 'headquarters'
+      """)
+  })
+}
+
+test "the database itself keeps what was waived on a finished day" {
+  with_spans(() => {
+    expect breaks("past_waiver_is_kept", "delete from waiver where id = 1")
+    expect breaks(
+      "waiver_is_not_backdated",
+      """
+        insert into waiver (restaurant_id, procedure_id, first_day, last_day, reason, granted_by)
+        values (1, 2, '2027-03-03', '2027-03-03', 'Parts', 1)
+        """,
+    )
+
+    rule = "waiver_keeps_its_past"
+    expect breaks(rule, "update waiver set first_day = '2027-03-03' where id = 2")
+    expect breaks(rule, "update waiver set restaurant_id = 2 where id = 1")
+    expect breaks(rule, "update waiver set procedure_id = 2 where id = 1")
+    expect breaks(rule, "update waiver set machine_id = 2 where id = 1")
+    expect is_saved("delete from waiver where id = 2")
+    expect breaks(rule, "update waiver set last_day = '2027-03-02'")
+    expect is_saved("update waiver set last_day = '2027-03-03'")
+
+    move_clock(day)
+    expect breaks(rule, "update waiver set last_day = '2027-03-09'")
+  })
+}
