@@ -303,5 +303,20 @@ pub Migrations is db.Schema {
           execute function refuse()
         """,
     ),
+    db.step(
+      "guard_past_restaurants",
+      """
+        create trigger restaurant_is_not_backdated after insert on restaurant for each row
+          when (new.first_day < today_in(new.time_zone)) execute function refuse();
+        create trigger past_restaurant_is_kept after delete on restaurant for each row
+          when (old.first_day < today_in(old.time_zone)) execute function refuse()
+        """,
+    ),
+    db_rules.on_update(
+      "restaurant_keeps_its_past",
+      "restaurant",
+      "new.region_id = old.region_id and new.time_zone = old.time_zone and new.first_day = old.first_day",
+    ),
+    db_rules.on_update("procedure_is_final", "procedure", "false"),
   ]
 }

@@ -258,3 +258,26 @@ test "the database itself keeps what was waived on a finished day" {
     expect breaks(rule, "update waiver set last_day = '2027-03-09'")
   })
 }
+
+test "the database itself keeps the facts that say which standards had reached a restaurant" {
+  with_server(() => {
+    _ = (new_shop().adopt("Mop", 1), new_kind("Fryer"))
+    _ = created(scenes.post_restaurant(scenes.new_region("South")))
+    move_clock(day)
+    expect breaks("procedure_is_final", "update procedure set kind_id = 1")
+    expect breaks("past_restaurant_is_kept", "delete from restaurant where id = 2")
+    expect breaks(
+      "restaurant_is_not_backdated",
+      """
+        insert into restaurant (region_id, name, time_zone, first_day)
+        values (1, 'Late', 'UTC', '2027-03-01')
+        """,
+    )
+
+    rule = "restaurant_keeps_its_past"
+    expect breaks(rule, "update restaurant set region_id = 1")
+    expect breaks(rule, "update restaurant set time_zone = 'Asia/Tokyo'")
+    expect breaks(rule, "update restaurant set first_day = '2027-03-02'")
+    expect is_saved("update restaurant set name = 'High Street'")
+  })
+}

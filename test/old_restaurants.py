@@ -77,7 +77,7 @@ def call(path, body=None, method=None):
 def load_records():
     """The database refuses records for days that are over, so this lifts those rules meanwhile."""
     def switch(how):
-        tables = ["rollout", "machine", "completion"]
+        tables = ["restaurant", "rollout", "machine", "completion"]
         return "".join(f"alter table {t} {how} trigger {t}_is_not_backdated;" for t in tables)
 
     psql = ["psql", "-q", "-v", "ON_ERROR_STOP=1", os.environ["DATABASE_URL"]]
