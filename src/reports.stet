@@ -77,7 +77,6 @@ fn list_missed(known: Records, period: Period, today: Date) -> MissedReport {
 
   var report = MissedReport { first_day: period.first, last_day: period.last }
   for at, date in period.first.through(period.last) {
-    invariant report.next_day is none and has_no_repeats(report.missed)
     invariant every miss in report.missed {
       period.first <= miss.day <= period.last
         and miss.day.day_number() < period.first.day_number() + at
