@@ -77,28 +77,60 @@ the same refusals. Removing one that did arrive doesn't bring the old machine ba
 **Older records.** Builds before the migration `add_machine_given_last_day` didn't keep a replaced
 machine's earlier last day. If a last day that they left is the eve of a replacement that isn't called
 off, the machine is taken to have had none of its own. Any other counts as a manager's, so what was
-already called off stays as it is. Stop those builds before you upgrade, since a last day that they
-set afterward isn't kept as a manager's.
+already called off stays as it is. Stop those builds before you upgrade, since Postgres now refuses
+the last days that managers give through them. If one was left running after that migration,
+`keep_stray_last_days` keeps each last day that no replacement explains, as a manager's.
 
-## What's proved, and what's tested
-These are proved of the code that judges a restaurant's records, whatever they are:
+## What's proved, checked and tested
+### Proved
+These hold for any records that the rules are given, in each call that returns:
 - A day is judged by the latest rollout that had begun by then. Nothing is missed before a standard
   arrives, or on a machine that wasn't there.
 - A task is missed exactly if its day is over, it was neither closed nor waived, and the same work
-  wasn't done within that standard's interval.
-- A job has only its own machine's completions, so a replacement starts with none.
-- A day has one status for each procedure and machine that applied, and no others.
+  wasn't done within that standard's interval. None is done, closed or waived without a record of it.
+- A job has only its own machine's completions, so a replacement starts with none. It has only the
+  waivers of its procedure that name its machine or no machine.
 - Records for later days don't change a finished day's standard or status.
-- The check on a new last day for a machine or a closure never lets a finished day in or out.
-- An overdue stretch begins and ends on missed days.
+- A day's `tasks` have each job that was done, or was due on an open day, exactly once, and no other.
+  Each shows its job's status, revision and interval on that day.
+- A page of the missed report has each of the period's misses before its `next_day` once, and nothing
+  else.
+- Each of a job's misses in a period is in exactly one of its stretches. A stretch begins and ends on
+  missed days, counts those between exactly, has the last one's standard, and ends when its work is
+  done or stops being due. It's given from its start, provided that each completion was of the work
+  that applied on its day.
+- The check that routes make on a machine's or a closure's new last day never lets a finished day in
+  or out, and always lets one that's running be stopped as of today. The check on a new record's date
+  refuses exactly the days that are over.
 
-The rest is only tested. That includes reading the records from Postgres, turning statuses into
-replies, which revisions count as the same work, the exact due dates and lengths of stretches, the
-routes' refusals of backdated changes, the last day that a call-off restores, and who may call what.
-One test makes weeks of random changes through the server, and compares every past list and report
-with a diary that's written a day at a time. Another calls replacements off and on at random, and
-compares each last day and refusal with a model. A script runs the built server on ten years of
-records.
+The proofs begin once the records have been read, and take today's date as given. They end before the
+JSON is written, and for stretches, before each job's are gathered into a report. They don't say that
+a route makes its check, and the check on a rollout's date is only tested.
 
-Postgres checks on every write that a task is completed at most once a day, and that no revision,
-rollout or completion is edited.
+### Checked by Postgres on each write
+These hold whichever route or program makes the change:
+- A task is completed at most once a day. No procedure, revision, rollout or completion is edited, and
+  nor is a restaurant's region, time zone or first day.
+- A machine's `last_day` is the earliest of the manager's and the eve of each replacement that still
+  counts.
+- Nobody adds or deletes a finished day's completion, a restaurant whose first day is over, or a
+  rollout that has begun at any restaurant in its region.
+- No machine, closure or waiver gains or loses a finished day, or is moved to another restaurant, kind
+  or job. The exception is a new closure whose `recorded_by` is headquarters.
+
+The last two back up the routes' own checks, which turn at midnight. Postgres's day turns two hours
+later, in case its clock or its time zones differ from the server's. If it lacks a restaurant's zone,
+it goes by UTC-12. They don't stop a `truncate`, a change of a machine's name, or an owner who disables
+a trigger. To load history, disable the `…_is_not_backdated` ones, as test/old_restaurants.py does.
+
+### Only tested
+The rest includes reading the records from Postgres, writing the replies, which revisions count as
+the same work, the exact due dates, that `upcoming` leaves no job out, the report on ending waivers,
+the routes' refusals, which replacements a manager has overruled, and who may call or see what.
+- One test makes weeks of random changes through the server, and compares every past list and report
+  with a diary that's written a day at a time.
+- Another calls replacements off and on at random, and compares each last day and refusal with a model.
+- Every route is called in every role, and from another region. Within a region, a neighbor's records
+  don't count, and no reply to a manager depends on what they say. Ids are counted across the
+  franchise, so their gaps do show how many records others have.
+- A script runs the built server on ten years of records.
