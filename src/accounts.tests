@@ -1,5 +1,6 @@
 import keys
-import server/scenarios
+import tasks
+import server/scenarios { Reply, TestClient, wait }
 import ./scenes { admin, created, new_shop, post_restaurant, with_server, with_token }
 
 with scenarios
@@ -14,6 +15,39 @@ test "only headquarters hands out tokens, and one ends when it's replaced or rev
     expect admin().delete("/accounts/2/token").status() == 204
     expect again.get(shop.path).status() == 401
     expect admin().get("/accounts").int_at("items.size") == 3
+  })
+}
+
+fn new_director() -> (Int, TestClient) {
+  id = created(admin().post("/accounts", `{"name":"Director","role":"headquarters"}`))
+  (id, with_token("director", admin().post("/accounts/{id}/token", "").text_at("token")))
+}
+
+// The status of a request that signs in before `meanwhile`, and whose body arrives after it.
+fn held_open(
+  client: TestClient,
+  method: Str,
+  path: Str,
+  meanwhile: concurrent fn() -> Reply,
+) -> Int {
+  statuses = tasks.map_index(2, i => {
+    if i == 0 {
+      return client.with_slow_body(2s).call(method, path, "\{      }").status()
+    }
+
+    wait(1s)
+    meanwhile().status()
+  })
+
+  expect statuses[1] is 201 | 204
+  statuses[0]
+}
+
+test "someone whose token is revoked can't get another by a request that they had left open" {
+  with_server(() => {
+    (id, director) = new_director()
+    path = "/accounts/{id}/token"
+    expect held_open(director, "POST", path, () => admin().delete(path)) == 401
   })
 }
 
