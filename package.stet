@@ -8,3 +8,7 @@ limits src/main.stet
   // One file says which rows a statement can reach. Plain SQL can reach any.
   only src/access may use server/tables
   nobody may use db.unchecked
+
+  // The library's callers don't check that a token still works once the request's body has come.
+  nobody may use http.Anyone.admit, http.IfSignedIn.admit, http.SignedIn.admit
+  nobody may use http.Staff.admit, http.MaybeStaff.admit, verbs.HasRole.admit

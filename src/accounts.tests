@@ -24,15 +24,10 @@ fn new_director() -> (Int, TestClient) {
 }
 
 // The status of a request that signs in before `meanwhile`, and whose body arrives after it.
-fn held_open(
-  client: TestClient,
-  method: Str,
-  path: Str,
-  meanwhile: concurrent fn() -> Reply,
-) -> Int {
+fn held_open(client: TestClient, path: Str, meanwhile: concurrent fn() -> Reply) -> Int {
   statuses = tasks.map_index(2, i => {
     if i == 0 {
-      return client.with_slow_body(2s).call(method, path, "\{      }").status()
+      return client.with_slow_body(2s).post(path, "\{      }").status()
     }
 
     wait(1s)
@@ -47,7 +42,32 @@ test "someone whose token is revoked can't get another by a request that they ha
   with_server(() => {
     (id, director) = new_director()
     path = "/accounts/{id}/token"
-    expect held_open(director, "POST", path, () => admin().delete(path)) == 401
+    expect held_open(director, path, () => admin().delete(path)) == 401
+  })
+}
+
+// One write for each kind of caller in src/access.stet that can write. package.stet lets no route
+// take any other kind.
+test "no write is let in once its token has been revoked or replaced, whenever it began" {
+  (role, path) = each(
+    (Role.manager, "/restaurants/1/closures"),
+    (Role.inspector, "/restaurants/1/waivers"),
+    (Role.headquarters, "/restaurants/1/closures"),
+    (Role.headquarters, "/regions"),
+  )
+  ending = each("DELETE", "POST")
+  with_server(() => {
+    shop = new_shop()
+    (id, client) = match role {
+      :manager => (2, shop.manager)
+      :inspector => (3, shop.inspector)
+      :headquarters => new_director()
+    }
+
+    // Its body is only read, and found to be empty, if the caller is let in.
+    expect held_open(client, path, () => admin().post("/accounts/{new_director().0}/token", ""))
+      == 400
+    expect held_open(client, path, () => admin().call(ending, "/accounts/{id}/token", "")) == 401
   })
 }
 
