@@ -9,7 +9,6 @@ import time { Date }
 import server/auth
 import server/db { Tx }
 import server/http { SignedIn, Staff }
-import server/row
 import server/row_ids { Id }
 import server/tables
 import server/verbs
@@ -22,44 +21,69 @@ pub type Role = manager | inspector | headquarters
 pub Role is Json
 pub Role is Row
 
-pub type Headquarters = Staff<Text>
-
 // The migrations add this account, which is headquarters.
-const admin_id: Str = "1"
+const admin_id = 1
 
 // A manager has a restaurant, and an inspector has a region.
 data Account is Row { id: Int, role: Role, restaurant_id: Int?, region_id: Int? }
 
+// What a request signed in with. It has no hash if that was the admin's token.
+pub type Credential { account_id: Int, token_hash: [u8; 32]? }
+
+fn Credential.name(self) -> Text { "{@account_id}" }
+
 // The admin's token is a setting. Every other is stored, as its hash.
-pub fn sign_in(request: http.SignInRequest, admin_token: keys.Key) -> auth.SignIn<Text> {
+pub fn sign_in(request: http.SignInRequest, admin_token: keys.Key) -> auth.SignIn<Credential> {
   proof = auth.verify_key("ADMIN_TOKEN", request.bearer(), admin_token) catch e {
     return auth.key_unavailable(e)
   }
 
   if proof is not none {
-    return auth.by_proof_lookup(proof, _ => :found(copy admin_id, Int(Role.headquarters)))
+    admin = Credential { account_id: admin_id, token_hash: none }
+    return auth.by_proof_lookup_with_id(
+      proof,
+      _ => :found(admin, Int(Role.headquarters)),
+      Credential.name,
+    )
   }
 
-  auth.by_hash(request.bearer(), hash => {
+  auth.by_hash_with_id(request.bearer(), hash => {
     account = Accounts.whole().find_by_token<Account>("token_hash", hash) else return :unknown
-    :found("{account.id}", Int(account.role))
-  })
+    :found(Credential { account_id: account.id, token_hash: hash }, Int(account.role))
+  }, Credential.name)
 }
 
 // Anyone who has an account.
 pub check User { account: Account }
 
-pub User is verbs.Caller<Text> {
+pub User is verbs.Caller<Credential> {
   checks = ["account"]
-  fn admit(take by: SignedIn<Text>, _given: (), edit tx: Tx) -> User { find_user(edit tx, by) }
+  fn admit(take by: SignedIn<Credential>, _given: (), edit tx: Tx) -> User {
+    find_user(edit tx, by.id)
+  }
 }
 
-fn find_user(edit tx: Tx, by: SignedIn<Text>) -> User {
-  id = by.id.to_int() else panic("sign_in gives an account's id")
-  User { account: row.required(tx.find<Account>(Accounts.rows(), id)) }
+// Every caller comes through here. A request signs in before its body comes, so its token may have
+// been revoked or replaced since.
+fn find_user(edit tx: Tx, credential: Credential) -> User {
+  var accounts = Accounts.rows()
+  if credential.token_hash is some(hash) { accounts = accounts.where("token_hash = {hash}") }
+  account = tx.find<Account>(accounts, credential.account_id)
+    else fail error.new(401, code: "token_revoked")
+  User { account }
 }
 
 pub fn User.id(self) -> Int { @account.id }
+
+pub check Headquarters {}
+
+pub Headquarters is verbs.Caller<Credential> {
+  checks = ["account"]
+  fn admit(take by: Staff<Credential>, _given: (), edit tx: Tx) -> Headquarters {
+    _ = find_user(edit tx, by.id)
+    Headquarters {}
+  }
+}
 
 // Someone who may see the restaurant in the path. Anyone else gets 404, as if it didn't exist.
 pub check Viewer {
@@ -73,15 +97,15 @@ pub check Viewer {
 data AtRestaurant { restaurant_id: Int }
 data Site is Row { id: Int, region_id: Int, time_zone: Text, first_day: Date }
 
-pub Viewer is verbs.Caller<Text> {
+pub Viewer is verbs.Caller<Credential> {
   checks = ["sees the restaurant"]
-  fn admit(take by: SignedIn<Text>, given: AtRestaurant, edit tx: Tx) -> Viewer {
+  fn admit(take by: SignedIn<Credential>, given: AtRestaurant, edit tx: Tx) -> Viewer {
     find_viewer(edit tx, by, given)
   }
 }
 
-fn find_viewer(edit tx: Tx, by: SignedIn<Text>, at: AtRestaurant) -> Viewer {
-  user = find_user(edit tx, by)
+fn find_viewer(edit tx: Tx, by: SignedIn<Credential>, at: AtRestaurant) -> Viewer {
+  user = find_user(edit tx, by.id)
   site = error.found(tx.find<Site>(restaurants(user), at.restaurant_id))
   today = days.date_in(site.time_zone, Clock.now()) else panic("a saved time zone exists")
   Viewer {
@@ -96,9 +120,9 @@ fn find_viewer(edit tx: Tx, by: SignedIn<Text>, at: AtRestaurant) -> Viewer {
 // The manager of the restaurant in the path, or headquarters on their behalf.
 pub check Manager { pub readonly viewer: Viewer }
 
-pub Manager is verbs.Caller<Text> {
+pub Manager is verbs.Caller<Credential> {
   checks = ["sees the restaurant", "not an inspector"]
-  fn admit(take by: SignedIn<Text>, given: AtRestaurant, edit tx: Tx) -> Manager {
+  fn admit(take by: SignedIn<Credential>, given: AtRestaurant, edit tx: Tx) -> Manager {
     viewer = find_viewer(edit tx, by, given)
     if viewer.user.account.role == :inspector { fail error.forbidden() }
     Manager { viewer }
@@ -111,9 +135,9 @@ pub fn Manager.may_close_past_days(self) -> Bool { @viewer.user.account.role == 
 // An inspector for the region of the restaurant in the path.
 pub check Inspector { pub readonly viewer: Viewer }
 
-pub Inspector is verbs.Caller<Text> {
+pub Inspector is verbs.Caller<Credential> {
   checks = ["sees the restaurant", "inspector"]
-  fn admit(take by: SignedIn<Text>, given: AtRestaurant, edit tx: Tx) -> Inspector {
+  fn admit(take by: SignedIn<Credential>, given: AtRestaurant, edit tx: Tx) -> Inspector {
     viewer = find_viewer(edit tx, by, given)
     if viewer.user.account.role != :inspector { fail error.forbidden() }
     Inspector { viewer }

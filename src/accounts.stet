@@ -11,7 +11,7 @@ import server/verbs { Verbs }
 import ./access { Accounts, Headquarters, Role }
 import ./fields { Name, Paging }
 
-pub fn add_routes(edit router: http.Router<Text>) {
+pub fn add_routes(edit router: http.Router<access.Credential>) {
   router.change("POST /accounts", add_account)
   router.query("GET /accounts", list_accounts)
 

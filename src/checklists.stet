@@ -12,7 +12,7 @@ import ./fields { GivenDate }
 import ./job { Status }
 import ./records { Label, Records }
 
-pub fn add_routes(edit router: http.Router<Text>) {
+pub fn add_routes(edit router: http.Router<access.Credential>) {
   router.read("GET /restaurants/:restaurant_id/checklist", show_checklist)
 }
 

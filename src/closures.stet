@@ -12,7 +12,7 @@ import ./access { Closures, Manager, Viewer }
 import ./days { Span }
 import ./fields { GivenDate, Name, NewLastDay, Paging }
 
-pub fn add_routes(edit router: http.Router<Text>) {
+pub fn add_routes(edit router: http.Router<access.Credential>) {
   router.change("POST /restaurants/:restaurant_id/closures", add_closure)
   router.query("GET /restaurants/:restaurant_id/closures", list_closures)
   router.change("PUT /restaurants/:restaurant_id/closures/:id/last-day", set_last_day)

@@ -11,7 +11,7 @@ import ./book { JobKey }
 import ./fields { GivenDate, Paging }
 import ./records
 
-pub fn add_routes(edit router: http.Router<Text>) {
+pub fn add_routes(edit router: http.Router<access.Credential>) {
   router.change("POST /restaurants/:restaurant_id/completions", complete)
   router.query("GET /restaurants/:restaurant_id/completions", list_completions)
   router.change("DELETE /restaurants/:restaurant_id/completions/:id", undo)

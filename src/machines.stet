@@ -12,7 +12,7 @@ import ./access { Machines, Manager, Viewer }
 import ./days { Span }
 import ./fields { Name, NewLastDay, Paging }
 
-pub fn add_routes(edit router: http.Router<Text>) {
+pub fn add_routes(edit router: http.Router<access.Credential>) {
   router.change("POST /restaurants/:restaurant_id/machines", add_machine)
   router.query("GET /restaurants/:restaurant_id/machines", list_machines)
   router.change("PUT /restaurants/:restaurant_id/machines/:id/last-day", set_last_day)

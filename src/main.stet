@@ -21,7 +21,7 @@ import ./restaurants
 import ./rollouts
 import ./waivers
 
-fn add_routes(edit router: http.Router<Text>) {
+fn add_routes(edit router: http.Router<access.Credential>) {
   restaurants.add_routes(edit router)
   accounts.add_routes(edit router)
   procedures.add_routes(edit router)

@@ -12,7 +12,7 @@ import ./access { Headquarters, Kinds, Procedures, Revisions, User }
 import ./fields { Name, Paging, Prose }
 import ./job { Interval }
 
-pub fn add_routes(edit router: http.Router<Text>) {
+pub fn add_routes(edit router: http.Router<access.Credential>) {
   router.change("POST /equipment-kinds", add_kind)
   router.query("GET /equipment-kinds", list_kinds)
   router.change("POST /procedures", add_procedure)

@@ -13,7 +13,7 @@ import ./overdue { Outcome }
 import ./records { Label, Records }
 
 // These read one snapshot, and give its connection back before they judge the days.
-pub fn add_routes(edit router: http.Router<Text>) {
+pub fn add_routes(edit router: http.Router<access.Credential>) {
   router.read("GET /restaurants/:restaurant_id/reports/missed", show_missed)
   router.read("GET /restaurants/:restaurant_id/reports/overdue", show_overdue)
 }

@@ -12,7 +12,7 @@ import ./access { Headquarters, Regions, Restaurants, User, Viewer }
 import ./days
 import ./fields { Name, Paging }
 
-pub fn add_routes(edit router: http.Router<Text>) {
+pub fn add_routes(edit router: http.Router<access.Credential>) {
   router.change("POST /regions", add_region)
   router.query("GET /regions", list_regions)
   router.change("POST /restaurants", add_restaurant)

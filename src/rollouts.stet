@@ -12,7 +12,7 @@ import ./days
 import ./fields { GivenDate, Paging }
 import ./procedures { Procedure }
 
-pub fn add_routes(edit router: http.Router<Text>) {
+pub fn add_routes(edit router: http.Router<access.Credential>) {
   router.change("POST /procedures/:id/rollouts", add_rollout)
   router.query("GET /procedures/:id/rollouts", list_rollouts)
   router.change("DELETE /rollouts/:id", cancel_rollout)

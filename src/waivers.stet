@@ -14,7 +14,7 @@ import ./fields { Paging, Prose }
 import ./machines { Machine }
 import ./procedures { Procedure }
 
-pub fn add_routes(edit router: http.Router<Text>) {
+pub fn add_routes(edit router: http.Router<access.Credential>) {
   router.change("POST /restaurants/:restaurant_id/waivers", grant)
   router.query("GET /restaurants/:restaurant_id/waivers", list_waivers)
   router.change("POST /restaurants/:restaurant_id/waivers/:id/revoke", revoke)
