@@ -87,3 +87,25 @@ test "a stretch has the interval of its last missed day" {
       == "2027-03-02 2027-03-05 3"
   })
 }
+
+test "a stretch lapses when a longer interval arrives, even if the restaurant is closed" {
+  with_server(() => {
+    shop = new_shop()
+    drains = shop.adopt("Drains", 1)
+    _ = created(
+      roll_out(drains, shop.region_id, revise(drains, 30).int_at("revision"), "2027-03-06")
+    )
+    _ = created(shop.close("2027-03-05", "2027-03-09"))
+    move_clock(day)
+    _ = created(shop.complete("2027-03-02", drains))
+
+    lapsed = "2027-03-03 2027-03-04 2 lapsed 2027-03-06"
+    move_clock(day * 6)
+    expect overdue_in(shop) == lapsed
+
+    // This is early for April 1, and not late for March 3.
+    move_clock(day * 2)
+    _ = created(shop.complete("2027-03-10", drains))
+    expect overdue_in(shop) == lapsed
+  })
+}
