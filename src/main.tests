@@ -207,7 +207,7 @@ const days_kept = 40
 
 test "after weeks of changes, every past list and report matches the diary" {
   set_time_limit(5m)
-  var rng = random.new(u64(each(0..6)))
+  var rng = random.new(u64(each(0..12)))
   with_server(() => {
     shop = new_shop()
     kinds: List<Int> = [new_kind("Fryer"), new_kind("Oven")]

@@ -130,17 +130,20 @@ spec fn Stretch.counts_its_misses(self, job: Job, today: Day) -> Bool {
     and 1 <= @missed_days <= @last_missed - @first_missed + 1
 }
 
-// Whether work that was overdue before that day still is after it.
-spec fn stays_overdue(job: Job, work: Int, day: Day, today: Day) -> Bool {
-  job.standard_on(day)?.work == work
-    and job.status_on(day, today) is some(:closed | :waived | :to_do | :missed)
+// Whether work that was overdue before that day still is after it: it still applies, and hasn't
+// been done within that day's interval. Closures and waivers have no say.
+spec fn stays_overdue(job: Job, work: Int, day: Day) -> Bool {
+  standard = job.standard_on(day) else return false
+  standard.work == work and every done in job.completions {
+    not (done.work == work and day - standard.every_days < done.day <= day)
+  }
 }
 
 // Nothing ends it before `until`, and it has every miss before then.
 spec fn Stretch.runs_until(self, job: Job, until: Int, today: Day) -> Bool {
   every day: Day {
     if @first_missed <= day < until {
-      stays_overdue(job, @standard.work, day, today)
+      stays_overdue(job, @standard.work, day)
         and (day <= @last_missed or job.status_on(day, today) != :missed)
     }
   }
@@ -156,7 +159,7 @@ spec fn Stretch.ends_rightly(self, job: Job, first: Day, last: Day, today: Day) 
     job.standard_on(end.day)?.work == @standard.work and job.status_on(end.day, today) == :done
   max(first, @last_missed) < end.day <= through
     and @runs_until(job, end.day, today)
-    and not stays_overdue(job, @standard.work, end.day, today)
+    and not stays_overdue(job, @standard.work, end.day)
     and (end.outcome == :done) == is_done
 }
 
@@ -172,7 +175,7 @@ spec fn is_settled_by(job: Job, until: Int, today: Day) -> Bool {
         and job.status_on(missed, today) == :missed
         and job.standard_on(missed) is some(standard) {
       any day: Day {
-        missed < day <= until and not stays_overdue(job, standard.work, day, today)
+        missed < day <= until and not stays_overdue(job, standard.work, day)
       }
     }
   }
