@@ -55,7 +55,7 @@ SPEC.md doesn't settle these. Each says what the service does until the owner de
 - A last day that's before the first calls off a machine's arrival or a closure.
 - A revoked waiver still covers the rest of that day. To extend a waiver, grant another.
 - Daily tasks have overdue stretches too. Closed and waived days neither end a stretch nor count in
-  it. It lapses if the job stops being due without being done.
+  it. It lapses if the job stops being due without being done, even on a closed day.
 - A list for a future day supposes that nothing more is done before then.
 - A restaurant that the caller can't see gets 404.
 - An interval is at most 3,660 days, and the report on waivers looks at most 366 days ahead. A

@@ -71,7 +71,7 @@ pub fn Job.last_done(self, work: Int, day: Day) -> Day? {
 }
 
 // Work that has never been done is due at once.
-fn Job.is_due(self, standard: Standard, day: Day) -> Bool {
+pub fn Job.is_due(self, standard: Standard, day: Day) -> Bool {
   last = @last_done(standard.work, day) else return true
   last + standard.every_days <= day
 }

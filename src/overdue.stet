@@ -1,7 +1,7 @@
 // Groups a job's missed days into stretches.
 import json { Json }
 import ./days { Day }
-import ./job { Job, Standard, Status }
+import ./job { Completion, Job, Standard }
 
 // A stretch has `lapsed` if the job stopped being due without being done, as when the machine was
 // removed or the procedure was replaced by new work.
@@ -67,9 +67,7 @@ pub fn stretches(job: Job, first: Day, last: Day, today: Day) -> List<Stretch> {
         and every stretch in found { is_settled_by(job, stretch.first_missed, today) }
     }
 
-    (standard, status) = (job.standard_on(day), job.status_on(day, today))
-    if running is some(stretch)
-        and outcome(status, standard?.work == stretch.standard.work) is some(how) {
+    if running is some(stretch) and outcome(job, stretch.standard.work, day) is some(how) {
       if day > first {
         found.push(Stretch { ..stretch, ending: Ending { day, outcome: how } })
       }
@@ -77,9 +75,9 @@ pub fn stretches(job: Job, first: Day, last: Day, today: Day) -> List<Stretch> {
       running = none
     }
 
-    if status != :missed { continue }
+    if job.status_on(day, today) != :missed { continue }
     running = Stretch {
-      standard: standard else panic("a missed job has a standard"),
+      standard: job.standard_on(day) else panic("a missed job has a standard"),
       first_missed: running?.first_missed else day,
       last_missed: day,
       missed_days: (running?.missed_days else 0) + 1,
@@ -90,15 +88,13 @@ pub fn stretches(job: Job, first: Day, last: Day, today: Day) -> List<Stretch> {
   found
 }
 
-// How a day ends the stretch that was running, or none if that goes on.
-fn outcome(status: Status?, is_same_work: Bool) -> Outcome? {
-  if not is_same_work { return :lapsed }
-  known = status else return :lapsed
-  match known {
-    :done => :done
-    :not_due => :lapsed
-    :closed | :waived | :to_do | :missed => none
-  }
+// How a day ends a stretch of that work, or none if it goes on. The day's status wouldn't tell,
+// since a job is `closed` whether or not it's due.
+fn outcome(job: Job, work: Int, day: Day) -> Outcome? {
+  standard = job.standard_on(day) else return :lapsed
+  if standard.work != work { return :lapsed }
+  if job.completions.has(Completion { day, work }) { return :done }
+  if job.is_due(standard, day) { none } else { :lapsed }
 }
 
 // ## The terms of the claims
