@@ -196,6 +196,18 @@ test "a replacement that's replaced before it can arrive is called off" {
   })
 }
 
+test "calling off a replacement's replacement leaves the manager's last day for the old machine" {
+  with_kitchen(kitchen => {
+    new = kitchen.order()
+    kitchen.give(kitchen.old_id, march(20))
+    newer = created(kitchen.shop.install(kitchen.fryer, march(3), new.id, "Newer"))
+    kitchen.give(newer, march(2))
+    expect kitchen.last_days() == "Old 2027-03-20; New; Newer 2027-03-02"
+    expect kitchen.shop.tasks(march(3))
+      == "Oil Old to_do; Oil New to_do; Boil Old to_do; Boil New to_do"
+  })
+}
+
 test "replacements that are called off and recorded at the same moment all count" {
   with_kitchen(kitchen => {
     orders = [kitchen.order(), kitchen.order("Spare", 5)]
