@@ -47,14 +47,13 @@ pub fn Fleet.add(edit self, id: Int, kind: Int, first: Int, replaces: Int? = non
   if replaces is some(replaced) { @note(replaced, :replaced_by(id)) }
 }
 
-// Each called-off replacement is noted afresh, so that it counts as newly recorded if it now
-// arrives.
+// A called-off replacement is noted afresh, so that it counts as newly recorded if it now arrives.
 pub fn Fleet.give(edit self, id: Int, last: Int) {
-  called_off = @appliances.filter(appliance => not @arrives(appliance.id))
-  @note(id, :given_last_day(last))
-  for appliance in called_off {
-    if appliance.replaces is some(replaced) { @note(replaced, :replaced_by(appliance.id)) }
+  if not @arrives(id) and @appliances[@place(id)].replaces is some(replaced) {
+    @note(replaced, :replaced_by(id))
   }
+
+  @note(id, :given_last_day(last))
 }
 
 // A repeated entry moves to the end. Keeping both would make long chains too slow to read.

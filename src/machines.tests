@@ -370,3 +370,30 @@ test "each machine's last day is as if no called-off replacement had been record
     }
   })
 }
+
+// This is rule 7 itself, so it doesn't depend on what the model expects.
+test "whatever came before, an order that's called off at once leaves each machine as it was" {
+  set_time_limit(5m)
+  var rng = random.new(u64(each(0..10)))
+  with_kitchen(kitchen => {
+    shop = kitchen.shop
+    var trial = Trial {}
+    trial.fleet.add(kitchen.old_id, kitchen.fryer, 1)
+    for _ in 0..30 { trial.act(kitchen, edit rng) }
+
+    earlier = "{shop.path}/machines?limit={trial.fleet.appliances.size}"
+    before = summary(shop.manager.get(earlier), "items", ["id", "last_day"])
+    for machine in trial.fleet.appliances {
+      for first in [machine.first, machine.first + 1] {
+        reply = shop.install(kitchen.fryer, march(first), machine.id)
+        if reply.status() == 409 {
+          expect refusal(reply) == "409 work_recorded"
+        } else {
+          kitchen.call_off(Order { id: created(reply), first })
+        }
+
+        expect summary(shop.manager.get(earlier), "items", ["id", "last_day"]) == before
+      }
+    }
+  })
+}
