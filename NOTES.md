@@ -49,7 +49,8 @@ SPEC.md doesn't settle these. Each says what the service does until the owner de
   next due date counts from then.
 - A replacement ends the old machine's service the day before its own first day. It doesn't get a
   waiver that named the old machine. A last day that a manager then gives the old machine overrules
-  it, even a later one, so both can be in service.
+  it, even a later one, so both can be in service. That lasts until the manager calls it on again,
+  and not just until an order that had displaced it is called off.
 - A machine can't be taken out of a day on which work on it was recorded, and a day with recorded
   work can't be closed. Once a closed day is over, nobody can reopen it.
 - A last day that's before the first calls off a machine's arrival or a closure.

@@ -73,6 +73,12 @@ fn set_last_day(manager: Manager, edit tx: Tx, id: Int, new: NewLastDay) -> Mach
   last_day = new.date()
   tx.execute("update {machines} set given_last_day = {last_day} where id = {id}")
   tx.execute("update {machines} set is_overruled = true where replaces_id = {id}")
+
+  // One that the manager calls on again counts as newly recorded.
+  if machine.is_called_off() {
+    tx.execute("update {machines} set is_overruled = false where id = {id}")
+  }
+
   end_service(manager, edit tx, machine, last_day)
 }
 
@@ -103,11 +109,6 @@ fn end_service(manager: Manager, edit tx: Tx, machine: Machine, last_day: Date?)
 fn update_replaced(manager: Manager, edit tx: Tx, replacement: Machine) {
   id = replacement.replaces_id else return
   machines = access.machines_to_edit(manager)
-
-  // One that's on again counts as newly recorded.
-  if not replacement.is_called_off() {
-    tx.execute("update {machines} set is_overruled = false where id = {replacement.id}")
-  }
 
   // In `least`, a null is no end.
   last_day = row.required(tx.one<Date?>("""
