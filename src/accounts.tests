@@ -18,6 +18,13 @@ test "only headquarters hands out tokens, and one ends when it's replaced or rev
   })
 }
 
+test "the admin's token can't be revoked, since it's a setting" {
+  with_server(() => {
+    expect admin().delete("/accounts/1/token").status() == 409
+    expect admin().get("/accounts").status() == 200
+  })
+}
+
 fn new_director() -> (Int, TestClient) {
   id = created(admin().post("/accounts", `{"name":"Director","role":"headquarters"}`))
   (id, with_token("director", admin().post("/accounts/{id}/token", "").text_at("token")))
