@@ -30,6 +30,19 @@ fn new_director() -> (Int, TestClient) {
   (id, with_token("director", admin().post("/accounts/{id}/token", "").text_at("token")))
 }
 
+test "for every account, the token routes report success exactly if its token has stopped working" {
+  ending = each("DELETE", "POST")
+  with_server(() => {
+    shop = new_shop()
+    holders = [(2, shop.manager), (3, shop.inspector), new_director(), (1, admin())]
+    expect admin().get("/accounts").int_at("items.size") == holders.size
+    for (id, holder) in holders {
+      is_done = admin().call(ending, "/accounts/{id}/token", "").status() is 201 | 204
+      expect (id, holder.get("/regions").status()) == (id, if is_done { 401 } else { 200 })
+    }
+  })
+}
+
 // The status of a request that signs in before `meanwhile`, and whose body arrives after it.
 fn held_open(client: TestClient, path: Str, meanwhile: concurrent fn() -> Reply) -> Int {
   statuses = tasks.map_index(2, i => {
