@@ -57,6 +57,9 @@ Headquarters may also do what a manager does. A `GET` of each collection above l
 in pages: send the reply's `next` as `?after=`. Completions also take `?day=`. Everyone can read the
 regions and the standards, and only headquarters the accounts.
 
+Account 1 is the admin, whose token only ends when you change ADMIN_TOKEN. The token routes refuse it
+with 409, except to revoke a second token that an older build issued to it.
+
 | Anyone who can see the restaurant | Reply |
 |-|-|
 | `GET /restaurants/:id/checklist?day=` | That day's `tasks`, each `to_do`, `done`, `waived` or `missed`, and the `upcoming` jobs that aren't due yet. It's today's by default |

@@ -22,7 +22,7 @@ pub Role is Json
 pub Role is Row
 
 // The migrations add this account, which is headquarters.
-const admin_id = 1
+pub const admin_id = 1
 
 // A manager has a restaurant, and an inspector has a region.
 data Account is Row { id: Int, role: Role, restaurant_id: Int?, region_id: Int? }

@@ -61,6 +61,7 @@ fn list_accounts(staff: Headquarters, edit tx: Tx, paging: Paging) -> Page<Accou
 
 // The account's last token stops working.
 fn replace_token(staff: Headquarters, edit tx: Tx, id: Int) -> http.Response {
+  check_not_admin(id)
   token = auth.new_token()
   tx.must_change(
     "update {access.accounts_to_edit(staff)} set token_hash = {token.hash} where id = {id}"
@@ -70,5 +71,19 @@ fn replace_token(staff: Headquarters, edit tx: Tx, id: Int) -> http.Response {
 
 // The account itself stays, since records name it.
 fn revoke_token(staff: Headquarters, edit tx: Tx, id: Int) {
-  tx.must_change("update {access.accounts_to_edit(staff)} set token_hash = null where id = {id}")
+  accounts = access.accounts_to_edit(staff)
+
+  // An older build may have issued the admin a second token, which can be revoked.
+  issued = tx.one<Int>("select id from {accounts} where id = {id} and token_hash is not null")
+  if issued is none { check_not_admin(id) }
+  tx.must_change("update {accounts} set token_hash = null where id = {id}")
+}
+
+fn check_not_admin(id: Int) {
+  if id == access.admin_id {
+    fail error.conflict(
+      "to end that token, change ADMIN_TOKEN and restart",
+      code: "token_is_a_setting",
+    )
+  }
 }
