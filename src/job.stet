@@ -98,8 +98,9 @@ pub fn Job.status_on(self, day: Day, today: Day) -> Status? {
   claim (result is none) == (@standard_on(day) is none)
   claim (result == :done)
     == @completions.any(done => done.day == day and @standard_on(day)?.work == done.work)
-  claim if result == :closed { @closed_days.has(day) }
-  claim if result == :waived { @waivers.any(span => span.has(day)) }
+  claim (result == :closed) == (result is not none and result != :done and @closed_days.has(day))
+  claim (result == :waived)
+    == (@is_outstanding(day) and not @closed_days.has(day) and @waivers.any(span => span.has(day)))
 
   standard = try @standard_on(day)
   if @completions.has(Completion { day, work: standard.work }) { return :done }
@@ -110,12 +111,17 @@ pub fn Job.status_on(self, day: Day, today: Day) -> Status? {
 }
 
 spec fn Job.is_owed(self, day: Day) -> Bool {
-  standard = @standard_on(day) else return false
-  not @closed_days.has(day)
+  @is_outstanding(day)
+    and not @closed_days.has(day)
     and every waiver in @waivers { not waiver.has(day) }
-    and every done in @completions {
-      not (done.work == standard.work and day - standard.every_days < done.day <= day)
-    }
+}
+
+// The work applies on that day, and wasn't done within its interval.
+pub spec fn Job.is_outstanding(self, day: Day) -> Bool {
+  standard = @standard_on(day) else return false
+  every done in @completions {
+    not (done.work == standard.work and day - standard.every_days < done.day <= day)
+  }
 }
 
 // The day on which the job fell due, or will under the standard of `day`. A revision that shortens

@@ -126,13 +126,10 @@ spec fn Stretch.counts_its_misses(self, job: Job, today: Day) -> Bool {
     and 1 <= @missed_days <= @last_missed - @first_missed + 1
 }
 
-// Whether work that was overdue before that day still is after it: it still applies, and hasn't
-// been done within that day's interval. Closures and waivers have no say.
+// Whether work that was overdue before that day still is after it. Closures and waivers have no
+// say.
 spec fn stays_overdue(job: Job, work: Int, day: Day) -> Bool {
-  standard = job.standard_on(day) else return false
-  standard.work == work and every done in job.completions {
-    not (done.work == work and day - standard.every_days < done.day <= day)
-  }
+  job.standard_on(day)?.work == work and job.is_outstanding(day)
 }
 
 // Nothing ends it before `until`, and it has every miss before then.
