@@ -16,6 +16,22 @@ SPEC.md doesn't settle these. Each says what the service does until the owner de
 - **Is a replacement called off if it's itself replaced, by its own first day?** Yes, since it never
   arrives, so the old machine comes back. To swap one order for another, call the first off and
   record the second as replacing the old machine.
+- **May a manager excuse the day that's running?** Yes, until midnight. They can close it, after
+  undoing any ticks, and still record work on it, or end a machine's service as of yesterday. What
+  they skipped is then never reported. The alternative is that only headquarters may, once it's begun.
+- **What if a write is held up across midnight?** It counts for the day on which it was checked, even
+  if it's saved some seconds later. So a rollout can reach a day that has just begun. If it's new work,
+  a tick from those seconds has to be undone and made again. The alternative is to refuse rollouts in
+  the last minutes before their day.
+- **Is a waiver reported as ending once its machine has gone?** Yes, though it no longer excuses
+  anything. The alternative is to leave it out.
+- **Should Postgres refuse `truncate`, or a new name for a machine?** It doesn't. No route does either,
+  and the user that the server connects as could disable such a rule. Keeping that user from erasing
+  history would take a second one that owns the tables.
+- **May a manager learn how many records other restaurants have?** Yes, from the gaps between ids.
+  Hiding that would take random ids, which would change every client.
+- **Is there a limit on how fast an account may write?** No. Each write with a new `Idempotency-Key`
+  keeps about 650 bytes for a day, so a runaway client could use tens of GB.
 
 ## What must always hold
 1. A restaurant is never faulted under a standard that hadn't reached it.
@@ -57,6 +73,7 @@ SPEC.md doesn't settle these. Each says what the service does until the owner de
 - A revoked waiver still covers the rest of that day. To extend a waiver, grant another.
 - Daily tasks have overdue stretches too. Closed and waived days neither end a stretch nor count in
   it. It lapses if the job stops being due without being done, even on a closed day.
+- A closed day's list only has the work that was done, and nothing `upcoming`.
 - A list for a future day supposes that nothing more is done before then.
 - A restaurant that the caller can't see gets 404.
 - An interval is at most 3,660 days, and the report on waivers looks at most 366 days ahead. A

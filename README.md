@@ -29,8 +29,8 @@ This sets up one restaurant, ticks a task off and shows the morning's list:
 
 ## Routes
 Requests and replies are JSON, and each caller sends a bearer token. A field with a `?` is optional.
-Dates are the restaurant's own, and a `last_day` is included. A write that's repeated with the same
-`Idempotency-Key` gets the first reply.
+Dates are the restaurant's own, and a `last_day` is included. A write that's repeated within a day
+with the same `Idempotency-Key` gets the first reply, except that a token is issued afresh each time.
 
 | Headquarters | Body |
 |-|-|
@@ -101,7 +101,7 @@ These hold for any records that the rules are given, in each call that returns:
 - Each of a job's misses in a period is in exactly one of its stretches. A stretch begins and ends on
   missed days, counts those between exactly, has the last one's standard, and ends when its work is
   done or stops being due. It's given from its start, provided that each completion was of the work
-  that applied on its day.
+  that applied on its day. A rollout that's held up across midnight can break that (see NOTES.md).
 - The check that routes make on a machine's or a closure's new last day never lets a finished day in
   or out, and always lets one that's running be stopped as of today. The check on a new record's date
   refuses exactly the days that are over.
@@ -133,6 +133,8 @@ the routes' refusals, which replacements a manager has overruled, and who may ca
 - One test makes weeks of random changes through the server, and compares every past list and report
   with a diary that's written a day at a time.
 - Another calls replacements off and on at random, and compares each last day and refusal with a model.
+  A third checks that an order which is called off at once changes no last day.
+- Each role's token is revoked and replaced while one of its writes is still being sent.
 - Every route is called in every role, and from another region. Within a region, a neighbor's records
   don't count, and no reply to a manager depends on what they say. Ids are counted across the
   franchise, so their gaps do show how many records others have.
