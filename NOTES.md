@@ -46,8 +46,8 @@ SPEC.md doesn't settle these. Each says what the service does until the owner de
    inspector grants a waiver, and only headquarters sets a standard.
 7. A replacement that's called off takes no task off any list. Calling one off, or on again, never
    changes a day that's over. README.md has the exception for older records.
-8. A token that's been revoked or replaced does nothing more, even in a request that was still being
-   sent.
+8. A token that's been revoked or replaced is refused from then on, even in a request that was still
+   being sent.
 
 ## Other rules
 - A rollout or a withdrawal can't start, or be canceled, on a day that has begun at any restaurant
