@@ -3,35 +3,14 @@
 ## Open questions
 SPEC.md doesn't settle these. Each says what the service does until the owner decides.
 
-- **When is a periodic job first due?** With no history, as for new work or a new machine, it's due
-  on the first day that it applies, and not one interval later. Earlier history can't be imported.
-- **May anything be recorded late?** Work, arrivals, removals and waivers can't be dated on a day
-  that's over, so a forgotten tick stays a miss. The one exception is a closure, which headquarters
-  may record afterward, since a storm may keep a manager from doing so.
-- **When is an opening over?** At midnight in the restaurant's time zone. There are no opening hours.
-- **Do closed and waived days stop a job's clock?** No. They aren't held against the restaurant, but
-  a job that falls due in them is on the first list after them.
-- **Does a waiver outlast a revision?** Yes, even one that's new work. It's for the procedure.
-- **Can a restaurant change its region or time zone?** No, since its past is judged by them.
 - **Is a replacement called off if it's itself replaced, by its own first day?** Yes, since it never
   arrives, so the old machine comes back. To swap one order for another, call the first off and
   record the second as replacing the old machine.
 - **May a manager excuse the day that's running?** Yes, until midnight. They can close it, after
   undoing any ticks, and still record work on it, or end a machine's service as of yesterday. What
   they skipped is then never reported. The alternative is that only headquarters may, once it's begun.
-- **What if a write is held up across midnight?** It counts for the day on which it was checked, even
-  if it's saved some seconds later. So a rollout can reach a day that has just begun. If it's new work,
-  a tick from those seconds has to be undone and made again. The alternative is to refuse rollouts in
-  the last minutes before their day.
 - **Is a waiver reported as ending once its machine has gone?** Yes, though it no longer excuses
   anything. The alternative is to leave it out.
-- **Should Postgres refuse `truncate`, or a new name for a machine?** It doesn't. No route does either,
-  and the user that the server connects as could disable such a rule. Keeping that user from erasing
-  history would take a second one that owns the tables.
-- **May a manager learn how many records other restaurants have?** Yes, from the gaps between ids.
-  Hiding that would take random ids, which would change every client.
-- **Is there a limit on how fast an account may write?** No. Each write with a new `Idempotency-Key`
-  keeps about 650 bytes for a day, so a runaway client could use tens of GB.
 
 ## What must always hold
 1. A restaurant is never faulted under a standard that hadn't reached it.
@@ -50,6 +29,18 @@ SPEC.md doesn't settle these. Each says what the service does until the owner de
    being sent.
 
 ## Other rules
+- An opening is over at midnight in the restaurant's time zone. There are no opening hours.
+- Work, arrivals, removals and waivers can't be dated on a day that's over, so a forgotten tick stays
+  a miss. Only a closure can, and only by headquarters.
+- A write that's held up across midnight counts for the day on which it was checked, even if it's
+  saved some seconds later. So a rollout can reach a day that has just begun. If it's new work, a tick
+  from those seconds has to be undone and made again.
+- A restaurant can't change its region or time zone, since its past is judged by them.
+- A periodic job with no history, as for new work or a new machine, is due on the first day that it
+  applies. Earlier history can't be imported.
+- Closed and waived days don't stop a job's clock. A job that falls due in them is on the first list
+  after them.
+- A waiver is for the procedure, so it outlasts a revision, even one that's new work.
 - A rollout or a withdrawal can't start, or be canceled, on a day that has begun at any restaurant
   that its region already tracks. So it starts tomorrow at the earliest, unless there's none yet.
 - A restaurant's or a machine's first day may be today, and its tasks are then owed today. If it
@@ -75,6 +66,10 @@ SPEC.md doesn't settle these. Each says what the service does until the owner de
   it. It lapses if the job stops being due without being done, even on a closed day.
 - A closed day's list only has the work that was done, and nothing `upcoming`.
 - A list for a future day supposes that nothing more is done before then.
-- A restaurant that the caller can't see gets 404.
+- A restaurant that the caller can't see gets 404. A manager may still learn how many records other
+  restaurants have, from the gaps between ids.
+- There's no limit on how fast an account may write. Each write with a new `Idempotency-Key` keeps
+  about 650 bytes for a day.
+- No route erases a table or renames a machine, but Postgres needn't refuse either.
 - An interval is at most 3,660 days, and the report on waivers looks at most 366 days ahead. A
   restaurant can have 1,000 machines, 10,000 closures and 10,000 waivers, including past ones.
