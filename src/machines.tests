@@ -190,7 +190,7 @@ test "a call-off doesn't revive a replacement that the manager had overruled" {
 test "a replacement that's replaced before it can arrive is called off" {
   with_kitchen(kitchen => {
     newer = created(kitchen.shop.install(kitchen.fryer, march(3), kitchen.order().id, "Newer"))
-    expect kitchen.last_days() == "Old; New 2027-03-02; Newer"
+    expect kitchen.last_days() == "Old 2027-03-02; New 2027-03-02; Newer"
     kitchen.give(newer, march(2))
     expect kitchen.last_days() == "Old 2027-03-02; New; Newer 2027-03-02"
   })
@@ -291,6 +291,99 @@ test "a last day that an older build set after the upgrade is kept, as a manager
 
     expect summary(admin.get("{path}?limit=4"), "items", ["name", "last_day"])
       == "A; B 2027-03-01; C 2027-03-20; D 2027-03-02"
+  })
+}
+
+// ## Swapping one order for another
+
+fn Kitchen.swap(self, order: Order, name: Str, first: Int) -> Order {
+  Order { id: created(@shop.install(@fryer, march(first), order.id, name)), first }
+}
+
+test "a machine takes the place of the order that it replaces, down a chain" {
+  with_kitchen(kitchen => {
+    new = kitchen.order("New", 5)
+    other = kitchen.swap(new, "Other", 5)
+    expect kitchen.last_days() == "Old 2027-03-04; New 2027-03-04; Other"
+    third = kitchen.swap(other, "Third", 3)
+    expect kitchen.last_days() == "Old 2027-03-02; New 2027-03-02; Other 2027-03-02; Third"
+
+    kitchen.call_off(third)
+    expect kitchen.last_days() == "Old 2027-03-04; New 2027-03-04; Other; Third 2027-03-02"
+    expect kitchen.shop.tasks(march(5)) == "Oil Other to_do; Boil Other to_do"
+    kitchen.call_off(other)
+    expect kitchen.shop.tasks(march(5)) == "Oil New to_do; Boil New to_do"
+    kitchen.call_off(new)
+    expect kitchen.last_days() == "Old; New 2027-03-04; Other 2027-03-04; Third 2027-03-02"
+  })
+}
+
+test "an order may be called off before or after the one that takes its place is recorded" {
+  is_called_off_first = each(true, false)
+  with_kitchen(kitchen => {
+    new = kitchen.order("New", 5)
+    if is_called_off_first { kitchen.call_off(new) }
+    _ = kitchen.swap(new, "Other", 10)
+    if not is_called_off_first { kitchen.call_off(new) }
+    expect kitchen.last_days() == "Old 2027-03-09; New 2027-03-04; Other"
+
+    move_clock(day * 10)
+    report = kitchen.shop.manager.get("{kitchen.shop.path}/reports/missed")
+    missed = summary(report, "missed", ["procedure", "machine", "day"])
+    expect missed.split_text("; ").filter(miss => miss.starts_with("Oil")).join("; ")
+      == List.filled_by(9, i => "Oil Old {march(i + 1)}").join("; ") + "; Oil Other 2027-03-10"
+  })
+}
+
+test "nothing that takes an overruled order's place changes the manager's last day" {
+  with_kitchen(kitchen => {
+    new = kitchen.order("New", 5)
+    kitchen.give(kitchen.old_id, march(20))
+    other = kitchen.swap(new, "Other", 5)
+    expect kitchen.last_days() == "Old 2027-03-20; New 2027-03-04; Other"
+    expect kitchen.shop.tasks(march(5))
+      == "Oil Old to_do; Oil Other to_do; Boil Old to_do; Boil Other to_do"
+
+    // None of these calls New on again.
+    kitchen.call_off(new)
+    kitchen.call_off(other)
+    kitchen.give(other.id, none)
+    expect kitchen.last_days() == "Old 2027-03-20; New 2027-03-04; Other"
+  })
+}
+
+test "a swap can't take the old machine out of a day when it was worked on" {
+  with_kitchen(kitchen => {
+    (shop, new) = (kitchen.shop, kitchen.order("New", 5))
+    kitchen.call_off(new)
+    move_clock(day * 2)
+    _ = created(shop.complete(march(3), kitchen.oil, kitchen.old_id))
+    expect refusal(shop.install(kitchen.fryer, march(3), new.id, "Other")) == "409 work_recorded"
+    expect kitchen.last_days() == "Old; New 2027-03-04"
+    _ = kitchen.swap(new, "Other", 4)
+    expect kitchen.last_days() == "Old 2027-03-03; New 2027-03-03; Other"
+  })
+}
+
+test "an order can't take its place back if that would put the old machine in a day that's over" {
+  with_kitchen(kitchen => {
+    new = kitchen.order("New", 5)
+    _ = kitchen.swap(new, "Other", 3)
+    move_clock(day * 3)
+    expect refusal(kitchen.shop.remove(new.id, none)) == "409 day_is_over"
+    expect kitchen.last_days() == "Old 2027-03-02; New 2027-03-02; Other"
+  })
+}
+
+test "swaps and call-offs along one chain at the same moment all count" {
+  with_kitchen(kitchen => {
+    new = kitchen.order("New", 5)
+    orders = [new, kitchen.swap(new, "Other", 7)]
+    _ = tasks.map_index(3, i => {
+      if i < 2 { kitchen.call_off(orders[i]) } else { _ = kitchen.swap(orders[1], "Third", 10) }
+    })
+
+    expect kitchen.last_days() == "Old 2027-03-09; New 2027-03-04; Other 2027-03-06; Third"
   })
 }
 
