@@ -1,6 +1,6 @@
 // A slow model of one restaurant's machines, for tests. It stores no last day. It keeps all that it
-// was told of each machine, and reads that through as if the replacements that aren't coming had
-// never been recorded.
+// was told of each machine, and reads that through. For a replacement that isn't coming, it reads
+// the machines that are coming in its place.
 
 pub const no_end = 999
 
@@ -27,13 +27,19 @@ pub fn Fleet.last(self, id: Int) -> Int {
   for entry in @appliances[@place(id)].entries {
     match entry {
       :given_last_day(day) => last = day
-      :replaced_by(other) => if @arrives(other) {
+      :replaced_by(order) => for other in @deliveries(order) {
         last = min(last, @appliances[@place(other)].first - 1)
       }
     }
   }
 
   last
+}
+
+// The machine itself, or while it's called off, those that take its place.
+fn Fleet.deliveries(self, id: Int) -> List<Int> {
+  if @arrives(id) { return [id] }
+  @appliances.filter(other => other.replaces == id).flat_map(other => @deliveries(other.id))
 }
 
 pub fn Fleet.is_there(self, id: Int, day: Int) -> Bool {
@@ -47,13 +53,13 @@ pub fn Fleet.add(edit self, id: Int, kind: Int, first: Int, replaces: Int? = non
   if replaces is some(replaced) { @note(replaced, :replaced_by(id)) }
 }
 
-// A called-off replacement is noted afresh, so that it counts as newly recorded if it now arrives.
+// A replacement that's called on again is noted afresh, so that it counts as newly recorded.
 pub fn Fleet.give(edit self, id: Int, last: Int) {
-  if not @arrives(id) and @appliances[@place(id)].replaces is some(replaced) {
+  was_coming = @arrives(id)
+  @note(id, :given_last_day(last))
+  if not was_coming and @arrives(id) and @appliances[@place(id)].replaces is some(replaced) {
     @note(replaced, :replaced_by(id))
   }
-
-  @note(id, :given_last_day(last))
 }
 
 // A repeated entry moves to the end. Keeping both would make long chains too slow to read.

@@ -440,7 +440,7 @@ fn Trial.act(edit self, kitchen: Kitchen, edit rng: random.Rng) {
   }
 }
 
-test "each machine's last day is as if no called-off replacement had been recorded" {
+test "each machine's last day follows from the manager's and from what's coming in its place" {
   set_time_limit(5m)
   var rng = random.new(u64(each(0..10)))
   with_kitchen(kitchen => {
@@ -487,6 +487,43 @@ test "whatever came before, an order that's called off at once leaves each machi
 
         expect summary(shop.manager.get(earlier), "items", ["id", "last_day"]) == before
       }
+    }
+  })
+}
+
+// Each machine's last day as the server lists it, in order of id. "null" sorts after every date.
+fn Kitchen.listed_last_days(self) -> List<Text> {
+  listed = @shop.manager.get("{@shop.path}/machines")
+  List.filled_by(listed.int_at("items.size"), i => {
+    listed.json_at("items.{i}.last_day").replace(`"`, "")
+  })
+}
+
+// This is rule 9 itself. It only takes each machine's first day from the model.
+test "whatever came before, swapping an order for one that's no later gives no machine another day" {
+  set_time_limit(5m)
+  var rng = random.new(u64(each(0..10)))
+  with_kitchen(kitchen => {
+    var trial = Trial {}
+    trial.fleet.add(kitchen.old_id, kitchen.fryer, 1)
+    for _ in 0..30 { trial.act(kitchen, edit rng) }
+
+    // With no work recorded and no day over, nothing can be refused.
+    for id in 1..=trial.worked_on.size {
+      expect kitchen.shop.manager.delete("{kitchen.shop.path}/completions/{id}").status() == 204
+    }
+
+    for at, machine in reverse trial.fleet.appliances {
+      before = kitchen.listed_last_days()
+      if machine.replaces is none or before[at] < march(machine.first) { continue }
+
+      (order, way) = (Order { id: machine.id, first: machine.first }, rng.below(3))
+      if way == 0 { kitchen.call_off(order) }
+      _ = kitchen.swap(order, "Other", 1 + rng.below(order.first))
+      if way == 1 { kitchen.call_off(order) }
+
+      after = kitchen.listed_last_days()
+      for i, last_day in before { expect after[i] <= last_day }
     }
   })
 }
