@@ -3,9 +3,6 @@
 ## Open questions
 SPEC.md doesn't settle these. Each says what the service does until the owner decides.
 
-- **Is a replacement called off if it's itself replaced, by its own first day?** Yes, since it never
-  arrives, so the old machine comes back. To swap one order for another, call the first off and
-  record the second as replacing the old machine.
 - **May a manager excuse the day that's running?** Yes, until midnight. They can close it, after
   undoing any ticks, and still record work on it, or end a machine's service as of yesterday. What
   they skipped is then never reported. The alternative is that only headquarters may, once it's begun.
@@ -27,6 +24,8 @@ SPEC.md doesn't settle these. Each says what the service does until the owner de
    changes a day that's over. README.md has the exception for older records.
 8. A token that's been revoked or replaced is refused from then on, even in a request that was still
    being sent.
+9. Swapping one order for another never brings back a machine that was replaced by then, and never
+   changes a day that's over. README.md has the rule for older swaps.
 
 ## Other rules
 - An opening is over at midnight in the restaurant's time zone. There are no opening hours.
@@ -57,7 +56,7 @@ SPEC.md doesn't settle these. Each says what the service does until the owner de
 - A replacement ends the old machine's service the day before its own first day. It doesn't get a
   waiver that named the old machine. A last day that a manager then gives the old machine overrules
   it, even a later one, so both can be in service. That lasts until the manager calls it on again,
-  and not just until an order that had displaced it is called off.
+  and not just until it's called off once more, or an order that had displaced it is.
 - A machine can't be taken out of a day on which work on it was recorded, and a day with recorded
   work can't be closed. Once a closed day is over, nobody can reopen it.
 - A last day that's before the first calls off a machine's arrival or a closure.

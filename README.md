@@ -70,12 +70,25 @@ with 409, except to revoke a second token that an older build issued to it.
 The first two reports cover the last 30 days by default, and at most 92. A request that the rules
 refuse gets 409 with a `code`, such as `day_is_over`. NOTES.md has those rules.
 
-## Calling off a replacement
-To call a replacement off, give it a `last_day` before its `first_day`. The old machine gets the last
-day that it would have had if that replacement had never been recorded, and keeps its completions,
-due dates and waivers. A last day that a manager gave it still counts, and so do other replacements.
-If the replacement is later given a last day that lets it arrive, it counts as newly recorded, with
-the same refusals. Removing one that did arrive doesn't bring the old machine back.
+## Calling off or swapping a replacement
+To call a replacement off, give it a `last_day` before its `first_day`. If nothing takes its place, the
+old machine gets the last day that it would have had if that replacement had never been recorded, and
+keeps its completions, due dates and waivers. A last day that a manager gave it still counts, and so
+do other replacements. If the replacement is later given a last day that lets it arrive, it counts as
+newly recorded. Removing one that did arrive doesn't bring the old machine back.
+
+To swap an order, record another machine as replacing it. That calls it off, unless the other comes
+later, and then you call it off yourself, before or after. While a replacement is called off, each
+machine that replaces it takes its place, down a chain of any length. So the old machine ends on the
+eve of the first that's coming. If a manager has overruled the replacement by giving the old machine
+a last day, nothing that takes its place changes that day. The refusals `day_is_over` and then
+`work_recorded` apply to each machine whose last day would change, and a refusal changes nothing.
+
+**Older swaps.** A machine that was swapped in before the migration `add_machine_stand_in_day` takes
+nobody's place, and only ends the service of the machine that it names. That's one that then replaced
+a called-off replacement, or was to arrive before the replacement that it replaced. So no saved last
+day changes. If such a swap brought an old machine back, give that machine a last day. Stop older
+builds before you upgrade, since Postgres now refuses their swaps.
 
 **Older records.** Builds before the migration `add_machine_given_last_day` didn't keep a replaced
 machine's earlier last day. If a last day that they left is the eve of a replacement that isn't called
@@ -115,7 +128,7 @@ These hold whichever route or program makes the change:
 - A task is completed at most once a day. No procedure, revision, rollout or completion is edited, and
   nor is a restaurant's region, time zone or first day.
 - A machine's `last_day` is the earliest of the manager's and the eve of each replacement that still
-  counts.
+  counts, including those that take a called-off one's place.
 - Nobody adds or deletes a finished day's completion, a restaurant whose first day is over, or a
   rollout that has begun at any restaurant in its region.
 - No machine, closure or waiver gains or loses a finished day, or is moved to another restaurant, kind
@@ -133,7 +146,8 @@ the routes' refusals, which replacements a manager has overruled, and who may ca
 - One test makes weeks of random changes through the server, and compares every past list and report
   with a diary that's written a day at a time.
 - Another calls replacements off and on at random, and compares each last day and refusal with a model.
-  A third checks that an order which is called off at once changes no last day.
+  A third checks that an order which is called off at once changes no last day, and a fourth that
+  swapping one for another that's no later brings no machine back.
 - Each role's token is revoked and replaced while one of its writes is still being sent.
 - Every route is called in every role, and from another region. Within a region, a neighbor's records
   don't count, and no reply to a manager depends on what they say. Ids are counted across the

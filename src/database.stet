@@ -318,5 +318,42 @@ pub Migrations is db.Schema {
       "new.region_id = old.region_id and new.time_zone = old.time_zone and new.first_day = old.first_day",
     ),
     db_rules.on_update("procedure_is_final", "procedure", "false"),
+    // While a replacement is called off, its stand_in_day is the first on which a machine arrives
+    // in its place. One that is_older_swap takes nobody's place, so no saved last day changes.
+    db.step(
+      "add_machine_stand_in_day",
+      """
+        alter table machine
+          add column stand_in_day date,
+          add column is_older_swap boolean not null default false;
+        update machine set is_older_swap = true from machine replaced
+          where replaced.id = machine.replaces_id and replaced.replaces_id is not null
+            and (replaced.last_day < replaced.first_day
+              or (machine.first_day < replaced.first_day
+                and (machine.last_day is null or machine.last_day >= machine.first_day)))
+        """,
+    ),
+    db_rules.always(
+      "stand_in_day_follows_replacements",
+      "machine",
+      """
+        machine.stand_in_day is not distinct from
+          case when machine.last_day < machine.first_day and machine.replaces_id is not null then (
+            select min(case when other.last_day < other.first_day then other.stand_in_day
+              when not other.is_older_swap then other.first_day end)
+            from machine other where other.replaces_id = machine.id) end
+        """,
+    ),
+    db_rules.always(
+      "last_day_follows_arrivals",
+      "machine",
+      """
+        machine.last_day is not distinct from least(machine.given_last_day, (
+          select min(case when other.last_day < other.first_day then other.stand_in_day
+            else other.first_day end) - 1
+          from machine other where other.replaces_id = machine.id and not other.is_overruled))
+        """,
+    ),
+    db_rules.drop("last_day_follows_replacements"),
   ]
 }

@@ -45,7 +45,7 @@ test "the database itself keeps a machine's last day in step with its replacemen
   with_server(() => {
     (shop, fryer) = (new_shop(), new_kind("Fryer"))
     _ = created(shop.install(fryer, "2027-03-10", created(shop.install(fryer, "2027-03-01"))))
-    rule = "last_day_follows_replacements"
+    rule = "last_day_follows_arrivals"
     expect breaks(rule, "update machine set last_day = '2027-03-08' where id = 1")
     expect breaks(rule, "update machine set given_last_day = '2027-03-08' where id = 1")
     expect breaks(rule, "update machine set is_overruled = true where id = 2")
@@ -64,6 +64,19 @@ test "the database itself keeps a machine's last day in step with its replacemen
       update machine set last_day = case when id = 2 then date '2027-03-09' end,
         given_last_day = case when id = 2 then date '2027-03-09' end
       """)
+  })
+}
+
+test "the database itself keeps a swapped order's machine from coming back" {
+  with_server(() => {
+    (shop, fryer) = (new_shop(), new_kind("Fryer"))
+    var id = created(shop.install(fryer, "2027-03-01"))
+    for _ in 0..2 { id = created(shop.install(fryer, "2027-03-10", id)) }
+    expect breaks("last_day_follows_arrivals", "update machine set last_day = null where id = 1")
+    expect breaks(
+      "stand_in_day_follows_replacements",
+      "update machine set stand_in_day = null, last_day = case when id = 2 then last_day end",
+    )
   })
 }
 

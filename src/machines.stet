@@ -46,20 +46,21 @@ fn add_machine(manager: Manager, edit tx: Tx, new: NewMachine) -> Created<Machin
   fields.check_quota(tx.one<Int>("select count(*) from {machines}"), max_machines)
 
   if new.replaces_id is some(id) {
-    replaced = error.check_field(
+    _ = error.check_field(
       "replaces_id",
       tx.find<Machine>(machines, id),
       "isn't one of this restaurant's machines",
     )
-    eve = days.eve_of(new.first_day)
-    _ = end_service(manager, edit tx, replaced, min(replaced.last_day else eve, eve))
   }
 
-  Created(row.required(tx.execute_one<Machine>("""
+  added = row.required(tx.execute_one<Machine>("""
     insert into {machines} (restaurant_id, kind_id, name, first_day, replaces_id)
     values ({viewer.restaurant_id}, {new.kind_id}, {new.name}, {new.first_day}, {new.replaces_id})
     returning *
-    """)))
+    """))
+
+  if new.replaces_id is some(id) { settle_chain(manager, edit tx, id) }
+  Created(added)
 }
 
 fn list_machines(viewer: Viewer, edit tx: Tx, paging: Paging) -> Page<Machine> {
@@ -70,54 +71,92 @@ fn list_machines(viewer: Viewer, edit tx: Tx, paging: Paging) -> Page<Machine> {
 fn set_last_day(manager: Manager, edit tx: Tx, id: Int, new: NewLastDay) -> Machine {
   machines = access.machines_to_edit(manager)
   machine = error.found(tx.find<Machine>(machines, id))
-  last_day = new.date()
-  tx.execute("update {machines} set given_last_day = {last_day} where id = {id}")
+  changed = Machine { ..machine, last_day: new.date() }
+  tx.execute("update {machines} set given_last_day = {changed.last_day} where id = {id}")
   tx.execute("update {machines} set is_overruled = true where replaces_id = {id}")
 
   // One that the manager calls on again counts as newly recorded.
-  if machine.is_called_off() {
-    tx.execute("update {machines} set is_overruled = false where id = {id}")
+  if machine.is_called_off() and not changed.is_called_off() {
+    tx.execute("update {machines} set is_overruled = false, is_older_swap = false where id = {id}")
   }
 
-  end_service(manager, edit tx, machine, last_day)
+  settle_chain(manager, edit tx, id)
+  changed
 }
 
-// Every change of a last day goes through here. A refusal undoes the whole request.
-fn end_service(manager: Manager, edit tx: Tx, machine: Machine, last_day: Date?) -> Machine {
-  service = Span.between(machine.first_day, machine.last_day)
-  fields.check_can_end(service, last_day, manager.viewer.today)
+// ## Chains of replacements
 
-  // Otherwise the task would leave the list although it has been done.
+// A machine's place in a chain. The migrations in database.stet say what these columns mean.
+data Link is Row {
+  id: Int,
+  replaces_id: Int?,
+  first_day: Date,
+  last_day: Date?,
+  given_last_day: Date?,
+  stand_in_day: Date?,
+  is_overruled: Bool,
+  is_older_swap: Bool,
+}
+
+fn Link.service(self) -> Span { Span.between(@first_day, @last_day) }
+
+fn Link.arrives(self) -> Bool { @service().has(@first_day.day_number()) }
+
+// The day on which it arrives, or else the first on which a machine arrives in its place.
+fn Link.takes_over_on(self) -> Date? {
+  if @arrives() { @first_day } else { @stand_in_day }
+}
+
+// Works out the last day and the stand-in day from the machines that replace this one.
+fn Link.settled(self, replacements: [Link]) -> Link {
+  var ends = replacements
+    .filter(other => not other.is_overruled)
+    .filter_map(other => other.takes_over_on().map(days.eve_of))
+  if @given_last_day is some(given) { ends.push(given) }
+  var link = Link { ..self, last_day: ends.min(), stand_in_day: none }
+
+  // Overruled ones count here, since calling a machine off by hand overrules all that replace it.
+  if not link.arrives() and @replaces_id is not none {
+    link.stand_in_day = replacements
+      .filter(other => not (other.is_older_swap and other.arrives()))
+      .filter_map(other => other.takes_over_on())
+      .min()
+  }
+
+  link
+}
+
+// Every change of a last day goes through here. It settles a machine, then the one that it
+// replaces, and so on, which ends because each replaces an older one. A refusal undoes the whole
+// request.
+fn settle_chain(manager: Manager, edit tx: Tx, first_id: Int) {
+  (machines, today) = (access.machines_to_edit(manager), manager.viewer.today)
+  var next: Int? = first_id, taken_out = List<Int>()
+  while next is some(id) {
+    before = row.required(tx.find<Link>(machines, id))
+    after = before.settled(tx.all<Link>("select * from {machines} where replaces_id = {id}"))
+    if after == before { break }
+    fields.check_can_end(before.service(), after.last_day, today)
+    tx.save(machines, before, after)
+
+    if before.service().has(today.day_number()) and not after.service().has(today.day_number()) {
+      taken_out.push(id)
+    }
+
+    next = before.replaces_id
+  }
+
+  check_no_work(manager.viewer, edit tx, taken_out)
+}
+
+// Refuses to take machines out of today if a task would leave the list although it has been done.
+fn check_no_work(viewer: Viewer, edit tx: Tx, ids: [Int]) {
   done = tx.one<Int>("""
-    select id from {access.completions(manager.viewer)}
-    where day = {manager.viewer.today} and day > {last_day} and machine_id = {machine.id} limit 1
+    select id from {access.completions(viewer)}
+    where day = {viewer.today} and machine_id = any({ids}) limit 1
     """)
 
   if done is not none {
     fail error.conflict("work on that machine was recorded today", code: "work_recorded")
   }
-
-  ended = Machine { ..machine, last_day }
-  tx.save(access.machines_to_edit(manager), machine, ended)
-
-  // allow(may-not-terminate): a machine only replaces an older one, of at most max_machines.
-  if ended.is_called_off() != machine.is_called_off() { update_replaced(manager, edit tx, ended) }
-  ended
-}
-
-// Works the old machine's last day out again, once its replacement is called off or on again.
-fn update_replaced(manager: Manager, edit tx: Tx, replacement: Machine) {
-  id = replacement.replaces_id else return
-  machines = access.machines_to_edit(manager)
-
-  // In `least`, a null is no end.
-  last_day = row.required(tx.one<Date?>("""
-    select least(machine.given_last_day, (
-      select min(other.first_day) - 1 from {machines} other
-      where other.replaces_id = {id} and not other.is_overruled
-        and (other.last_day is null or other.last_day >= other.first_day)))
-    from {machines} where machine.id = {id}
-    """))
-
-  _ = end_service(manager, edit tx, row.required(tx.find<Machine>(machines, id)), last_day)
 }

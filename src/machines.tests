@@ -387,6 +387,79 @@ test "swaps and call-offs along one chain at the same moment all count" {
   })
 }
 
+// These are as a build left them in which a swap brought the old machine back. A's order was
+// swapped once and B's twice. C's was swapped and called on again. D's swap is still to come, and E
+// has none.
+const older_swaps: Sql = """
+  alter table restaurant disable trigger restaurant_is_not_backdated;
+  alter table machine disable trigger machine_is_not_backdated;
+  insert into region (name) values ('North');
+  insert into restaurant (region_id, name, time_zone, first_day)
+    values (1, 'North', 'UTC', '2027-02-01');
+  insert into equipment_kind (name) values ('Fryer');
+  insert into machine (restaurant_id, kind_id, name, first_day, last_day, replaces_id, is_overruled)
+  values
+    (1, 1, 'A', '2027-02-01', null, null, false),
+    (1, 1, 'B', '2027-02-01', '2027-03-09', null, false),
+    (1, 1, 'C', '2027-02-01', '2027-03-09', null, false),
+    (1, 1, 'D', '2027-02-01', null, null, false),
+    (1, 1, 'E', '2027-02-01', '2027-03-09', null, false),
+    (1, 1, 'a', '2027-02-20', '2027-02-19', 1, false),
+    (1, 1, 'a', '2027-02-20', null, 6, false),
+    (1, 1, 'b', '2027-03-10', null, 2, false),
+    (1, 1, 'b', '2027-03-10', '2027-02-19', 8, false),
+    (1, 1, 'b', '2027-02-20', null, 9, false),
+    (1, 1, 'c', '2027-03-10', null, 3, false),
+    (1, 1, 'c', '2027-02-20', null, 11, true),
+    (1, 1, 'd', '2027-03-10', '2027-03-09', 4, false),
+    (1, 1, 'd', '2027-03-10', null, 13, false),
+    (1, 1, 'e', '2027-03-10', '2027-03-14', 5, false),
+    (1, 1, 'e', '2027-03-15', null, 15, false)
+  """
+
+// Upgrades those records. The scene acts as headquarters.
+fn with_older_swaps(scene: fn(Shop)) {
+  before_stand_in_day = database.Migrations.steps[..28]
+  test_db.run(main.main, before_stand_in_day, inserts: [older_swaps], () => {
+    admin = scenes.admin()
+    scene(Shop { id: 1, region_id: 1, path: "/restaurants/1", manager: admin, inspector: admin })
+  })
+}
+
+fn oldest_machines(shop: Shop, count: Int) -> Text {
+  summary(shop.manager.get("{shop.path}/machines?limit={count}"), "items", ["name", "last_day"])
+}
+
+test "an older swap changes no last day, and stops no request" {
+  saved = "A; B 2027-03-09; C 2027-03-09; D; E 2027-03-09; a 2027-02-19; a; b; b 2027-02-19; b; "
+    + "c; c; d 2027-03-09; d; e 2027-03-14; e"
+  is_newest_first = each(true, false)
+  with_older_swaps(shop => {
+    expect oldest_machines(shop, 16) == saved
+    for id in 1..=16 {
+      expect shop.remove(created(shop.install(1, march(3), id)), march(2)).status() == 200
+      expect oldest_machines(shop, 16) == saved
+    }
+
+    // The first of A's orders was due on a day that's over, so it can only be called off.
+    for step in 1..=16 {
+      id = if is_newest_first { 17 - step } else { step }
+      expect shop.remove(id, if id == 6 { "2027-02-19" } else { march(2) }).status() == 200
+    }
+  })
+}
+
+test "an older swap takes nobody's place until it's called on again, but a newer one does" {
+  with_older_swaps(shop => {
+    for id in [8, 11, 15] { expect shop.remove(id, march(9)).status() == 200 }
+    expect oldest_machines(shop, 5) == "A; B; C; D; E 2027-03-14"
+
+    _ = created(shop.install(1, march(5), 6))
+    expect shop.remove(14, march(9)).status() == 200 and shop.remove(14, none).status() == 200
+    expect oldest_machines(shop, 5) == "A 2027-03-04; B; C; D 2027-03-09; E 2027-03-14"
+  })
+}
+
 // ## Random orders, against a model
 
 data Trial { fleet: Fleet = Fleet(), today: Int = 1, worked_on: List<Int> = [] }

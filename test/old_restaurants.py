@@ -36,10 +36,10 @@ insert into machine (restaurant_id, kind_id, name, first_day)
   select (n + 1900) / 1000, n % 20 + 1, 'Machine ' || n, '{ago(3650)}'
   from generate_series(0, 2099) n order by n;
 
--- Each replaces the one before, so every other one is called off.
-insert into machine (restaurant_id, kind_id, name, first_day, last_day, replaces_id)
-  select 4, 1, 'Order ' || n, '{ago(-1)}', case when n % 2 = 0 then date '{today}' end,
-    nullif(2099 + n, 2100)
+-- Each replaces the one before, so all but the last are called off.
+insert into machine (restaurant_id, kind_id, name, first_day, last_day, stand_in_day, replaces_id)
+  select 4, 1, 'Order ' || n, '{ago(-1)}', case when n < 999 then date '{today}' end,
+    case when n between 2 and 998 then date '{ago(-1)}' end, nullif(2099 + n, 2100)
   from generate_series(1, 999) n order by n;
 
 -- All of the work, on time, until 10 days ago.
@@ -126,11 +126,15 @@ def check_chain_of_replacements():
         tasks = call(f"/restaurants/4/checklist?day={ago(-1)}")["tasks"]
         return {task["machine_id"] for task in tasks}
 
-    last = {"kind_id": 1, "name": "Last", "first_day": ago(-1), "replaces_id": 3099}
+    def oldest_last_day():
+        return call("/restaurants/4/machines?limit=1")["items"][0]["last_day"]
+
+    # It comes a day sooner, which changes the last day of every other machine.
+    last = {"kind_id": 1, "name": "Last", "first_day": ago(0), "replaces_id": 3099}
     assert call("/restaurants/4/machines", last)["id"] == 3100
-    assert arriving() == set(range(2102, 3101, 2))
-    call("/restaurants/4/machines/3100/last-day", {"last_day": ago(0)}, "PUT")
-    assert arriving() == set(range(2101, 3100, 2))
+    assert arriving() == {3100} and oldest_last_day() == ago(1)
+    call("/restaurants/4/machines/3100/last-day", {"last_day": ago(1)}, "PUT")
+    assert arriving() == {3099} and oldest_last_day() == ago(0)
 
 
 server = subprocess.Popen([os.environ["PROGRAM"]], env={**os.environ, "ADMIN_TOKEN": TOKEN})
