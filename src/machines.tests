@@ -6,7 +6,7 @@ import server/test_db
 import ./database
 import ./fleet { Fleet, no_end }
 import ./main
-import ./scenes { Shop, created, new_kind, new_shop, refusal, summary, with_server }
+import ./scenes { Shop, created, march, new_kind, new_shop, refusal, summary, with_server }
 
 with scenarios
 with Keys, keys.KeyChecks = scenes.fake_keys()
@@ -53,9 +53,6 @@ test "only the restaurant's own manager records its equipment" {
 }
 
 // ## Calling a replacement off
-
-// March 0 is the last day of February.
-fn march(number: Int) -> Text { scenes.date(number - 1) }
 
 // A shop whose fryer, Old, has a daily oil test and a 14-day boil-out from March 1.
 data Kitchen { shop: Shop, fryer: Int, oil: Int, boil: Int, old_id: Int }
@@ -332,6 +329,7 @@ test "an order may be called off before or after the one that takes its place is
     missed = summary(report, "missed", ["procedure", "machine", "day"])
     expect missed.split_text("; ").filter(miss => miss.starts_with("Oil")).join("; ")
       == List.filled_by(9, i => "Oil Old {march(i + 1)}").join("; ") + "; Oil Other 2027-03-10"
+    expect report.json_at("excused") == "[]"
   })
 }
 

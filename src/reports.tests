@@ -49,6 +49,28 @@ test "a long list of misses comes in pages of whole days" {
   })
 }
 
+test "each page of misses has what was excused on the same days" {
+  with_server(() => {
+    (shop, fryer, oven) = (new_shop(), new_kind("Fryer"), new_kind("Oven"))
+    for _ in 0..5 {
+      _ = shop.adopt("Filter", 1, fryer)
+      _ = created(shop.install(fryer, "2027-03-01"))
+    }
+
+    move_clock(day * 80)
+    for today in ["2027-05-20", "2027-05-21"] {
+      expect shop.remove(created(shop.install(oven, today)), "2027-03-01").status() == 200
+      move_clock(day)
+    }
+
+    first = shop.manager.get("{shop.path}/reports/missed?first_day=2027-03-01")
+    expect first.text_at("next_day") == "2027-05-21"
+    expect summary(first, "excused", ["day"]) == "2027-05-20"
+    rest = shop.manager.get("{shop.path}/reports/missed?first_day=2027-05-21")
+    expect summary(rest, "excused", ["day"]) == "2027-05-21"
+  })
+}
+
 fn overdue_in(shop: Shop, query: Str = "") -> Text {
   shown = ["first_missed_on", "last_missed_on", "missed_days", "outcome", "ended_on"]
   summary(shop.manager.get("{shop.path}/reports/overdue?{query}"), "stretches", shown)

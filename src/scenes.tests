@@ -29,6 +29,9 @@ pub fn date(day: Int) -> Text {
   "{Date.of(2027, 3, 1)?.plus_days(day) else panic("it's a near date")}"
 }
 
+// March 0 is the last day of February.
+pub fn march(number: Int) -> Text { date(number - 1) }
+
 // A refusal's status and code, such as "409 name_taken".
 pub fn refusal(reply: Reply) -> Text { "{reply.status()} {reply.text_at("code")}" }
 

@@ -1,0 +1,1 @@
+// What was taken off a day while it ran.

@@ -1,0 +1,156 @@
+import keys
+import tasks
+import server/scenarios { Reply, day, move_clock }
+import ./scenes { Shop, admin, created, march, refusal, summary, with_server }
+
+with scenarios
+with Keys, keys.KeyChecks = scenes.fake_keys()
+
+// The ids in `with_fryer`. Account 1 is headquarters, and 2 is the manager.
+const fryer = 1
+const oil = 1
+const old_id = 1
+
+// A shop whose fryer, Old, has a daily oil test from March 1.
+fn with_fryer(time_zone: Str = "UTC", first_day: Int = 1, scene: fn(Shop)) {
+  with_server(() => {
+    region = scenes.new_region("North")
+    expect scenes.new_kind("Fryer") == fryer and scenes.new_procedure("Oil", 1, fryer) == oil
+    _ = created(scenes.roll_out(oil, region, 1, march(1)))
+    shop = scenes.shop_in(region, "North", time_zone, march(first_day))
+    expect created(shop.install(fryer, march(1), name: "Old")) == old_id
+    scene(shop)
+  })
+}
+
+fn by_headquarters(shop: Shop) -> Shop { Shop { ..shop, manager: admin() } }
+
+fn report(shop: Shop, query: Str = "") -> Reply {
+  shop.inspector.get("{shop.path}/reports/missed?{query}")
+}
+
+fn missed(shop: Shop) -> Text { summary(report(shop), "missed", ["day", "machine"]) }
+
+fn excused(shop: Shop, query: Str = "") -> Text {
+  summary(report(shop, query), "excused", ["day", "machine", "recorded_by"])
+}
+
+test "a day that's closed while it runs is reported, with who closed it and when" {
+  with_fryer(shop => {
+    planned = created(shop.close(march(2), march(2)))
+    move_clock(day * 2)
+    expect shop.end_closure(planned, march(4)).status() == 200
+
+    move_clock(day * 2)
+    tick = created(shop.complete(march(5), oil, old_id))
+    expect shop.manager.delete("{shop.path}/completions/{tick}").status() == 204
+    closed_at = shop.close(march(5), march(5)).json_at("recorded_at")
+
+    move_clock(day)
+    expect shop.end_closure(created(shop.close(march(6), march(6))), march(5)).status() == 200
+    move_clock(day)
+    _ = created(by_headquarters(shop).close(march(6), march(6)))
+
+    expect missed(shop) == "2027-03-01 Old"
+    expect excused(shop) == "2027-03-03 2; 2027-03-05 2"
+    expect report(shop).text_at("excused.0.recorded_at").starts_with("2027-03-03T09:0")
+    expect report(shop).json_at("excused.1")
+      == `{"day":"2027-03-05","machine_id":null,"machine":null,"recorded_by":2,"recorded_at":`
+        + closed_at
+        + `}`
+  })
+}
+
+test "a machine that's taken out of the running day is reported once that day is over" {
+  with_fryer(shop => {
+    move_clock(day)
+    expect shop.remove(old_id, march(1)).status() == 200
+    expect shop.remove(old_id, none).status() == 200
+    expect by_headquarters(shop).remove(old_id, march(1)).status() == 200
+    _ = created(shop.close(march(2), march(2)))
+    expect excused(shop) == "" and excused(shop, "last_day=2027-03-09") == ""
+
+    move_clock(day)
+    expect excused(shop) == "2027-03-02 2; 2027-03-02 Old 1"
+    expect excused(shop, "last_day=2027-03-01") == ""
+      and excused(shop, "first_day=2027-03-03") == ""
+  })
+}
+
+test "a call-off or a replacement on its own day is reported" {
+  with_fryer(shop => {
+    new = created(shop.install(fryer, march(5), old_id, "New"))
+    move_clock(day * 4)
+    expect shop.remove(new, march(4)).status() == 200
+    move_clock(day)
+    _ = created(shop.install(fryer, march(6), old_id, "Later"))
+
+    move_clock(day)
+    expect excused(shop) == "2027-03-05 New 2; 2027-03-06 Old 2"
+    expect missed(shop)
+      == List.filled_by(5, i => "{march(i + 1)} Old").join("; ") + "; 2027-03-06 Later"
+  })
+}
+
+test "a swap on the day of delivery only reports the order, since the old machine had gone" {
+  with_fryer(shop => {
+    new = created(shop.install(fryer, march(2), old_id, "New"))
+    move_clock(day)
+    _ = created(shop.install(fryer, march(2), new, "Other"))
+    move_clock(day)
+    expect excused(shop) == "2027-03-02 New 2"
+  })
+}
+
+test "nothing is reported before a restaurant's first day, for a refusal, or from next door" {
+  with_fryer(first_day: 2, shop => {
+    next_door = scenes.shop_in(shop.region_id, "Next door")
+    for place in [shop, next_door] {
+      _ = created(place.close(march(1), march(1)))
+      expect place.remove(created(place.install(fryer, march(1))), march(0)).status() == 200
+    }
+
+    move_clock(day)
+    _ = created(shop.complete(march(2), oil, old_id))
+    expect refusal(shop.close(march(2), none)) == "409 work_recorded"
+    expect refusal(shop.remove(old_id, march(1))) == "409 work_recorded"
+
+    // Reopening here doesn't take the neighbor's entry away.
+    move_clock(day)
+    id = created(shop.close(march(3), none))
+    _ = created(by_headquarters(next_door).close(march(3), none))
+    expect shop.end_closure(id, march(2)).status() == 200
+
+    move_clock(day)
+    expect excused(shop, "first_day=2027-03-01") == ""
+    expect excused(next_door) == "2027-03-01 4; 2027-03-01 Fryer 4; 2027-03-03 1"
+  })
+}
+
+test "an entry is for the restaurant's own day" {
+  with_fryer("Pacific/Honolulu", shop => {
+    move_clock(day)  // It's 23:00 on March 1 there.
+    _ = created(shop.close(march(1), none))
+    expect excused(shop) == ""
+    move_clock(1h)
+    expect excused(shop) == "2027-03-01 2"
+  })
+}
+
+test "closures that are recorded or called off at the same moment leave the right entry" {
+  with_fryer(shop => {
+    for today in 1..=3 {
+      ids = tasks.map_index(3, _ => created(shop.close(march(today), march(today))))
+
+      // All stand on March 1, and none on March 2. On March 3 another comes as they're called off.
+      _ = tasks.map_index([0, 3, 4][today - 1], i => {
+        if i == 3 { return created(shop.close(march(today), march(today))) }
+        shop.end_closure(ids[i], march(today - 1)).int_at("id")
+      })
+
+      move_clock(day)
+    }
+
+    expect excused(shop) == "2027-03-01 2; 2027-03-03 2" and missed(shop) == "2027-03-02 Old"
+  })
+}
