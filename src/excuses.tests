@@ -1,4 +1,5 @@
 import keys
+import random
 import tasks
 import server/scenarios { Reply, day, move_clock }
 import ./scenes { Shop, admin, created, march, refusal, summary, with_server }
@@ -152,5 +153,86 @@ test "closures that are recorded or called off at the same moment leave the righ
     }
 
     expect excused(shop) == "2027-03-01 2; 2027-03-03 2" and missed(shop) == "2027-03-02 Old"
+  })
+}
+
+// ## Random requests, with someone watching
+// The watcher knows nothing of what a request does. They look at the restaurant after each one.
+
+// What could be taken off today: 0 if the restaurant is open, and each machine that's in service.
+fn present(shop: Shop, today: Str) -> List<Int> {
+  var ids: List<Int> = if shop.checklist().json_at("is_closed") == "true" { [] } else { [0] }
+  machines = shop.manager.get("{shop.path}/machines")
+  for i in 0..machines.int_at("items.size") {
+    has_gone = machines.json_at("items.{i}.last_day") != "null"
+      and machines.text_at("items.{i}.last_day") < today
+    if machines.text_at("items.{i}.first_day") <= today and not has_gone {
+      ids.push(machines.int_at("items.{i}.id"))
+    }
+  }
+
+  ids
+}
+
+// One of the last few rows in a list, so that requests often meet.
+fn recent_id(shop: Shop, list: Str, edit rng: random.Rng) -> Int? {
+  count = shop.manager.get("{shop.path}/{list}").int_at("items.size")
+  if count == 0 { none } else { count - rng.below(min(count, 4)) }
+}
+
+fn make_request(shop: Shop, today: Int, edit rng: random.Rng) {
+  first = today + [-1, 0, 0, 0, 1][rng.below(5)]
+  last = march(today + rng.below(3) - 1)
+  machine = recent_id(shop, "machines", edit rng) else panic("Old is listed")
+  reply = match rng.below(12) {
+    0 => shop.install(fryer, march(first))
+    1 | 2 => shop.install(fryer, march(first), machine)
+    3..=5 => shop.remove(machine, last)
+    6 => shop.close(march(first), march(first + rng.below(2)))
+    7..=10 => shop.end_closure(recent_id(shop, "closures", edit rng) else return, last)
+    else => shop.complete(march(today), oil, machine)
+  }
+
+  expect reply.status() is 200 | 201 | 409
+}
+
+// Each entry's day, machine and account, and its time to the hour.
+fn entries(shop: Shop) -> List<Text> {
+  listed = summary(report(shop), "excused", ["day", "machine_id", "recorded_by", "recorded_at"])
+  if listed.is_empty() { return [] }
+  listed.split_text("; ").map(entry => "{entry.cut(':').0}")
+}
+
+test "whatever the requests, all that was seen on a day and was gone by its end is reported" {
+  set_time_limit(5m)
+  var rng = random.new(u64(each(0..10)))
+  with_fryer(shop => {
+    var expected = List<Text>()
+    for today in 1..=8 {
+      var seen = present(shop, march(today)), notes = Map<Int, Text>()
+      for hour in 10..22 {
+        move_clock(1h)
+        account = 1 + rng.below(2)
+        make_request(if account == 1 { by_headquarters(shop) } else { shop }, today, edit rng)
+
+        still_there = present(shop, march(today))
+        for id in seen.filter(each => not still_there.has(each)) {
+          machine = if id == 0 { "" } else { " {id}" }
+          notes[id] = "{march(today)}{machine} {account} {march(today)}T{hour}"
+        }
+
+        seen = still_there
+        expect entries(shop) == expected  // No finished day's entries have changed.
+      }
+
+      for id in notes.keys().sorted() {
+        if not seen.has(id) { expected.push(notes[id]) }
+      }
+
+      move_clock(12h)
+      expect entries(shop) == expected
+    }
+
+    expect not expected.is_empty()
   })
 }
