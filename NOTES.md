@@ -3,9 +3,9 @@
 ## Open questions
 SPEC.md doesn't settle these. Each says what the service does until the owner decides.
 
-- **May a manager excuse the day that's running?** Yes, until midnight. They can close it, after
-  undoing any ticks, and still record work on it, or end a machine's service as of yesterday. What
-  they skipped is then never reported. The alternative is that only headquarters may, once it's begun.
+- **May a write that's held up across midnight change that day's `excused`?** Yes, since it counts for
+  the day on which it was checked. So a report from those seconds can lack an entry that later ones
+  have, or have one that they lack. The alternative is to make reports wait for such writes.
 - **Is a waiver reported as ending once its machine has gone?** Yes, though it no longer excuses
   anything. The alternative is to leave it out.
 
@@ -26,6 +26,8 @@ SPEC.md doesn't settle these. Each says what the service does until the owner de
    being sent.
 9. Swapping one order for another never brings back a machine that was replaced by then, and never
    changes a day that's over. README.md has the rule for older swaps.
+10. Nobody can take work off the running day by closing it or removing a machine without that being
+    reported, and a finished day's entries never change.
 
 ## Other rules
 - An opening is over at midnight in the restaurant's time zone. There are no opening hours.
@@ -59,6 +61,10 @@ SPEC.md doesn't settle these. Each says what the service does until the owner de
   and not just until it's called off once more, or an order that had displaced it is.
 - A machine can't be taken out of a day on which work on it was recorded, and a day with recorded
   work can't be closed. Once a closed day is over, nobody can reopen it.
+- Until midnight a manager may close the running day, after undoing any ticks, or end a machine's
+  service as of yesterday.
+- An order that's called off on its first day brings the old machine back. If another then takes its
+  place that day, the old machine is in `excused` too. It isn't if the other is recorded first.
 - A last day that's before the first calls off a machine's arrival or a closure.
 - A revoked waiver still covers the rest of that day. To extend a waiver, grant another.
 - Daily tasks have overdue stretches too. Closed and waived days neither end a stretch nor count in

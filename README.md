@@ -63,12 +63,25 @@ with 409, except to revoke a second token that an older build issued to it.
 | Anyone who can see the restaurant | Reply |
 |-|-|
 | `GET /restaurants/:id/checklist?day=` | That day's `tasks`, each `to_do`, `done`, `waived` or `missed`, and the `upcoming` jobs that aren't due yet. It's today's by default |
-| `GET /restaurants/:id/reports/missed?first_day=&last_day=` | Each task that was `missed` on each day. If there's a `next_day`, send it as `first_day` for the rest |
+| `GET /restaurants/:id/reports/missed?first_day=&last_day=` | Each task that was `missed` on each day, and what was `excused` on the same days. If there's a `next_day`, send it as `first_day` for the rest |
 | `GET /restaurants/:id/reports/overdue?first_day=&last_day=` | The `stretches` of misses that were running in that period, each from its start, with its `outcome`: `done`, `lapsed`, or null if it was still open |
 | `GET /reports/ending-waivers?within_days=` | The waivers that end that soon (7 days by default) at all of the caller's restaurants, and whether each `is_renewed` |
 
 The first two reports cover the last 30 days by default, and at most 92. A request that the rules
 refuse gets 409 with a `code`, such as `day_is_over`. NOTES.md has those rules.
+
+## Work that's excused on its own day
+A day can be closed while it runs, and a machine can be taken out of it. Neither is a miss, but once
+the day is over, the missed report lists them as `excused`, whether or not any work was due:
+- Each day that was open at some moment while it ran, and closed when it ended.
+- Each machine that was in service at some moment of a day, and out of it when it ended.
+
+An entry has `day`, `machine_id` and `machine` (both null for a closed day), and the `recorded_by` and
+`recorded_at` of the last request that closed the open day or took the machine out. They're in order
+of day, then the closed day, then machine id. There's none for what was arranged before the day began,
+was reversed before it ended, or was closed by headquarters afterward. Nor is there one before the
+restaurant's first day, or from before the migration `create_excuse`, after which older builds don't
+start.
 
 ## Calling off or swapping a replacement
 To call a replacement off, give it a `last_day` before its `first_day`. If nothing takes its place, the
@@ -110,7 +123,7 @@ These hold for any records that the rules are given, in each call that returns:
 - A day's `tasks` have each job that was done, or was due on an open day, exactly once, and no other.
   Each shows its job's status, revision and interval on that day.
 - A page of the missed report has each of the period's misses before its `next_day` once, and nothing
-  else.
+  else. Of the `excused` entries that were read, it has just those for finished days before that one.
 - Each of a job's misses in a period is in exactly one of its stretches. A stretch begins and ends on
   missed days, counts those between exactly, has the last one's standard, and ends when its work is
   done or stops being due. It's given from its start, provided that each completion was of the work
@@ -129,8 +142,9 @@ These hold whichever route or program makes the change:
   nor is a restaurant's region, time zone or first day.
 - A machine's `last_day` is the earliest of the manager's and the eve of each replacement that still
   counts, including those that take a called-off one's place.
-- Nobody adds or deletes a finished day's completion, a restaurant whose first day is over, or a
-  rollout that has begun at any restaurant in its region.
+- A day has at most one `excused` entry for its closing and one for each machine, and none is edited.
+- Nobody adds or deletes a finished day's completion or `excused` entry, a restaurant whose first day
+  is over, or a rollout that has begun at any restaurant in its region.
 - No machine, closure or waiver gains or loses a finished day, or is moved to another restaurant, kind
   or job. The exception is a new closure whose `recorded_by` is headquarters.
 
@@ -142,12 +156,15 @@ a trigger. To load history, disable the `…_is_not_backdated` ones, as test/old
 ### Only tested
 The rest includes reading the records from Postgres, writing the replies, which revisions count as
 the same work, the exact due dates, that `upcoming` leaves no job out, the report on ending waivers,
-the routes' refusals, which replacements a manager has overruled, and who may call or see what.
+the routes' refusals, which replacements a manager has overruled, that each `excused` entry is written,
+and who may call or see what. Only the routes write those entries, so a change made in SQL gets none.
 - One test makes weeks of random changes through the server, and compares every past list and report
   with a diary that's written a day at a time.
 - Another calls replacements off and on at random, and compares each last day and refusal with a model.
   A third checks that an order which is called off at once changes no last day, and a fourth that
   swapping one for another that's no later brings no machine back.
+- A watcher looks at a restaurant after each of many random requests, and `excused` has to match what
+  they saw leave each day.
 - Each role's token is revoked and replaced while one of its writes is still being sent.
 - Every route is called in every role, and from another region. Within a region, a neighbor's records
   don't count, and no reply to a manager depends on what they say. Ids are counted across the

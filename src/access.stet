@@ -294,6 +294,17 @@ pub fn closures_to_edit(manager: Manager) -> Editable<Closures> {
   Closures.rows().restrict_to("restaurant_id = {manager.viewer.restaurant_id}")
 }
 
+pub type Excuses {}
+Excuses is tables.Shared { name = "excuse" }
+
+pub fn excuses(viewer: Viewer) -> sql.Rows<Excuses> {
+  Excuses.rows().read_only().where("restaurant_id = {viewer.restaurant_id}")
+}
+
+pub fn excuses_to_edit(manager: Manager) -> Editable<Excuses> {
+  Excuses.rows().restrict_to("restaurant_id = {manager.viewer.restaurant_id}")
+}
+
 pub type Waivers {}
 
 Waivers is tables.Shared {

@@ -10,6 +10,7 @@ import server/row_ids { Id }
 import server/verbs { Verbs }
 import ./access { Closures, Manager, Viewer }
 import ./days { Span }
+import ./excuses
 import ./fields { GivenDate, Name, NewLastDay, Paging }
 
 pub fn add_routes(edit router: http.Router<access.Credential>) {
@@ -32,6 +33,10 @@ data Closure is Row {
 
 Closure is Json { writes_null = true }
 
+fn Closure.span(self) -> Span { Span.between(@first_day, @last_day) }
+
+fn Closure.covers(self, day: Date) -> Bool { @span().has(day.day_number()) }
+
 data NewClosure is Json { first_day: GivenDate, last_day: GivenDate??, reason: Name }
 
 fn add_closure(manager: Manager, edit tx: Tx, new: NewClosure) -> Created<Closure> {
@@ -45,11 +50,29 @@ fn add_closure(manager: Manager, edit tx: Tx, new: NewClosure) -> Created<Closur
   check_no_work(viewer, edit tx, new.first_day, last_day)
   fields.check_quota(tx.one<Int>("select count(*) from {closures}"), max_closures)
 
-  Created(row.required(tx.execute_one<Closure>("""
+  added = row.required(tx.execute_one<Closure>("""
     insert into {closures} (restaurant_id, first_day, last_day, reason, recorded_by)
     values ({viewer.restaurant_id}, {new.first_day}, {last_day}, {new.reason}, {viewer.user.id()})
     returning *
-    """)))
+    """))
+
+  if added.covers(viewer.today) { note_change_today(manager, edit tx, added) }
+  Created(added)
+}
+
+// This is for a closure that has just gained or lost today. That closes the day or reopens it,
+// unless another closure has it too.
+fn note_change_today(manager: Manager, edit tx: Tx, closure: Closure) {
+  today = manager.viewer.today
+  other = tx.one<Int>("""
+    select id from {access.closures(manager.viewer)}
+    where id <> {closure.id} and first_day <= {today} and (last_day is null or last_day >= {today})
+    limit 1
+    """)
+
+  if other is none {
+    excuses.note_change(manager, edit tx, none, is_excused: closure.covers(today))
+  }
 }
 
 // Refuses to close a day on which work was recorded, since the restaurant was opening. That would
@@ -72,13 +95,12 @@ fn list_closures(viewer: Viewer, edit tx: Tx, paging: Paging) -> Page<Closure> {
 fn set_last_day(manager: Manager, edit tx: Tx, id: Int, new: NewLastDay) -> Closure {
   (closures, today) = (access.closures_to_edit(manager), manager.viewer.today)
   closure = error.found(tx.find<Closure>(closures, id))
-  before = Span.between(closure.first_day, closure.last_day)
   changed = Closure { ..closure, last_day: new.date() }
-  fields.check_can_end(before, changed.last_day, today)
+  fields.check_can_end(closure.span(), changed.last_day, today)
 
-  after = Span.between(changed.first_day, changed.last_day)
-  if after.has(today.day_number()) and not before.has(today.day_number()) {
-    check_no_work(manager.viewer, edit tx, today, today)
+  if changed.covers(today) != closure.covers(today) {
+    if changed.covers(today) { check_no_work(manager.viewer, edit tx, today, today) }
+    note_change_today(manager, edit tx, changed)
   }
 
   tx.save(closures, closure, changed)

@@ -355,5 +355,25 @@ pub Migrations is db.Schema {
         """,
     ),
     db_rules.drop("last_day_follows_replacements"),
+    // An older build would excuse work without a row here, so it mustn't start.
+    db.step(
+      "create_excuse",
+      """
+        create table excuse (
+          id bigserial primary key,
+          restaurant_id bigint not null references restaurant,
+          day date not null,
+          machine_id bigint,
+          recorded_by bigint not null references account,
+          recorded_at timestamptz not null default now(),
+          foreign key (restaurant_id, machine_id) references machine (restaurant_id, id));
+        create unique index excused_once_a_day on excuse (restaurant_id, day, coalesce(machine_id, 0));
+        create trigger excuse_is_not_backdated after insert on excuse for each row
+          when (new.day < today_at(new.restaurant_id)) execute function refuse();
+        create trigger past_excuse_is_kept after delete on excuse for each row
+          when (old.day < today_at(old.restaurant_id)) execute function refuse()
+        """,
+    ).block_rollback(),
+    db_rules.on_update("excuse_is_final", "excuse", "false"),
   ]
 }

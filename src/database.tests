@@ -272,6 +272,24 @@ test "the database itself keeps what was waived on a finished day" {
   })
 }
 
+const excuse_march_1: Sql =
+  "insert into excuse (restaurant_id, day, recorded_by) values (1, '2027-03-01', 1)"
+
+test "the database itself keeps what was excused on a finished day" {
+  with_server(() => {
+    shop = new_shop()
+    expect is_saved(excuse_march_1) and breaks("excused_once_a_day", excuse_march_1)
+    expect is_saved("delete from excuse")
+    fryer = created(shop.install(new_kind("Fryer"), "2027-03-01"))
+    expect shop.remove(fryer, "2027-02-28").status() == 200
+
+    move_clock(day)
+    expect breaks("excuse_is_not_backdated", excuse_march_1)
+    expect breaks("excuse_is_final", "update excuse set recorded_by = 1")
+    expect breaks("past_excuse_is_kept", "delete from excuse")
+  })
+}
+
 test "the database itself keeps the facts that say which standards had reached a restaurant" {
   with_server(() => {
     _ = (new_shop().adopt("Mop", 1), new_kind("Fryer"))

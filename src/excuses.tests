@@ -176,8 +176,13 @@ fn present(shop: Shop, today: Str) -> List<Int> {
 
 // One of the last few rows in a list, so that requests often meet.
 fn recent_id(shop: Shop, list: Str, edit rng: random.Rng) -> Int? {
-  count = shop.manager.get("{shop.path}/{list}").int_at("items.size")
-  if count == 0 { none } else { count - rng.below(min(count, 4)) }
+  listed = shop.manager.get("{shop.path}/{list}")
+  count = listed.int_at("items.size")
+  if count == 0 {
+    none
+  } else {
+    listed.int_at("items.{count - 1 - rng.below(min(count, 4))}.id")
+  }
 }
 
 fn make_request(shop: Shop, today: Int, edit rng: random.Rng) {

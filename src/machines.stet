@@ -10,6 +10,7 @@ import server/row_ids { Id }
 import server/verbs { Verbs }
 import ./access { Machines, Manager, Viewer }
 import ./days { Span }
+import ./excuses
 import ./fields { Name, NewLastDay, Paging }
 
 pub fn add_routes(edit router: http.Router<access.Credential>) {
@@ -100,7 +101,9 @@ data Link is Row {
 
 fn Link.service(self) -> Span { Span.between(@first_day, @last_day) }
 
-fn Link.arrives(self) -> Bool { @service().has(@first_day.day_number()) }
+fn Link.is_there(self, day: Date) -> Bool { @service().has(day.day_number()) }
+
+fn Link.arrives(self) -> Bool { @is_there(@first_day) }
 
 // The day on which it arrives, or else the first on which a machine arrives in its place.
 fn Link.takes_over_on(self) -> Date? {
@@ -139,8 +142,10 @@ fn settle_chain(manager: Manager, edit tx: Tx, first_id: Int) {
     fields.check_can_end(before.service(), after.last_day, today)
     tx.save(machines, before, after)
 
-    if before.service().has(today.day_number()) and not after.service().has(today.day_number()) {
-      taken_out.push(id)
+    if after.is_there(today) != before.is_there(today) {
+      is_out = not after.is_there(today)
+      excuses.note_change(manager, edit tx, id, is_excused: is_out)
+      if is_out { taken_out.push(id) }
     }
 
     next = before.replaces_id

@@ -8,6 +8,7 @@ import server/http
 import server/verbs { Verbs }
 import ./access { Viewer }
 import ./book { JobKey }
+import ./excuses { Excuse }
 import ./fields { GivenDate }
 import ./overdue { Outcome }
 import ./records { Label, Records }
@@ -35,11 +36,12 @@ fn Wanted.period(self, viewer: Viewer) -> Period {
 
 data Miss is Json { day: Date, job: Flat<Label>, revision: Int, every_days: Int }
 
-// If there's a `next_day`, the list stops before it. Send that as first_day to get the rest.
+// If there's a `next_day`, both lists stop before it. Send that as first_day to get the rest.
 data MissedReport {
   first_day: Date,
   last_day: Date,
   missed: List<Miss> = [],
+  excused: List<Excuse> = [],
   next_day: Date? = none,
 }
 
@@ -50,12 +52,18 @@ const page_size = 2000
 
 fn show_missed(viewer: Viewer, request: http.Request, wanted: Wanted) -> MissedReport {
   period = wanted.period(viewer)
-  known = db.snapshot(tx => records.load(viewer, edit tx, period.first, period.last))
+  (known, noted) = db.snapshot(
+    tx => (
+      records.load(viewer, edit tx, period.first, period.last),
+      excuses.load(viewer, edit tx, period.first, period.last),
+    )
+  )
+
   today = viewer.today
-  request.compute(() => list_missed(known, period, today))
+  request.compute(() => list_missed(known, noted, period, today))
 }
 
-fn list_missed(known: Records, period: Period, today: Date) -> MissedReport {
+fn list_missed(known: Records, noted: [Excuse], period: Period, today: Date) -> MissedReport {
   // Nobody is faulted twice, or for anything but a miss under the standard of its day.
   claim has_no_repeats(result.missed)
   claim every miss in result.missed {
@@ -68,6 +76,14 @@ fn list_missed(known: Records, period: Period, today: Date) -> MissedReport {
         and not (result.next_day is some(next) and date >= next) {
       has_misses_on(result.missed, known, date, today)
     }
+  }
+
+  // It has what was excused on its own finished days, and nothing that could still be reversed.
+  claim every excuse: Excuse {
+    result.excused.has(excuse)
+      == (noted.has(excuse)
+        and excuse.day < today
+        and not (result.next_day is some(next) and excuse.day >= next))
   }
 
   // The next page moves on, and repeats nothing.
@@ -98,6 +114,8 @@ fn list_missed(known: Records, period: Period, today: Date) -> MissedReport {
     report.missed.append(misses_on(known, date, today))
   }
 
+  end = report.next_day else today
+  report.excused = noted.filter(excuse => excuse.day < end)
   report
 }
 

@@ -56,10 +56,17 @@ insert into completion (restaurant_id, procedure_id, machine_id, day, revision, 
 insert into closure (restaurant_id, first_day, last_day, reason, recorded_by)
   select 2, day, day, 'Snow', 1
   from (select date '{ago(3650)}' + n % 1775 * 2 as day from generate_series(1, 10000) n) days;
+
+-- As many entries as a report can have: each day, and each machine once.
+insert into excuse (restaurant_id, day, recorded_by)
+  select 3, date '{today}' - n, 1 from generate_series(1, 3650) n;
+insert into excuse (restaurant_id, day, machine_id, recorded_by)
+  select 3, '{ago(1)}', id, 1 from machine where restaurant_id = 3;
+
 insert into waiver (restaurant_id, procedure_id, first_day, last_day, reason, granted_by)
   select 2, n % 60 + 1, '{ago(0)}', date '{today}' + n % 300, 'Parts', 1
   from generate_series(1, 10000) n;
-analyze restaurant, procedure, revision, rollout, machine, completion, closure, waiver;
+analyze restaurant, procedure, revision, rollout, machine, completion, closure, excuse, waiver;
 """
 
 
@@ -77,7 +84,7 @@ def call(path, body=None, method=None):
 def load_records():
     """The database refuses records for days that are over, so this lifts those rules meanwhile."""
     def switch(how):
-        tables = ["restaurant", "rollout", "machine", "completion"]
+        tables = ["restaurant", "rollout", "machine", "completion", "excuse"]
         return "".join(f"alter table {t} {how} trigger {t}_is_not_backdated;" for t in tables)
 
     psql = ["psql", "-q", "-v", "ON_ERROR_STOP=1", os.environ["DATABASE_URL"]]
@@ -117,7 +124,8 @@ def check_full_restaurant():
 
 def check_diligent_restaurant():
     assert {task["status"] for task in call("/restaurants/3/checklist")["tasks"]} == {"done"}
-    assert call(f"/restaurants/3/reports/missed?first_day={ago(91)}")["missed"] == []
+    report = call(f"/restaurants/3/reports/missed?first_day={ago(91)}")
+    assert report["missed"] == [] and len(report["excused"]) == 91 + 1000
     assert call(f"/restaurants/3/reports/overdue?first_day={ago(91)}")["stretches"] == []
 
 
