@@ -1,6 +1,6 @@
 import keys
 import server/scenarios { TestClient, day, move_clock }
-import ./scenes { Shop, admin, created, new_kind, new_shop, refusal, summary, with_server }
+import ./scenes { Shop, admin, created, march, new_kind, new_shop, refusal, summary, with_server }
 
 with scenarios
 with Keys, keys.KeyChecks = scenes.fake_keys()
@@ -127,5 +127,32 @@ test "a waiver is only renewed by one that covers all of its work on the next da
     // The inspector also sees the neighbor's waivers.
     report = shop.inspector.get("/reports/ending-waivers?limit=1")
     expect summary(report, "items", ["id", "is_renewed"]) == "{id} {is_renewed}"
+  })
+}
+
+fn ending_with(shop: Shop, field: Str) -> Text {
+  summary(shop.inspector.get("/reports/ending-waivers"), "items", [field])
+}
+
+test "a waiver isn't reported as ending while its machine is called off, or once it has gone" {
+  with_server(() => {
+    (shop, fryer) = (new_shop(), new_kind("Fryer"))
+    oil = shop.adopt("Oil", 1, fryer)
+    old_id = created(shop.install(fryer, march(1), name: "Old"))
+    new = created(shop.install(fryer, march(5), old_id, "New"))
+    for named in [some(old_id), some(new), none] {
+      _ = created(shop.waive(oil, march(1), march(7), named))
+    }
+
+    expect shop.remove(new, march(4)).status() == 200
+    expect ending_with(shop, "id") == "1; 3"
+    expect shop.remove(new, none).status() == 200
+    expect ending_with(shop, "machine") == "Old; New; "
+
+    move_clock(day * 3)
+    expect ending_with(shop, "id") == "1; 2; 3"
+    move_clock(day)
+    expect ending_with(shop, "id") == "2; 3"
+    expect shop.inspector.get("{shop.path}/waivers").int_at("items.size") == 3
   })
 }
