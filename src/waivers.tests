@@ -156,3 +156,31 @@ test "a waiver isn't reported as ending while its machine is called off, or once
     expect shop.inspector.get("{shop.path}/waivers").int_at("items.size") == 3
   })
 }
+
+// At 12:00 UTC, it's already the next day in Kiritimati.
+test "whatever a machine's days, its waiver is reported exactly while it has a task still to come" {
+  (time_zone, start) = each(("UTC", 1), ("Pacific/Kiritimati", 2))
+  with_server(() => {
+    (shop, fryer) = (new_shop(time_zone: time_zone), new_kind("Fryer"))
+    oil = shop.adopt("Oil", 1, fryer)
+    for first in 2..=5 {
+      for last in 0..=6 {
+        id = created(shop.install(fryer, march(first)))
+        expect shop.remove(id, if last == 6 { none } else { march(last) }).status() == 200
+        _ = created(shop.waive(oil, march(2), march(7), id))
+      }
+    }
+
+    move_clock(3h)
+    for today in start..=7 {
+      var owing = Set<Int>()
+      for later in today..=7 {
+        list = shop.checklist(march(later))
+        for i in 0..list.int_at("tasks.size") { owing.add(list.int_at("tasks.{i}.machine_id")) }
+      }
+
+      expect ending_with(shop, "machine_id") == owing.keys().sorted().map(id => "{id}").join("; ")
+      move_clock(day)
+    }
+  })
+}
