@@ -6,8 +6,6 @@ SPEC.md doesn't settle these. Each says what the service does until the owner de
 - **May a write that's held up across midnight change that day's `excused`?** Yes, since it counts for
   the day on which it was checked. So a report from those seconds can lack an entry that later ones
   have, or have one that they lack. The alternative is to make reports wait for such writes.
-- **Is a waiver reported as ending once its machine has gone?** Yes, though it no longer excuses
-  anything. The alternative is to leave it out.
 
 ## What must always hold
 1. A restaurant is never faulted under a standard that hadn't reached it.

@@ -65,7 +65,7 @@ with 409, except to revoke a second token that an older build issued to it.
 | `GET /restaurants/:id/checklist?day=` | That day's `tasks`, each `to_do`, `done`, `waived` or `missed`, and the `upcoming` jobs that aren't due yet. It's today's by default |
 | `GET /restaurants/:id/reports/missed?first_day=&last_day=` | Each task that was `missed` on each day, and what was `excused` on the same days. If there's a `next_day`, send it as `first_day` for the rest |
 | `GET /restaurants/:id/reports/overdue?first_day=&last_day=` | The `stretches` of misses that were running in that period, each from its start, with its `outcome`: `done`, `lapsed`, or null if it was still open |
-| `GET /reports/ending-waivers?within_days=` | The waivers that end that soon (7 days by default) at all of the caller's restaurants, and whether each `is_renewed` |
+| `GET /reports/ending-waivers?within_days=` | The waivers that end that soon (7 days by default) at all of the caller's restaurants, each with its `machine`'s name or null, and whether it `is_renewed`. One is left out while its machine has gone or is called off |
 
 The first two reports cover the last 30 days by default, and at most 92. A request that the rules
 refuse gets 409 with a `code`, such as `day_is_over`. NOTES.md has those rules.

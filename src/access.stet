@@ -259,6 +259,12 @@ pub fn machines(viewer: Viewer) -> sql.Rows<Machines> {
   Machines.rows().read_only().where("restaurant_id = {viewer.restaurant_id}")
 }
 
+pub fn machines_anywhere(user: User) -> sql.Rows<Machines> {
+  Machines.rows()
+    .read_only()
+    .where("restaurant_id in (select restaurant.id from {restaurants(user)})")
+}
+
 pub fn machines_to_edit(manager: Manager) -> Editable<Machines> {
   Machines.rows().restrict_to("restaurant_id = {manager.viewer.restaurant_id}")
 }

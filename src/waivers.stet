@@ -96,6 +96,7 @@ data Ending is Row {
   procedure_id: Int,
   procedure: Text,
   machine_id: Int?,
+  machine: Text?,
   last_day: Date,
   days_left: Int,
   reason: Text,
@@ -104,7 +105,8 @@ data Ending is Row {
 
 Ending is Json { writes_null = true }
 
-// The waivers whose last day is today or soon after, at all of the caller's restaurants.
+// The waivers whose last day is today or soon after, at all of the caller's restaurants. It leaves
+// out those whose machine has gone or is called off.
 fn list_ending(user: User, edit tx: Tx, wanted: Wanted, paging: Paging) -> Page<Ending> {
   (restaurants, waivers) = (access.restaurants(user), access.waivers_anywhere(user))
 
@@ -115,8 +117,8 @@ fn list_ending(user: User, edit tx: Tx, wanted: Wanted, paging: Paging) -> Page<
 
   ending: sql.Rows<Ending> = """
     select waiver.id, waiver.restaurant_id, restaurant.name as restaurant, waiver.procedure_id,
-      procedure.name as procedure, waiver.machine_id, waiver.last_day, waiver.reason,
-      waiver.last_day - zone.today as days_left,
+      procedure.name as procedure, waiver.machine_id, machine.name as machine, waiver.last_day,
+      waiver.reason, waiver.last_day - zone.today as days_left,
       exists (
         select 1 from {waivers} next
         where next.restaurant_id = waiver.restaurant_id and next.procedure_id = waiver.procedure_id
@@ -128,8 +130,10 @@ fn list_ending(user: User, edit tx: Tx, wanted: Wanted, paging: Paging) -> Page<
     join {access.procedures(user)} on procedure.id = waiver.procedure_id
     join unnest({zones}::text[], {todays}::date[]) zone (name, today)
       on zone.name = restaurant.time_zone
+    left join {access.machines_anywhere(user)} on machine.id = waiver.machine_id
     where waiver.last_day between zone.today and zone.today + {wanted.within_days}::int
       and waiver.first_day <= waiver.last_day
+      and (machine.last_day is null or machine.last_day >= greatest(machine.first_day, zone.today))
     """
 
   tx.page<Ending>(ending, "last_day, id", paging.page())

@@ -66,6 +66,9 @@ insert into excuse (restaurant_id, day, machine_id, recorded_by)
 insert into waiver (restaurant_id, procedure_id, first_day, last_day, reason, granted_by)
   select 2, n % 60 + 1, '{ago(0)}', date '{today}' + n % 300, 'Parts', 1
   from generate_series(1, 10000) n;
+insert into waiver (restaurant_id, procedure_id, machine_id, first_day, last_day, reason, granted_by)
+  select 4, 1, id, '{today}', '{today}', 'Parts', 1
+  from machine, generate_series(1, 10) where restaurant_id = 4;
 analyze restaurant, procedure, revision, rollout, machine, completion, closure, excuse, waiver;
 """
 
@@ -143,6 +146,8 @@ def check_chain_of_replacements():
     assert arriving() == {3100} and oldest_last_day() == ago(1)
     call("/restaurants/4/machines/3100/last-day", {"last_day": ago(1)}, "PUT")
     assert arriving() == {3099} and oldest_last_day() == ago(0)
+    ending = call("/reports/ending-waivers?within_days=0")["items"]
+    assert [each["machine"] for each in ending if each["restaurant_id"] == 4] == ["Order 999"] * 10
 
 
 server = subprocess.Popen([os.environ["PROGRAM"]], env={**os.environ, "ADMIN_TOKEN": TOKEN})
