@@ -100,8 +100,10 @@ a last day, nothing that takes its place changes that day. The refusals `day_is_
 **Older swaps.** A machine that was swapped in before the migration `add_machine_stand_in_day` takes
 nobody's place, and only ends the service of the machine that it names. That's one that then replaced
 a called-off replacement, or was to arrive before the replacement that it replaced. So no saved last
-day changes. If such a swap brought an old machine back, give that machine a last day. Stop older
-builds before you upgrade, since Postgres now refuses their swaps.
+day changes. If such a swap brought an old machine back, give that machine a last day. Older builds
+also forgot that an order was overruled if it was called off while already off, so give the old
+machine its last day again if you swap such an order. Stop those builds before you upgrade, since
+Postgres now refuses their swaps, and they write no `excused` entries.
 
 **Older records.** Builds before the migration `add_machine_given_last_day` didn't keep a replaced
 machine's earlier last day. If a last day that they left is the eve of a replacement that isn't called
@@ -123,7 +125,8 @@ These hold for any records that the rules are given, in each call that returns:
 - A day's `tasks` have each job that was done, or was due on an open day, exactly once, and no other.
   Each shows its job's status, revision and interval on that day.
 - A page of the missed report has each of the period's misses before its `next_day` once, and nothing
-  else. Of the `excused` entries that were read, it has just those for finished days before that one.
+  else. Of the `excused` entries that were read, it has exactly those whose day is over and before
+  any `next_day`.
 - Each of a job's misses in a period is in exactly one of its stretches. A stretch begins and ends on
   missed days, counts those between exactly, has the last one's standard, and ends when its work is
   done or stops being due. It's given from its start, provided that each completion was of the work

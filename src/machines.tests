@@ -439,7 +439,7 @@ test "an older swap changes no last day, and stops no request" {
       expect oldest_machines(shop, 16) == saved
     }
 
-    // The first of A's orders was due on a day that's over, so it can only be called off.
+    // A's first order, machine 6, was due on a day that's over, so it has to stay called off.
     for step in 1..=16 {
       id = if is_newest_first { 17 - step } else { step }
       expect shop.remove(id, if id == 6 { "2027-02-19" } else { march(2) }).status() == 200
