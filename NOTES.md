@@ -3,17 +3,17 @@
 ## Open questions
 SPEC.md doesn't settle these. Each says what the service does until the owner decides.
 
-- **May a write that's held up across midnight change that day's `excused`?** Yes, since it counts for
-  the day on which it was checked. So a report from those seconds can lack an entry that later ones
-  have, or have one that they lack. The alternative is to make reports wait for such writes.
+- **Should a replacement's lead time be reported when the old machine was about to be due?** It isn't.
+  A manager who records a new machine each time that a lead time is about to end never owes that job,
+  and only the list of machines shows it. The alternative is to have an inspector confirm replacements.
 
 ## What must always hold
 1. A restaurant is never faulted under a standard that hadn't reached it.
 2. A past opening is judged by what applied then. Nothing recorded later changes its list or its
    verdict, except that headquarters may record that the restaurant was closed.
 3. A task appears once per machine per day, and is recorded as done at most once.
-4. A periodic job is due by when it was last done to that machine. A revision inherits that date
-   unless it's new work, and a replacement machine starts its own history.
+4. A periodic job is due by when it was last done to that machine, as a completion or a credit says.
+   A revision inherits that date unless it's new work, and a replacement machine starts its own history.
 5. Nobody is faulted for a closed day, a waived task, a machine that wasn't there, or a day that
    isn't over. All other work that was due and not done is reported.
 6. A manager reaches only their own restaurant, and an inspector only their own region. Only an
@@ -26,17 +26,31 @@ SPEC.md doesn't settle these. Each says what the service does until the owner de
    changes a day that's over. README.md has the rule for older swaps.
 10. Nobody can take work off the running day by closing it or removing a machine without that being
     reported, and a finished day's entries never change.
+11. Recording or revoking a credit changes nothing in a finished day's list, or in a report on
+    finished days.
+12. Nobody is faulted within a job's lead time while it has no history, or within the interval after a
+    credit that counts. All other work that's owed and not done is still reported.
+13. A manager can't credit their own restaurant, and no credit passes to another machine or to new work.
 
 ## Other rules
 - An opening is over at midnight in the restaurant's time zone. There are no opening hours.
 - Work, arrivals, removals and waivers can't be dated on a day that's over, so a forgotten tick stays
-  a miss. Only a closure can, and only by headquarters.
+  a miss. A credit for it only stops further ones. A closure can be, but only by headquarters.
 - A write that's held up across midnight counts for the day on which it was checked, even if it's
   saved some seconds later. So a rollout can reach a day that has just begun. If it's new work, a tick
-  from those seconds has to be undone and made again.
+  from those seconds has to be undone and made again. Such a write can also change that day's
+  `excused`, or give a credit that day as its first or last. Reports don't wait for it.
 - A restaurant can't change its region or time zone, since its past is judged by them.
-- A periodic job with no history, as for new work or a new machine, is due on the first day that it
-  applies. Earlier history can't be imported.
+- A job with no completion, and no credit that counts, is due `lead_days` after the first day on which
+  its work applied to that machine. Closures, waivers, withdrawals and revisions of the same work
+  neither move that day nor pause the count. Each day goes by its own revision's lead time.
+- A credit counts from the day that it's recorded through the day that it's revoked, under each
+  revision of the same work. It's history, so an old one can end a lead time early.
+- A credit never adds a task to the day on which it's recorded. A job that it would make due shows as
+  due tomorrow, even if the credit is revoked that day.
+- A credit isn't a completion. It marks no day `done`, and blocks no closure or removal.
+- A credit may name a machine that has gone or is called off, or a revision that was never rolled out.
+- A `due_on` is null if a lead time would put it after the year 9999.
 - Closed and waived days don't stop a job's clock. A job that falls due in them is on the first list
   after them.
 - A waiver is for the procedure, so it outlasts a revision, even one that's new work.
@@ -47,8 +61,9 @@ SPEC.md doesn't settle these. Each says what the service does until the owner de
 - Each rollout of a procedure to a region starts after the one before, and never has an older
   revision. To go back, publish the old text as a new revision.
 - A region that skips a revision that was new work still starts that work afresh.
-- A shorter interval never makes a job due before the revision arrived. A job that was already due,
-  and still is, keeps its due date.
+- A shorter interval or lead time never makes a job due before the revision arrived. One that falls due
+  because a credit began or ended has the first day on which it's due as its date. A job that was
+  already due, and still is, keeps its due date.
 - A procedure that's withdrawn and rolled out again keeps its history, unless it's new work.
 - A procedure's name and kind of equipment are fixed. To change them, withdraw it and add another.
 - Any job that applies today may be completed, even if it's early, waived or on a closed day. Its
@@ -66,7 +81,8 @@ SPEC.md doesn't settle these. Each says what the service does until the owner de
 - A last day that's before the first calls off a machine's arrival or a closure.
 - A revoked waiver still covers the rest of that day. To extend a waiver, grant another.
 - Daily tasks have overdue stretches too. Closed and waived days neither end a stretch nor count in
-  it. It lapses if the job stops being due without being done, even on a closed day.
+  it. It lapses if the job stops being due without being done, even on a closed day. It's `credited`
+  instead if it would have gone on but for credits recorded that day, unless the work was also done.
 - A closed day's list only has the work that was done, and nothing `upcoming`.
 - A list for a future day supposes that nothing more is done before then.
 - A restaurant that the caller can't see gets 404. A manager may still learn how many records other
@@ -75,4 +91,5 @@ SPEC.md doesn't settle these. Each says what the service does until the owner de
   about 650 bytes for a day.
 - No route erases a table or renames a machine, but Postgres needn't refuse either.
 - An interval is at most 3,660 days, and the report on waivers looks at most 366 days ahead. A
-  restaurant can have 1,000 machines, 10,000 closures and 10,000 waivers, including past ones.
+  restaurant can have 1,000 machines, 10,000 closures, 10,000 waivers and 10,000 credits, including
+  past ones.
