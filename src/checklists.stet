@@ -8,6 +8,7 @@ import server/http
 import server/verbs { Verbs }
 import ./access { Viewer }
 import ./book { JobKey }
+import ./days { Day }
 import ./fields { GivenDate }
 import ./job { Status }
 import ./records { Label, Records }
@@ -30,7 +31,7 @@ data Task {
   instructions: Text,
   every_days: Int,
   status: Status,
-  due_on: Date,
+  due_on: Date?,        // None if it's after the year 9999.
   last_done_on: Date?,  // Before this day.
 }
 
@@ -78,6 +79,7 @@ fn build(known: Records, instructions: Instructions, date: Date, today: Date) ->
 
     job = known.book.job(key) else panic("a status is a job's")
     standard = job.standard_on(day) else panic("a job with a status has a standard")
+    due = job.due_on(day) else panic("a job with a standard has a due date")
     task = Task {
       job: Flat(known.label(key)),
       revision: standard.revision,
@@ -85,9 +87,7 @@ fn build(known: Records, instructions: Instructions, date: Date, today: Date) ->
         else panic("a standard's instructions were read"),
       every_days: standard.every_days,
       status,
-      due_on: Date.from_day_number(
-        job.due_on(day) else panic("a job with a standard has a due date")
-      ),
+      due_on: Day.of(due).map(number => Date.from_day_number(number)),
       last_done_on: job.last_done(standard.work, day).map(last => Date.from_day_number(last)),
     }
 

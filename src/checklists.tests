@@ -1,6 +1,9 @@
 import keys
 import server/scenarios { day, move_clock }
-import ./scenes { created, new_kind, new_shop, revise, roll_out, summary, with_server }
+import ./scenes {
+  created, go_to_march, march, new_kind, new_kitchen, new_shop, revise, roll_out, summary,
+  with_server,
+}
 
 with scenarios
 with Keys, keys.KeyChecks = scenes.fake_keys()
@@ -49,5 +52,51 @@ test "a day ends at the restaurant's own midnight" {
     expect shop.checklist().text_at("day") == "2027-03-02" and shop.tasks() == "Mop to_do"
     move_clock(10m)
     expect shop.tasks("2027-03-02") == "Mop missed"
+  })
+}
+
+// ## Lead times
+
+test "a lead time runs from each machine's own first day, even through a closure" {
+  with_server(() => {
+    kitchen = new_kitchen(lead_days: 10)
+    shop = kitchen.shop
+    expect shop.tasks() == "" and shop.schedule() == "Old not_due 03-11"
+    _ = created(shop.install(kitchen.fryer, march(5), kitchen.old_fryer, name: "New"))
+    _ = created(shop.close(march(6), march(8)))
+
+    go_to_march(17)
+    expect shop.misses() == "New 03-15; New 03-16"
+  })
+}
+
+test "each day goes by its own revision's lead time, counted from when that work first applied" {
+  with_server(() => {
+    kitchen = new_kitchen(lead_days: 10)
+    (shop, boil) = (kitchen.shop, kitchen.boil)
+    _ = created(roll_out(boil, shop.region_id, none, march(3)))
+    kitchen.receive(revise(boil, 14, lead_days: 6), march(5))
+    kitchen.receive(revise(boil, 14, is_new_work: true, lead_days: 4), march(10))
+    kitchen.receive(revise(boil, 14), march(12))
+
+    go_to_march(14)
+    expect shop.misses() == "Old 03-07; Old 03-08; Old 03-09; Old 03-12; Old 03-13"
+    expect shop.stretches() == "03-07 03-09 3 lapsed 03-10; 03-12 03-13 2"
+    expect shop.schedule(march(2)) == "Old not_due 03-11"
+    expect shop.schedule(march(5)) == "Old not_due 03-07"
+    expect shop.schedule(march(10)) == "Old not_due 03-14"
+    expect shop.schedule(march(13)) == "Old missed 03-12"
+  })
+}
+
+test "a lead time that ends after the year 9999 gives no due date" {
+  with_server(() => {
+    kitchen = new_kitchen(lead_days: 10)
+    for (name, first_day) in [("Sooner", "9999-12-21"), ("Later", "9999-12-22")] {
+      _ = created(kitchen.shop.install(kitchen.fryer, first_day, name: name))
+    }
+
+    expect kitchen.shop.schedule("9999-12-30")
+      == "Old to_do 03-11; Sooner not_due 9999-12-31; Later not_due"
   })
 }

@@ -375,5 +375,13 @@ pub Migrations is db.Schema {
         """,
     ).block_rollback(),
     db_rules.on_update("excuse_is_final", "excuse", "false"),
+    // An older build would fault a restaurant within a lead time, so it mustn't start.
+    db.step(
+      "add_revision_lead_days",
+      """
+        alter table revision
+          add column lead_days bigint not null default 0 check (lead_days between 0 and every_days)
+        """,
+    ).block_rollback(),
   ]
 }

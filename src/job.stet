@@ -6,9 +6,12 @@ import ./days { Day, Span }
 // 1 is a daily task, and anything more is a periodic one.
 pub type Interval = Int where 1 <= it <= 3660
 
+// How many days a job that has no history is given before it's due.
+pub type LeadTime = Int where 0 <= it <= 3660
+
 // One revision of a procedure. Revisions with the same `work` share their completions, and one
 // that's marked as new work has a `work` of its own.
-pub data Standard { revision: Int, work: Int, every_days: Interval }
+pub data Standard { revision: Int, work: Int, every_days: Interval, lead_days: LeadTime = 0 }
 
 // From `first_day` until the next rollout, a region follows this standard. None withdraws the
 // procedure.
@@ -70,11 +73,26 @@ pub fn Job.last_done(self, work: Int, day: Day) -> Day? {
   (try earlier.max_by(done => done.day)).day
 }
 
-// Work that has never been done is due at once.
-pub fn Job.is_due(self, standard: Standard, day: Day) -> Bool {
-  last = @last_done(standard.work, day) else return true
-  last + standard.every_days <= day
+// The first day on which the work that applies on `day` applied.
+fn Job.start(self, work: Int, day: Day) -> Day {
+  if @standard_on(@in_service.first)?.work == work { return @in_service.first }
+  var start = day
+  for rollout in @rollouts {
+    if rollout.standard?.work != work or rollout.first_day >= start { continue }
+    if @standard_on(rollout.first_day)?.work == work { start = rollout.first_day }
+  }
+
+  start
 }
+
+// When the work is due by the standard and the history of `day`, however recently those changed.
+fn Job.deadline(self, standard: Standard, day: Day) -> Int {
+  last = @last_done(standard.work, day) else return @start(standard.work, day) + standard.lead_days
+  last + standard.every_days
+}
+
+// The standard has to be that day's.
+pub fn Job.is_due(self, standard: Standard, day: Day) -> Bool { @deadline(standard, day) <= day }
 
 // Returns none if the job didn't apply on that day.
 pub fn Job.status_on(self, day: Day, today: Day) -> Status? {
@@ -87,6 +105,11 @@ pub fn Job.status_on(self, day: Day, today: Day) -> Status? {
   // Nor for a day that isn't over, a closed day or a waived task.
   claim if result == :missed {
     day < today and not @closed_days.has(day) and every span in @waivers { not span.has(day) }
+  }
+
+  // Nor within a lead time, while the job has no history.
+  claim if result == :missed and @standard_on(day) is some(standard) {
+    @has_history(standard.work, day) or @has_had_lead_time(standard, day)
   }
 
   // A day is a miss exactly if the work was owed, and wasn't done within the interval that the
@@ -116,18 +139,31 @@ spec fn Job.is_owed(self, day: Day) -> Bool {
     and every waiver in @waivers { not waiver.has(day) }
 }
 
-// The work applies on that day, and wasn't done within its interval.
+// The work applies on that day, wasn't done within its interval, and isn't in its lead time.
 pub spec fn Job.is_outstanding(self, day: Day) -> Bool {
   standard = @standard_on(day) else return false
-  every done in @completions {
-    not (done.work == standard.work and day - standard.every_days < done.day <= day)
+  (@has_history(standard.work, day) or @has_had_lead_time(standard, day))
+    and every done in @completions {
+      not (done.work == standard.work and day - standard.every_days < done.day <= day)
+    }
+}
+
+spec fn Job.has_history(self, work: Int, day: Day) -> Bool {
+  any done in @completions { done.work == work and done.day < day }
+}
+
+// The same work already applied at least `lead_days` before that day.
+spec fn Job.has_had_lead_time(self, standard: Standard, day: Day) -> Bool {
+  any earlier: Day {
+    earlier + standard.lead_days <= day and @standard_on(earlier)?.work == standard.work
   }
 }
 
 // The day on which the job fell due, or will under the standard of `day`. A revision that shortens
-// the interval doesn't make it due before that revision arrived, and a job that was already due
-// then keeps its date.
-pub fn Job.due_on(self, day: Day) -> Day? {
+// the interval or the lead time doesn't make it due before that revision arrived, and a job that
+// was already due then keeps its date. It isn't a Day, since a lead time can end after the last
+// one.
+pub fn Job.due_on(self, day: Day) -> Int? {
   claim (result is none) == (@standard_on(day) is none)
 
   // It has fallen due exactly if the list says so, and never before a standard had arrived.
@@ -141,19 +177,17 @@ pub fn Job.due_on(self, day: Day) -> Day? {
 
   var at = day
   var standard = try @standard_on(day)
-  last = @last_done(standard.work, day)
   loop {
     rollout = @rollout_on(at) else panic("a standard comes from a rollout")
     reached = max(rollout.first_day, @in_service.first)
-    if last is some(done) and done + standard.every_days > reached {
-      return done + standard.every_days
-    }
+    deadline = @deadline(standard, at)
+    if deadline > reached { return deadline }
 
     if reached == @in_service.first { return reached }
     at = reached - 1
     earlier = @standard_on(at) else return reached
-    if earlier.work != standard.work { return reached }
-    if last is some(done) and done + earlier.every_days > at { return reached }
+    if earlier.work != standard.work or not @is_due(earlier, at) { return reached }
+    if @completions.has(Completion { day: at, work: standard.work }) { return reached }
     standard = earlier
   }
 }
@@ -162,6 +196,7 @@ pub fn Job.due_on(self, day: Day) -> Day? {
 // added for later days, and however much time passes, its standard and its status stay the same.
 pub proof fn later_records_are_ignored(then: Job, now: Job, day: Day, today: Day, later: Day) {
   require day < today <= later
+  require then.in_service.first == now.in_service.first
   require then.in_service.has(day) == now.in_service.has(day)
   require then.closed_days.has(day) == now.closed_days.has(day)
   require then.waivers.any(span => span.has(day)) == now.waivers.any(span => span.has(day))

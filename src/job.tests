@@ -74,3 +74,21 @@ test "a machine is only judged while it's there" {
     == [none, :missed, :missed, none]
   expect job.due_on(21) == 20
 }
+
+// ## Lead times
+
+const lenient = Standard { revision: 2, work: 1, every_days: 30, lead_days: 20 }
+
+test "a longer lead time puts off a job that was due, unless it has been done" {
+  job = descaling().revised(15, lenient)
+  expect [14, 15, 29, 30].map(day => job.status_on(day, today: 99))
+    == [:missed, :not_due, :not_due, :missed]
+  expect job.due_on(14) == 10 and job.due_on(15) == 30 and job.due_on(35) == 30
+  expect descaling(done_on: [16]).revised(15, lenient).due_on(17) == 46
+}
+
+test "a machine that arrives while a procedure is withdrawn starts when that comes back" {
+  job = Job { ..descaling().revised(20, none).revised(60, lenient), in_service: Span { first: 20 } }
+  expect job.due_on(60) == 80
+  expect Job { ..job, in_service: Span { first: 19 } }.due_on(60) == 60
+}

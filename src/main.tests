@@ -10,7 +10,7 @@ import ./scenes { Shop, created, date, new_kind, new_shop, roll_out, summary, wi
 with scenarios
 with Keys, keys.KeyChecks = scenes.fake_keys()
 
-data Version { every_days: Int, is_new_work: Bool }
+data Version { every_days: Int, is_new_work: Bool, lead_days: Int = 0 }
 
 data Manual {
   id: Int,
@@ -36,7 +36,7 @@ data Run {
 data Page { is_closed: Bool, tasks: List<Text> = [], upcoming: List<Text> = [] }
 
 // The card that hangs by a machine, for one procedure.
-data Card { last_done: Int? = none, due_since: Int? = none, run: Run? = none }
+data Card { started: Int? = none, last_done: Int? = none, due_since: Int? = none, run: Run? = none }
 
 data Diary {
   today: Int = 0,
@@ -67,9 +67,10 @@ fn Diary.act(edit self, shop: Shop, edit rng: random.Rng) {
 
   match rng.below(33) {
     0..=2 => {
-      version = Version { every_days: 1 + rng.below(8), is_new_work: rng.below(3) == 0 }
-      _ = created(scenes.revise(manual.id, version.every_days, version.is_new_work))
-      manual.versions.push(version)
+      (every_days, is_new_work) = (1 + rng.below(8), rng.below(3) == 0)
+      lead_days = if rng.below(3) == 0 { 0 } else { 1 + rng.below(every_days) }
+      _ = created(scenes.revise(manual.id, every_days, is_new_work, lead_days))
+      manual.versions.push(Version { every_days, is_new_work, lead_days })
     }
     3..=5 => {
       revision: Int? = if rng.below(6) == 0 {
@@ -141,6 +142,7 @@ fn Diary.take_in_revisions(edit self) {
       if key.0 != manual.id or not is_new_work { continue }
       card.end_run(edit @runs, @today, "lapsed")
       card.last_done = none
+      card.started = none
     }
   }
 }
@@ -162,8 +164,10 @@ fn Diary.write_page(edit self) {
       }
 
       job = if machine is some(id) { "{manual.id} {id}" } else { "{manual.id}" }
-      every_days = manual.versions[revision - 1].every_days
-      next = card.last_done.map(last => last + every_days) else day
+      Version { every_days, lead_days, .. } = manual.versions[revision - 1]
+      started = card.started else day
+      card.started = started
+      next = card.last_done.map(last => last + every_days) else (started + lead_days)
       if next <= day { card.due_since = card.due_since else day }
       due_on = date(if next <= day { card.due_since else day } else { next })
       history = if card.last_done is some(last) { " {date(last)}" } else { "" }

@@ -10,7 +10,7 @@ import server/row_ids { Id }
 import server/verbs { Verbs }
 import ./access { Headquarters, Kinds, Procedures, Revisions, User }
 import ./fields { Name, Paging, Prose }
-import ./job { Interval }
+import ./job { Interval, LeadTime }
 
 pub fn add_routes(edit router: http.Router<access.Credential>) {
   router.change("POST /equipment-kinds", add_kind)
@@ -68,12 +68,22 @@ data Revision is Json, Row {
   work: Int,
   instructions: Text,
   every_days: Int,
+  lead_days: Int,
 }
 
-data NewRevision is Json { instructions: Prose, every_days: Interval, is_new_work: Bool = false }
+data NewRevision is Json {
+  instructions: Prose,
+  every_days: Interval,
+  lead_days: LeadTime = 0,
+  is_new_work: Bool = false,
+}
 
 fn add_revision(staff: Headquarters, edit tx: Tx, id: Int, new: NewRevision) -> Created<Revision> {
   _ = error.found(tx.find<Procedure>(access.procedures_to_edit(staff), id))
+  if new.lead_days > new.every_days {
+    fail error.with_field(error.bad_request("lead_days is more than every_days"), "lead_days")
+  }
+
   revisions = access.revisions_to_edit(staff)
   latest = tx.one<Revision>(
     "select * from {revisions} where procedure_id = {id} order by revision desc limit 1"
@@ -81,8 +91,9 @@ fn add_revision(staff: Headquarters, edit tx: Tx, id: Int, new: NewRevision) -> 
   revision = (latest?.revision else 0) + 1
   work = if latest is some(before) and not new.is_new_work { before.work } else { revision }
   Created(row.required(tx.execute_one<Revision>("""
-    insert into {revisions} (procedure_id, revision, work, instructions, every_days)
-    values ({id}, {revision}, {work}, {new.instructions}, {new.every_days}) returning *
+    insert into {revisions} (procedure_id, revision, work, instructions, every_days, lead_days)
+    values ({id}, {revision}, {work}, {new.instructions}, {new.every_days}, {new.lead_days})
+    returning *
     """)))
 }
 

@@ -1,7 +1,10 @@
 import keys
 import tasks
 import server/scenarios
-import ./scenes { admin, new_kind, new_procedure, new_shop, refusal, revise, with_server }
+import server/test_db
+import ./database
+import ./main
+import ./scenes { admin, new_kind, new_procedure, new_shop, refusal, revise, summary, with_server }
 
 with scenarios
 with Keys, keys.KeyChecks = scenes.fake_keys()
@@ -29,5 +32,35 @@ test "revisions that are published at once each get a number" {
   with_server(() => {
     id = new_procedure("Mop", 1)
     expect tasks.map_index(3, _ => revise(id, 2).int_at("revision")).sorted() == [2, 3, 4]
+  })
+}
+
+test "a revision's lead time is from 0 to its interval, and 0 if it's left out" {
+  with_server(() => {
+    id = new_procedure("Boil out", 14)
+    path = "/procedures/{id}/revisions"
+    longest = revise(id, 14, lead_days: 14)
+    expect longest.status() == 201 and longest.int_at("lead_days") == 14
+    expect revise(id, 14).status() == 201
+    for bad in ["15", "-1", "1.5", "null", `"3"`] {
+      body = `{"instructions":"Boil.","every_days":14,"lead_days":` + bad + `}`
+      reply = admin().post(path, body)
+      expect reply.status() == 400 and reply.text_at("field") == "lead_days"
+    }
+
+    expect summary(admin().get(path), "items", ["lead_days"]) == "0; 14; 0"
+  })
+}
+
+const older_revision: Sql = """
+  insert into procedure (name) values ('Boil out');
+  insert into revision (procedure_id, revision, work, instructions, every_days)
+  values (1, 1, 1, 'Boil.', 14)
+  """
+
+test "a revision from before there were lead times has none" {
+  before_lead_days = database.Migrations.steps[..34]
+  test_db.run(main.main, before_lead_days, inserts: [older_revision], () => {
+    expect admin().get("/procedures/1/revisions").int_at("items.0.lead_days") == 0
   })
 }

@@ -6,7 +6,7 @@ import server/db { Tx }
 import ./access { Viewer }
 import ./book { Book, JobKey, Plan, Unit }
 import ./days { Span }
-import ./job { Completion, Interval, Rollout, Standard }
+import ./job { Completion, Interval, LeadTime, Rollout, Standard }
 
 pub type Records {
   pub readonly book: Book,
@@ -81,17 +81,23 @@ data RolloutRow is Row {
   revision: Int?,
   work: Int?,
   every_days: Interval?,
+  lead_days: LeadTime?,
 }
 
 fn RolloutRow.standard(self) -> Standard? {
-  Standard { revision: try @revision, work: try @work, every_days: try @every_days }
+  Standard {
+    revision: try @revision,
+    work: try @work,
+    every_days: try @every_days,
+    lead_days: try @lead_days,
+  }
 }
 
 fn Records.load_plans(edit self, viewer: Viewer, edit tx: Tx, last: Date) {
   user = viewer.user
   rows = tx.all<RolloutRow>("""
     select rollout.procedure_id, procedure.name, procedure.kind_id, rollout.first_day,
-      revision.revision, revision.work, revision.every_days
+      revision.revision, revision.work, revision.every_days, revision.lead_days
     from {access.rollouts(user)}
     join {access.procedures(user)} on procedure.id = rollout.procedure_id
     left join {access.revisions(user)}

@@ -4,9 +4,10 @@ import json
 import keys { FakeKeys }
 import time { Date }
 import server/db { Schema }
-import server/scenarios { Reply, TestClient, as_user }
+import server/scenarios { Reply, TestClient, as_user, move_clock }
 import server/test_db
 import ./database
+import ./days
 import ./main
 
 const admin_token: Str = "the admin's token for tests"
@@ -95,11 +96,17 @@ pub fn new_kind(name: Str) -> Int {
   created(admin().post("/equipment-kinds", json.object().put("name", name).finish()))
 }
 
-pub fn revise(procedure_id: Int, every_days: Int, is_new_work: Bool = false) -> Reply {
-  body = json.object()
+pub fn revise(
+  procedure_id: Int,
+  every_days: Int,
+  is_new_work: Bool = false,
+  lead_days: Int? = none,
+) -> Reply {
+  var body = json.object()
     .put("instructions", "Do it every {every_days} days.")
     .put("every_days", every_days)
     .put("is_new_work", is_new_work)
+  if lead_days is some(lead) { body = body.put("lead_days", lead) }
   admin().post("/procedures/{procedure_id}/revisions", body.finish())
 }
 
@@ -199,4 +206,47 @@ pub fn Shop.waive(
 
 pub fn Shop.revoke(self, waiver_id: Int) -> Reply {
   @inspector.post("{@path}/waivers/{waiver_id}/revoke", "")
+}
+
+// A shop whose fryer, Old, has needed a boil-out every 14 days since both began on March 1.
+pub data Kitchen { shop: Shop, fryer: Int, boil: Int, old_fryer: Int }
+
+pub fn new_kitchen(lead_days: Int? = none) -> Kitchen {
+  (region, fryer) = (new_region("North"), new_kind("Fryer"))
+  body = json.object().put("name", "Boil out").put("kind_id", fryer).finish()
+  boil = created(admin().post("/procedures", body))
+  _ = created(revise(boil, 14, lead_days: lead_days))
+  _ = created(roll_out(boil, region, 1, "2027-01-01"))
+  shop = shop_in(region, "North")
+  Kitchen { shop, fryer, boil, old_fryer: created(shop.install(fryer, march(1), name: "Old")) }
+}
+
+// Rolls out the revision that's in the reply.
+pub fn Kitchen.receive(self, revision: Reply, first_day: Str) {
+  _ = created(roll_out(@boil, @shop.region_id, revision.int_at("revision"), first_day))
+}
+
+// Moves the clock on to that day of March.
+pub fn go_to_march(number: Int) {
+  today = days.date_in("UTC", Clock.now()) else panic("UTC is a time zone")
+  move_clock(24h * (number - today.day))
+}
+
+// A day's tasks and then its upcoming jobs, each with its due date and when it was last done, as in
+// "Old not_due 03-06 02-20".
+pub fn Shop.schedule(self, day: Str = "") -> Text {
+  (list, shown) = (@checklist(day), ["machine", "status", "due_on", "last_done_on"])
+  parts = ["tasks", "upcoming"].map(name => summary(list, name, shown))
+  parts.filter(part => not part.is_empty()).join("; ").replace("2027-", "")
+}
+
+// As in "Old 03-01; Old 03-02".
+pub fn Shop.misses(self) -> Text {
+  summary(@manager.get("{@path}/reports/missed"), "missed", ["machine", "day"]).replace("2027-", "")
+}
+
+// As in "03-01 03-04 4 done 03-05".
+pub fn Shop.stretches(self, query: Str = "") -> Text {
+  shown = ["first_missed_on", "last_missed_on", "missed_days", "outcome", "ended_on"]
+  summary(@manager.get("{@path}/reports/overdue?{query}"), "stretches", shown).replace("2027-", "")
 }
