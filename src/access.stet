@@ -144,6 +144,18 @@ pub Inspector is verbs.Caller<Credential> {
   }
 }
 
+// Headquarters, or an inspector for the region of the restaurant in the path.
+pub check Overseer { pub readonly viewer: Viewer }
+
+pub Overseer is verbs.Caller<Credential> {
+  checks = ["sees the restaurant", "not a manager"]
+  fn admit(take by: SignedIn<Credential>, given: AtRestaurant, edit tx: Tx) -> Overseer {
+    viewer = find_viewer(edit tx, by, given)
+    if viewer.user.account.role == :manager { fail error.forbidden() }
+    Overseer { viewer }
+  }
+}
+
 // ## Tables
 
 pub type Editable<T> = sql.Writable<T, sql.Everyone>
@@ -335,4 +347,24 @@ pub fn waivers_anywhere(user: User) -> sql.Rows<Waivers> {
 
 pub fn waivers_to_edit(inspector: Inspector) -> Editable<Waivers> {
   Waivers.rows().restrict_to("restaurant_id = {inspector.viewer.restaurant_id}")
+}
+
+pub type Credits {}
+
+Credits is tables.Shared {
+  name = "credit"
+  fixed = ["restaurant_id", "procedure_id", "machine_id", "revision", "done_on", "first_day"]
+}
+
+pub Credits is row_ids.Table {
+  Key = Int
+  fn column() -> row_ids.Column { Credits.whole().ids_in("id") }
+}
+
+pub fn credits(viewer: Viewer) -> sql.Rows<Credits> {
+  Credits.rows().read_only().where("restaurant_id = {viewer.restaurant_id}")
+}
+
+pub fn credits_to_edit(overseer: Overseer) -> Editable<Credits> {
+  Credits.rows().restrict_to("restaurant_id = {overseer.viewer.restaurant_id}")
 }

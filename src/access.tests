@@ -33,6 +33,7 @@ fn set_up_shop(name: Str) -> Customer {
   for machine in machines[..2] {
     _ = created(shop.complete("2027-03-02", filter, machine))
     _ = created(shop.waive(filter, "2027-03-04", "2027-03-05", machine))
+    _ = created(shop.credit(filter, machine, "2027-02-25"))
     expect shop.end_closure(created(shop.close("2027-03-07", none)), "2027-03-08").status() == 200
   }
 
@@ -49,10 +50,11 @@ fn set_up_shop(name: Str) -> Customer {
     ],
     refused: [
       (shop.manager, "POST /restaurants/:restaurant_id/waivers/*"),
+      (shop.manager, "POST /restaurants/:restaurant_id/credits/*"),
       (admin(), "POST /restaurants/:restaurant_id/waivers/*"),
       (
         shop.inspector,
-        "POST PUT DELETE /restaurants/:restaurant_id/* except /restaurants/:restaurant_id/waivers/*",
+        "POST PUT DELETE /restaurants/:restaurant_id/* except /restaurants/:restaurant_id/waivers/* /restaurants/:restaurant_id/credits/*",
       ),
     ],
   }
@@ -68,6 +70,7 @@ test "each route keeps restaurants apart, and keeps to its roles" {
     :shared("GET /procedures/*"),
     :shared_input("POST /restaurants/:restaurant_id/machines", "kind_id"),
     :shared_input("POST /restaurants/:restaurant_id/waivers", "procedure_id"),
+    :shared_input("POST /restaurants/:restaurant_id/credits", "procedure_id"),
   ])
 }
 
@@ -87,13 +90,14 @@ fn new_street() -> Street {
   Street { own, next_door, mop, filter, fryer, their_fryer }
 }
 
-test "a neighbor's closure, waiver or completion doesn't count here, whoever asks" {
+test "a neighbor's closure, waiver, credit or completion doesn't count here, whoever asks" {
   with_server(() => {
     Street { own, next_door, mop, filter, .. } = new_street()
     _ = created(next_door.complete("2027-03-02", mop))
     _ = created(next_door.waive(mop, "2027-03-03", "2027-03-03"))
     _ = created(next_door.waive(filter, "2027-03-03", "2027-03-03"))
     _ = created(next_door.close("2027-03-04", "2027-03-04"))
+    _ = created(next_door.credit(mop, none, "2027-03-01"))
 
     move_clock(72h)
     for person in [own.manager, own.inspector, admin()] {
@@ -108,7 +112,7 @@ test "a neighbor's closure, waiver or completion doesn't count here, whoever ask
       overdue = person.get("{own.path}/reports/overdue")
       expect summary(overdue, "stretches", ["first_missed_on", "missed_days"])
         == "2027-03-02 3; 2027-03-02 3"
-      for list in ["completions", "waivers", "closures"] {
+      for list in ["completions", "waivers", "closures", "credits"] {
         expect person.get("{own.path}/{list}").int_at("items.size") == 0
       }
     }
@@ -121,9 +125,11 @@ test "a neighbor's records can't be changed from here, and stop nothing here" {
     completion = created(next_door.complete("2027-03-02", mop))
     waiver = created(next_door.waive(mop, "2027-03-03", "2027-03-09"))
     closure = created(next_door.close("2027-03-04", none))
+    credit = created(next_door.credit(mop, none, "2027-03-01"))
 
     expect own.manager.delete("{own.path}/completions/{completion}").status() == 404
     expect own.revoke(waiver).status() == 404
+    expect own.revoke_credit(credit).status() == 404
     expect own.end_closure(closure, "2027-03-04").status() == 404
     expect own.remove(their_fryer, "2027-03-04").status() == 404
     expect own.install(fryer, "2027-03-04", their_fryer).text_at("field") == "replaces_id"
@@ -142,6 +148,7 @@ fn Street.record_next_door(self, is_early: Bool) -> Reply {
   machine: Int? = if is_early { none } else { @their_fryer }
   _ = created(shop.complete("2027-03-02", procedure, machine))
   _ = created(shop.waive(procedure, first_day, first_day, machine))
+  _ = created(shop.credit(procedure, machine, if is_early { "2027-02-01" } else { "2027-03-01" }))
   _ = created(shop.install(@fryer, first_day, @their_fryer, "Due {first_day}"))
   shop.close(first_day, none)
 }

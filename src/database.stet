@@ -383,5 +383,40 @@ pub Migrations is db.Schema {
           add column lead_days bigint not null default 0 check (lead_days between 0 and every_days)
         """,
     ).block_rollback(),
+    // Nor may one that would ignore credits.
+    db.step(
+      "create_credit",
+      """
+        create table credit (
+          id bigserial primary key,
+          restaurant_id bigint not null references restaurant,
+          procedure_id bigint not null,
+          machine_id bigint,
+          revision bigint not null,
+          done_on date not null,
+          reason text not null,
+          recorded_by bigint not null references account,
+          first_day date not null,
+          last_day date,
+          revoked_by bigint references account,
+          constraint credit_is_for_earlier_work check (done_on < first_day),
+          foreign key (restaurant_id, machine_id) references machine (restaurant_id, id),
+          foreign key (procedure_id, revision) references revision (procedure_id, revision));
+        create index credit_by_restaurant on credit (restaurant_id, id);
+        create function past_days(span credit) returns daterange language sql stable as $$
+          select past_days(span.restaurant_id, span.first_day, span.last_day)
+        $$;
+        create trigger credit_is_not_backdated after insert on credit for each row
+          when (not isempty(past_days(new))) execute function refuse();
+        create trigger past_credit_is_kept after delete on credit for each row
+          when (not isempty(past_days(old))) execute function refuse();
+        create trigger credit_keeps_its_past after update on credit for each row
+          when (past_days(new) <> past_days(old)
+            or (new.restaurant_id, new.procedure_id, new.machine_id, new.revision, new.done_on)
+              is distinct from
+              (old.restaurant_id, old.procedure_id, old.machine_id, old.revision, old.done_on))
+          execute function refuse()
+        """,
+    ).block_rollback(),
   ]
 }

@@ -1,5 +1,6 @@
 import keys
 import sql
+import tasks
 import server/scenarios { day, move_clock }
 import server/test_db
 import ./scenes { created, new_kind, new_procedure, new_shop, refusal, with_server }
@@ -103,6 +104,23 @@ test "a restaurant's machines, closures and waivers stop at their quotas" {
     expect refusal(shop.install(fryer, "2027-03-01")) == "409 over_quota"
     expect refusal(shop.close("2027-03-01", none)) == "409 over_quota"
     expect refusal(shop.waive(mop, "2027-03-01", "2027-03-01")) == "409 over_quota"
+  })
+}
+
+test "a restaurant's credits stop at their quota, even if several are recorded at once" {
+  with_server(() => {
+    (shop, other, mop) = (new_shop(), new_shop("South"), new_procedure("Mop", 1))
+    expect is_saved("""
+      insert into credit
+        (restaurant_id, procedure_id, revision, done_on, reason, recorded_by, first_day)
+      select 1, 1, 1, '2027-02-01', 'Logbook', 1, '2027-03-01' from generate_series(1, 9999)
+      """)
+
+    statuses = tasks.map_index(3, _ => shop.credit(mop, none, "2027-02-25").status())
+    expect statuses.sorted() == [201, 409, 409]
+    expect shop.revoke_credit(1).status() == 200
+    expect refusal(shop.credit(mop, none, "2027-02-25")) == "409 over_quota"
+    expect other.credit(mop, none, "2027-02-25").status() == 201
   })
 }
 
@@ -269,6 +287,42 @@ test "the database itself keeps what was waived on a finished day" {
 
     move_clock(day)
     expect breaks(rule, "update waiver set last_day = '2027-03-09'")
+  })
+}
+
+test "the database itself keeps the credits that counted on a finished day" {
+  with_spans(() => {
+    _ = created(scenes.revise(1, 7))
+    expect breaks(
+      "credit_is_not_backdated",
+      """
+        insert into credit
+          (restaurant_id, procedure_id, revision, done_on, reason, recorded_by, first_day)
+        values (1, 1, 1, '2027-03-01', 'Logbook', 1, '2027-03-03')
+        """,
+    )
+    expect is_saved("""
+      insert into credit
+        (restaurant_id, procedure_id, revision, done_on, reason, recorded_by, first_day)
+      values (1, 1, 1, '2027-03-01', 'Logbook', 1, '2027-03-04')
+      """)
+    expect breaks("credit_is_for_earlier_work", "update credit set done_on = '2027-03-04'")
+
+    move_clock(day * 2)
+    expect breaks("past_credit_is_kept", "delete from credit")
+
+    rule = "credit_keeps_its_past"
+    expect breaks(rule, "update credit set first_day = '2027-03-05'")
+    expect breaks(rule, "update credit set restaurant_id = 2")
+    expect breaks(rule, "update credit set procedure_id = 2")
+    expect breaks(rule, "update credit set machine_id = 1")
+    expect breaks(rule, "update credit set revision = 2")
+    expect breaks(rule, "update credit set done_on = '2027-03-02'")
+    expect breaks(rule, "update credit set last_day = '2027-03-04'")
+    expect is_saved("update credit set last_day = '2027-03-05'")
+
+    move_clock(day)
+    expect breaks(rule, "update credit set last_day = null")
   })
 }
 

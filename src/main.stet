@@ -13,6 +13,7 @@ import ./accounts
 import ./checklists
 import ./closures
 import ./completions
+import ./credits
 import ./database
 import ./machines
 import ./procedures
@@ -30,6 +31,7 @@ fn add_routes(edit router: http.Router<access.Credential>) {
   completions.add_routes(edit router)
   closures.add_routes(edit router)
   waivers.add_routes(edit router)
+  credits.add_routes(edit router)
 
   // Judging a large restaurant's days can take longer than a request is usually given.
   router.with(http.Options { cpu: 1s, slow: :finish }, group => {

@@ -208,6 +208,29 @@ pub fn Shop.revoke(self, waiver_id: Int) -> Reply {
   @inspector.post("{@path}/waivers/{waiver_id}/revoke", "")
 }
 
+pub fn Shop.credit(
+  self,
+  procedure_id: Int,
+  machine_id: Int?,
+  done_on: Str,
+  revision: Int = 1,
+) -> Reply {
+  body = json.object()
+    .put("procedure_id", procedure_id)
+    .put("machine_id", machine_id)
+    .put("revision", revision)
+    .put("done_on", done_on)
+    .put("reason", "It's in the logbook.")
+  @inspector.post("{@path}/credits", body.finish())
+}
+
+pub fn Shop.revoke_credit(self, id: Int) -> Reply {
+  @inspector.post("{@path}/credits/{id}/revoke", "")
+}
+
+// The same shop, where this person sends the inspector's requests.
+pub fn Shop.overseen_by(self, person: TestClient) -> Shop { Shop { ..self, inspector: person } }
+
 // A shop whose fryer, Old, has needed a boil-out every 14 days since both began on March 1.
 pub data Kitchen { shop: Shop, fryer: Int, boil: Int, old_fryer: Int }
 
@@ -224,6 +247,11 @@ pub fn new_kitchen(lead_days: Int? = none) -> Kitchen {
 // Rolls out the revision that's in the reply.
 pub fn Kitchen.receive(self, revision: Reply, first_day: Str) {
   _ = created(roll_out(@boil, @shop.region_id, revision.int_at("revision"), first_day))
+}
+
+// The inspector credits Old under revision 1. Returns the credit's id.
+pub fn Kitchen.credit(self, done_on: Str) -> Int {
+  created(@shop.credit(@boil, @old_fryer, done_on))
 }
 
 // Moves the clock on to that day of March.

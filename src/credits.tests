@@ -1,0 +1,101 @@
+import keys
+import tasks
+import server/scenarios { move_clock }
+import ./scenes {
+  Kitchen, Shop, admin, created, go_to_march, march, new_kind, new_kitchen, new_procedure, new_shop,
+  refusal, revise, shop_in, summary, with_server,
+}
+
+with scenarios
+with Keys, keys.KeyChecks = scenes.fake_keys()
+
+// Headquarters is account 1, and the kitchen's inspector is account 3.
+test "a credit is saved as it was given, and listed in pages for whoever sees the restaurant" {
+  with_server(() => {
+    kitchen = new_kitchen()
+    shop = kitchen.shop
+    reply = shop.credit(kitchen.boil, kitchen.old_fryer, "2027-02-25")
+    expect reply.status() == 201
+    expect reply.body
+      == `{"id":1,"procedure_id":1,"machine_id":1,"revision":1,"done_on":"2027-02-25",`
+        + `"reason":"It's in the logbook.","recorded_by":3,"first_day":"2027-03-01",`
+        + `"last_day":null,"revoked_by":null}`
+
+    // This one needs no machine, and hasn't been rolled out.
+    mop = shop.overseen_by(admin()).credit(new_procedure("Mop", 1), none, "0001-01-01")
+    expect mop.json_at("machine_id") == "null" and mop.int_at("recorded_by") == 1
+
+    for person in [shop.manager, shop.inspector, admin()] {
+      first = person.get("{shop.path}/credits?limit=1")
+      expect first.json_at("items") == "[{reply.body}]"
+      rest = person.get("{shop.path}/credits?after={first.text_at("next")}")
+      expect rest.json_at("items") == "[{mop.body}]"
+    }
+  })
+}
+
+test "only headquarters or the region's inspector records or revokes a credit" {
+  with_server(() => {
+    kitchen = new_kitchen()
+    id = kitchen.credit("2027-02-25")
+    for (person, status) in [(kitchen.shop.manager, 403), (new_shop("South").inspector, 404)] {
+      shop = kitchen.shop.overseen_by(person)
+      expect shop.credit(kitchen.boil, kitchen.old_fryer, "2027-02-25").status() == status
+      expect shop.revoke_credit(id).status() == status
+    }
+
+    expect summary(admin().get("{kitchen.shop.path}/credits"), "items", ["id", "last_day"]) == "1"
+  })
+}
+
+test "a credit names a revision that exists, and a machine here exactly if the procedure needs one" {
+  with_server(() => {
+    Kitchen { shop, fryer, boil, old_fryer } = new_kitchen()
+    next_door = created(shop_in(shop.region_id, "Next door").install(fryer, march(1)))
+    oven = created(shop.install(new_kind("Oven"), march(1)))
+    for (reply, field) in [
+      (shop.credit(boil, none, march(0)), "machine_id"),
+      (shop.credit(boil, next_door, march(0)), "machine_id"),
+      (shop.credit(boil, oven, march(0)), "machine_id"),
+      (shop.credit(new_procedure("Mop", 1), old_fryer, march(0)), "machine_id"),
+      (shop.credit(boil, old_fryer, march(0), revision: 9), "revision"),
+      (shop.credit(9, old_fryer, march(0)), "procedure_id"),
+      (shop.credit(boil, old_fryer, "0000-12-31"), "done_on"),
+    ] {
+      expect reply.status() == 400 and reply.text_at("field") == field
+    }
+
+    expect refusal(shop.credit(boil, old_fryer, march(1))) == "409 day_not_over"
+  })
+}
+
+test "a credit is for a day that's over by the restaurant's own clock" {
+  with_server(() => {
+    (shop, mop) = (new_shop(time_zone: "America/Chicago"), new_procedure("Mop", 1))
+    move_clock(20h + 50m)  // It's 23:50 on March 1 in Chicago.
+    for done_on in [march(1), "9999-12-31"] {
+      expect refusal(shop.credit(mop, none, done_on)) == "409 day_not_over"
+    }
+
+    expect shop.credit(mop, none, march(0)).text_at("first_day") == march(1)
+    move_clock(10m)
+    expect shop.credit(mop, none, march(1)).text_at("first_day") == march(2)
+  })
+}
+
+test "when several people revoke a credit at once, all are told the same one did" {
+  with_server(() => {
+    kitchen = new_kitchen()
+    id = kitchen.credit("2027-02-25")
+    go_to_march(3)
+    shops = [kitchen.shop, kitchen.shop.overseen_by(admin())]
+    replies = tasks.map_index(4, i => shops[i % 2].revoke_credit(id))
+    saved = admin().get("{kitchen.shop.path}/credits")
+    expect saved.text_at("items.0.last_day") == march(3)
+    for reply in replies {
+      expect reply.status() == 200 and reply.body == saved.json_at("items.0")
+    }
+
+    expect kitchen.shop.revoke_credit(id + 1).status() == 404
+  })
+}
