@@ -1,6 +1,6 @@
 // One restaurant's records, and the jobs and the daily tasks that follow from them.
 import ./days { Day, Span }
-import ./job { Completion, Job, Rollout, Status }
+import ./job { Completion, Credit, Job, Rollout, Status }
 
 // A procedure, with its rollouts to the restaurant's region.
 pub data Plan { kind_id: Int?, rollouts: List<Rollout> }
@@ -17,6 +17,7 @@ pub data Book {
   closed_days: Frozen<Set<Day>> = Frozen.of(Set<Day>()),
   waivers: Map<JobKey, List<Span>> = Map(),  // One with no machine covers each of them.
   completions: Map<JobKey, List<Completion>> = Map(),
+  credits: Map<JobKey, List<Credit>> = Map(),
 }
 
 // Returns none unless the procedure is one for that machine, or is for no machine and has none.
@@ -25,6 +26,7 @@ pub fn Book.job(self, key: JobKey) -> Job? {
 
   // A job has its own machine's history, and no other's.
   claim if result is some(job) { job.completions == (@completions.get(key) else []) }
+  claim if result is some(job) { job.credits == (@credits.get(key) else []) }
 
   // It has its own procedure's rollouts, and applies while the restaurant and machine are there.
   claim if result is some(job) and @plans.get(key.procedure_id) is some(plan) {
@@ -67,6 +69,7 @@ pub fn Book.job(self, key: JobKey) -> Job? {
     closed_days: @closed_days,
     waivers,
     completions: @completions.get(key) else [],
+    credits: @credits.get(key) else [],
   }
 }
 

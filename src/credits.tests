@@ -99,3 +99,90 @@ test "when several people revoke a credit at once, all are told the same one did
     expect kitchen.shop.revoke_credit(id + 1).status() == 404
   })
 }
+
+// ## What a credit does to the lists
+
+test "the latest credit sets the due date under each revision of its work, but not for new work" {
+  with_server(() => {
+    kitchen = new_kitchen()
+    shop = kitchen.shop
+    _ = (kitchen.credit("2027-02-20"), kitchen.credit("2027-02-10"))
+    expect shop.schedule() == "Old not_due 03-06 02-20"
+    kitchen.receive(revise(kitchen.boil, 10), march(4))
+    kitchen.receive(revise(kitchen.boil, 30, is_new_work: true), march(5))
+
+    go_to_march(4)
+    expect shop.schedule() == "Old to_do 03-04 02-20"
+    go_to_march(5)
+    expect shop.schedule() == "Old to_do 03-05"
+  })
+}
+
+test "a credit for a revision that hasn't arrived counts whenever the same work applies" {
+  with_server(() => {
+    kitchen = new_kitchen()
+    Kitchen { shop, boil, old_fryer, .. } = kitchen
+    _ = created(revise(boil, 7))
+    kitchen.receive(revise(boil, 30, is_new_work: true), march(5))
+    _ = created(shop.credit(boil, old_fryer, "2027-02-27", revision: 3))
+    expect shop.schedule() == "Old to_do 03-01"
+    _ = created(shop.credit(boil, old_fryer, "2027-02-28", revision: 2))
+    expect shop.schedule() == "Old not_due 03-14 02-28"
+    expect shop.schedule(march(5)) == "Old not_due 03-29 02-27"
+  })
+}
+
+test "an old credit ends a lead time from the next day, and only for as long as it counts" {
+  with_server(() => {
+    kitchen = new_kitchen(lead_days: 10)
+    shop = kitchen.shop
+    go_to_march(3)
+    id = kitchen.credit("2027-02-01")
+    expect shop.schedule() == "Old not_due 03-04 02-01"
+
+    go_to_march(6)
+    expect shop.revoke_credit(id).status() == 200
+    expect shop.schedule() == "Old to_do 03-04 02-01"
+
+    go_to_march(7)
+    expect shop.schedule() == "Old not_due 03-11"
+    expect shop.stretches() == "03-04 03-06 3 lapsed 03-07"
+  })
+}
+
+test "a revoked credit leaves its job due from the next day, and revoking it again does nothing" {
+  with_server(() => {
+    kitchen = new_kitchen()
+    shop = kitchen.shop
+    _ = created(shop.complete(march(1), kitchen.boil, kitchen.old_fryer))
+    go_to_march(10)
+    id = kitchen.credit(march(9))
+    go_to_march(18)
+    revoked = shop.overseen_by(admin()).revoke_credit(id)
+    expect revoked.text_at("last_day") == march(18) and revoked.int_at("revoked_by") == 1
+
+    go_to_march(21)
+    again = shop.revoke_credit(id)
+    expect again.status() == 200 and again.body == revoked.body
+    expect shop.misses() == "Old 03-19; Old 03-20"
+    expect shop.schedule(march(18)) == "Old not_due 03-23 03-09"
+    expect shop.schedule(march(19)) == "Old missed 03-19 03-01"
+    expect shop.schedule() == "Old to_do 03-19 03-01"
+    expect shop.stretches("first_day={march(20)}") == "03-19 03-20 2"
+  })
+}
+
+test "a credit waits for a machine that's still to arrive, and doesn't pass to a replacement" {
+  with_server(() => {
+    Kitchen { shop, fryer, boil, old_fryer } = new_kitchen()
+    _ = created(shop.install(fryer, march(5), old_fryer, name: "New"))
+    used = created(shop.install(fryer, march(5), name: "Used"))
+    for id in [old_fryer, used] {
+      _ = created(shop.overseen_by(admin()).credit(boil, id, "2027-02-25"))
+    }
+
+    expect shop.schedule(march(5)) == "New to_do 03-05; Used not_due 03-11 02-25"
+    expect summary(shop.manager.get("{shop.path}/credits"), "items", ["machine_id"])
+      == "{old_fryer}; {used}"
+  })
+}

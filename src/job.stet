@@ -19,6 +19,10 @@ pub data Rollout { first_day: Day, standard: Standard? }
 
 pub data Completion { day: Day, work: Int }
 
+// Vouches for earlier work. It counts from the day that it's recorded through any that it's
+// revoked.
+pub data Credit { done_on: Day, work: Int, counts: Span } where done_on < counts.first
+
 // All that's known about a job. No list has to be in order.
 pub data Job {
   in_service: Span,  // The days when both the restaurant and the machine were there.
@@ -26,6 +30,7 @@ pub data Job {
   closed_days: Frozen<Set<Day>> = Frozen.of(Set<Day>()),  // All of a restaurant's jobs share these.
   waivers: List<Span> = [],
   completions: List<Completion> = [],
+  credits: List<Credit> = [],
 }
 
 // The first of these that's true of a day is its status.
@@ -58,19 +63,41 @@ pub fn Job.standard_on(self, day: Day) -> Standard? {
   (try @rollout_on(day)).standard
 }
 
-// The last day before `day` on which this work was done.
-pub fn Job.last_done(self, work: Int, day: Day) -> Day? {
-  claim (result is none) == every done in @completions { done.work != work or done.day >= day }
-  claim if result is some(last) {
-    last < day and @completions.has(Completion { day: last, work })
+// The last day before `day` on which this work was done, by a completion or a credit that counts.
+pub fn Job.last_done(self, work: Int, day: Day) -> Day? { @last_done_as_of(work, day, day) }
+
+// It leaves out the credits that were recorded after `as_of`.
+fn Job.last_done_as_of(self, work: Int, day: Day, as_of: Int) -> Day? {
+  claim every done in @completions {
+    if done.work == work and done.day < day { result is some(last) and done.day <= last }
+  }
+
+  claim every credit in @credits {
+    if credit.counts_for(work, day, as_of) { result is some(last) and credit.done_on <= last }
   }
 
   claim if result is some(last) {
-    every done in @completions { done.work != work or done.day >= day or done.day <= last }
+    last < day
+      and (@completions.has(Completion { day: last, work }) or any credit in @credits {
+        credit.counts_for(work, day, as_of) and credit.done_on == last
+      })
   }
 
-  earlier = @completions.filter(done => done.work == work and done.day < day)
-  (try earlier.max_by(done => done.day)).day
+  var latest: Day? = none
+  for done in @completions {
+    if done.work == work and done.day < day { latest = max(latest else done.day, done.day) }
+  }
+
+  for credit in @credits {
+    if credit.work != work or not credit.counts.has(day) or credit.counts.first > as_of { continue }
+    latest = max(latest else credit.done_on, credit.done_on)
+  }
+
+  latest
+}
+
+spec fn Credit.counts_for(self, work: Int, day: Day, as_of: Int) -> Bool {
+  @work == work and @counts.has(day) and @counts.first <= as_of
 }
 
 // The first day on which the work that applies on `day` applied.
@@ -85,10 +112,25 @@ fn Job.start(self, work: Int, day: Day) -> Day {
   start
 }
 
+// When the work is due by the history that `day` has, with the credits recorded by `as_of`.
+fn Job.deadline_as_of(self, standard: Standard, day: Day, as_of: Int) -> Int {
+  match @last_done_as_of(standard.work, day, as_of) {
+    some(last) => last + standard.every_days
+    none => @start(standard.work, day) + standard.lead_days
+  }
+}
+
+// Whether it would be due without the credits that were recorded on that day.
+pub fn Job.is_due_before_new_credits(self, standard: Standard, day: Day) -> Bool {
+  @deadline_as_of(standard, day, day - 1) <= day
+}
+
 // When the work is due by the standard and the history of `day`, however recently those changed.
+// A credit never adds a task to the day on which it's recorded, so that one waits until the next.
 fn Job.deadline(self, standard: Standard, day: Day) -> Int {
-  last = @last_done(standard.work, day) else return @start(standard.work, day) + standard.lead_days
-  last + standard.every_days
+  deadline = @deadline_as_of(standard, day, day)
+  if deadline > day or @credits.is_empty() { return deadline }
+  if @is_due_before_new_credits(standard, day) { deadline } else { day + 1 }
 }
 
 // The standard has to be that day's.
@@ -110,6 +152,15 @@ pub fn Job.status_on(self, day: Day, today: Day) -> Status? {
   // Nor within a lead time, while the job has no history.
   claim if result == :missed and @standard_on(day) is some(standard) {
     @has_history(standard.work, day) or @has_had_lead_time(standard, day)
+  }
+
+  // Nor within the interval after a credit that counts.
+  claim if result == :missed and @standard_on(day) is some(standard) {
+    every credit in @credits {
+      if credit.work == standard.work and credit.counts.has(day) {
+        credit.done_on + standard.every_days <= day
+      }
+    }
   }
 
   // A day is a miss exactly if the work was owed, and wasn't done within the interval that the
@@ -140,16 +191,25 @@ spec fn Job.is_owed(self, day: Day) -> Bool {
 }
 
 // The work applies on that day, wasn't done within its interval, and isn't in its lead time.
-pub spec fn Job.is_outstanding(self, day: Day) -> Bool {
+pub spec fn Job.is_outstanding(self, day: Day) -> Bool { @is_outstanding_as_of(day, day) }
+
+// It leaves out the credits that were recorded after `as_of`, which is that day or its eve.
+pub spec fn Job.is_outstanding_as_of(self, day: Day, as_of: Int) -> Bool {
   standard = @standard_on(day) else return false
   (@has_history(standard.work, day) or @has_had_lead_time(standard, day))
     and every done in @completions {
       not (done.work == standard.work and day - standard.every_days < done.day <= day)
     }
+    and every credit in @credits {
+      not (credit.counts_for(standard.work, day, as_of)
+        and day - standard.every_days < credit.done_on)
+    }
 }
 
+// A credit only ends a lead time from the day after it's recorded.
 spec fn Job.has_history(self, work: Int, day: Day) -> Bool {
-  any done in @completions { done.work == work and done.day < day }
+  @completions.any(done => done.work == work and done.day < day)
+    or any credit in @credits { credit.counts_for(work, day, day - 1) }
 }
 
 // The same work already applied at least `lead_days` before that day.
@@ -159,10 +219,22 @@ spec fn Job.has_had_lead_time(self, standard: Standard, day: Day) -> Bool {
   }
 }
 
-// The day on which the job fell due, or will under the standard of `day`. A revision that shortens
-// the interval or the lead time doesn't make it due before that revision arrived, and a job that
-// was already due then keeps its date. It isn't a Day, since a lead time can end after the last
-// one.
+// Since when the job has had the standard of `day`, and its credits have had the same effect.
+fn Job.unchanged_since(self, day: Day) -> Day {
+  rollout = @rollout_on(day) else panic("a standard comes from a rollout")
+  var since: Day = max(rollout.first_day, @in_service.first)
+  for credit in @credits {
+    // One can only make a job due from its second day.
+    if credit.counts.first <= day { since = max(since, min(credit.counts.first + 1, day)) }
+    if credit.counts.last is some(last) and last < day { since = max(since, last + 1) }
+  }
+
+  since
+}
+
+// The day on which the job fell due, or will under the standard and the credits of `day`. No change
+// in those makes it due before that change, and a job that was already due then keeps its date. It
+// isn't a Day, since a lead time can end after the last one.
 pub fn Job.due_on(self, day: Day) -> Int? {
   claim (result is none) == (@standard_on(day) is none)
 
@@ -178,8 +250,7 @@ pub fn Job.due_on(self, day: Day) -> Int? {
   var at = day
   var standard = try @standard_on(day)
   loop {
-    rollout = @rollout_on(at) else panic("a standard comes from a rollout")
-    reached = max(rollout.first_day, @in_service.first)
+    reached = @unchanged_since(at)
     deadline = @deadline(standard, at)
     if deadline > reached { return deadline }
 
@@ -204,7 +275,19 @@ pub proof fn later_records_are_ignored(then: Job, now: Job, day: Day, today: Day
     == now.rollouts.filter(rollout => rollout.first_day <= day)
   require every done in then.completions { done.day > day or now.completions.has(done) }
   require every done in now.completions { done.day > day or then.completions.has(done) }
+  require every credit in then.credits { credit.is_kept_until(day, now.credits) }
+  require every credit in now.credits { credit.is_kept_until(day, then.credits) }
 
   claim then.standard_on(day) == now.standard_on(day)
   claim then.status_on(day, today) == now.status_on(day, later)
+}
+
+// It began after that day, or the others have it too. They may differ on a last day from then on.
+spec fn Credit.is_kept_until(self, day: Day, others: [Credit]) -> Bool {
+  @counts.first > day or any other in others {
+    other.done_on == @done_on
+      and other.work == @work
+      and other.counts.first == @counts.first
+      and min(other.counts.last else day, day) == min(@counts.last else day, day)
+  }
 }

@@ -92,3 +92,31 @@ test "a machine that arrives while a procedure is withdrawn starts when that com
   expect job.due_on(60) == 80
   expect Job { ..job, in_service: Span { first: 19 } }.due_on(60) == 60
 }
+
+// ## Credits
+
+fn Job.credited(self, done_on: Day, first: Day, last: Day? = none) -> Job {
+  Job { ..self, credits: @credits + [Credit { done_on, work: 1, counts: Span { first, last } }] }
+}
+
+test "a job that's still due with a credit keeps its date, as the credit begins and as it ends" {
+  job = descaling().credited(each(-40, -15, -10), first: 20, last: 22)
+  expect [19, 20, 21, 22, 23].all(day => job.due_on(day) == 10)
+}
+
+test "an old credit doesn't put off a job whose lead time ends on the day that it's recorded" {
+  job = descaling().revised(11, lenient).credited(-40, first: 30)
+  expect job.status_on(30, today: 30) == :to_do and job.due_on(30) == 30 and job.due_on(31) == 30
+}
+
+test "a second old credit puts a job off for a day only if the first has ended" {
+  job = descaling().revised(11, lenient).credited(-40, first: 15, last: 17)
+  expect job.credited(-30, first: 17).due_on(19) == 16
+  expect job.credited(-30, first: 18).status_on(18, today: 99) == :not_due
+  expect job.credited(-30, first: 18).due_on(19) == 19
+}
+
+test "a credit that's revoked on the day that it's recorded counts for that day alone" {
+  job = descaling().credited(19, first: 20, last: 20)
+  expect [19, 20, 21].map(day => job.due_on(day)) == [10, 49, 21]
+}

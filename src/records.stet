@@ -6,7 +6,7 @@ import server/db { Tx }
 import ./access { Viewer }
 import ./book { Book, JobKey, Plan, Unit }
 import ./days { Span }
-import ./job { Completion, Interval, LeadTime, Rollout, Standard }
+import ./job { Completion, Credit, Interval, LeadTime, Rollout, Standard }
 
 pub type Records {
   pub readonly book: Book,
@@ -41,6 +41,7 @@ pub fn load(viewer: Viewer, edit tx: Tx, first: Date, last: Date) -> Records {
   records.load_closures(viewer, edit tx, first, last)
   records.load_waivers(viewer, edit tx, first, last)
   records.load_completions(viewer, edit tx, first, last)
+  records.load_credits(viewer, edit tx, last)
   records
 }
 
@@ -51,6 +52,7 @@ pub fn load_with_arrears(viewer: Viewer, edit tx: Tx, first: Date, last: Date) -
   records.load_closures(viewer, edit tx, viewer.first_day, min(last, viewer.today))
   records.load_waivers(viewer, edit tx, viewer.first_day, last)
   records.load_completions(viewer, edit tx, first, last)
+  records.load_credits(viewer, edit tx, last)
   records
 }
 
@@ -188,5 +190,35 @@ fn Records.load_completions(edit self, viewer: Viewer, edit tx: Tx, first: Date,
     key = JobKey { procedure_id: row.procedure_id, machine_id: row.machine_id }
     @book.completions.get_or_insert(key, [])
       .push(Completion { day: row.day.day_number(), work: row.work })
+  }
+}
+
+data CreditRow is Row {
+  procedure_id: Int,
+  machine_id: Int?,
+  done_on: Date,
+  work: Int,
+  first_day: Date,
+  last_day: Date?,
+}
+
+// Reads even those that ended long ago, since a job may have been due ever since one did.
+fn Records.load_credits(edit self, viewer: Viewer, edit tx: Tx, last: Date) {
+  rows = tx.all<CreditRow>("""
+    select credit.procedure_id, credit.machine_id, credit.done_on, revision.work, credit.first_day,
+      credit.last_day
+    from {access.credits(viewer)}
+    join {access.revisions(viewer.user)}
+      on revision.procedure_id = credit.procedure_id and revision.revision = credit.revision
+    where credit.first_day <= {last}
+    """)
+
+  for row in rows {
+    key = JobKey { procedure_id: row.procedure_id, machine_id: row.machine_id }
+    @book.credits.get_or_insert(key, []).push(Credit {
+      done_on: row.done_on.day_number(),
+      work: row.work,
+      counts: Span.between(row.first_day, row.last_day),
+    })
   }
 }
