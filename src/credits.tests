@@ -186,3 +186,52 @@ test "a credit waits for a machine that's still to arrive, and doesn't pass to a
       == "{old_fryer}; {used}"
   })
 }
+
+// ## What a credit does to a stretch
+
+test "a credit ends a stretch as credited, keeps its misses and blocks no closure" {
+  with_server(() => {
+    kitchen = new_kitchen()
+    shop = kitchen.shop
+    go_to_march(5)
+    finished = [1, 2, 3, 4].map(number => "checklist?day={march(number)}")
+      + ["missed", "overdue"].map(report => "reports/{report}?last_day={march(4)}")
+    before = finished.map(path => shop.manager.get("{shop.path}/{path}").body)
+
+    _ = kitchen.credit(march(2))
+    expect shop.schedule() == "Old not_due 03-16 03-02"
+    expect shop.misses() == "Old 03-01; Old 03-02; Old 03-03; Old 03-04"
+    expect finished.map(path => shop.manager.get("{shop.path}/{path}").body) == before
+    expect shop.manager.get("{shop.path}/completions").int_at("items.size") == 0
+    expect shop.stretches() == "03-01 03-04 4 credited 03-05"
+    expect shop.stretches("last_day={march(4)}") == "03-01 03-04 4"
+
+    _ = created(shop.close(march(5), march(5)))
+    expect shop.stretches() == "03-01 03-04 4 credited 03-05"
+  })
+}
+
+test "a credit that's too old leaves a stretch open, and work on the same day ends it as done" {
+  with_server(() => {
+    kitchen = new_kitchen()
+    shop = kitchen.shop
+    go_to_march(5)
+    _ = kitchen.credit("2027-02-01")
+    expect shop.schedule() == "Old to_do 03-01 02-01" and shop.stretches() == "03-01 03-04 4"
+
+    _ = kitchen.credit(march(4))
+    _ = created(shop.complete(march(5), kitchen.boil, kitchen.old_fryer))
+    expect shop.stretches() == "03-01 03-04 4 done 03-05"
+    expect shop.schedule(march(6)) == "Old not_due 03-19 03-05"
+  })
+}
+
+test "a credit blocks no removal, and the stretch has then lapsed" {
+  with_server(() => {
+    kitchen = new_kitchen()
+    go_to_march(5)
+    _ = kitchen.credit(march(2))
+    expect kitchen.shop.remove(kitchen.old_fryer, march(4)).status() == 200
+    expect kitchen.shop.stretches() == "03-01 03-04 4 lapsed 03-05"
+  })
+}

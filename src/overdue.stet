@@ -3,9 +3,10 @@ import json { Json }
 import ./days { Day }
 import ./job { Completion, Job, Standard }
 
-// A stretch has `lapsed` if the job stopped being due without being done, as when the machine was
-// removed or the procedure was replaced by new work.
-pub type Outcome = done | lapsed
+// A stretch is `credited` if only that day's new credits kept it from going on. It has `lapsed` if
+// the job stopped being due in any other way without being done, as when the machine was removed or
+// the procedure was replaced by new work.
+pub type Outcome = done | credited | lapsed
 pub Outcome is Json
 
 pub data Ending { day: Day, outcome: Outcome }
@@ -94,7 +95,8 @@ fn outcome(job: Job, work: Int, day: Day) -> Outcome? {
   standard = job.standard_on(day) else return :lapsed
   if standard.work != work { return :lapsed }
   if job.completions.has(Completion { day, work }) { return :done }
-  if job.is_due(standard, day) { none } else { :lapsed }
+  if job.is_due(standard, day) { return none }
+  if job.is_due_before_new_credits(standard, day) { :credited } else { :lapsed }
 }
 
 // ## The terms of the claims
@@ -148,12 +150,14 @@ spec fn Stretch.ends_rightly(self, job: Job, first: Day, last: Day, today: Day) 
   end = @ending
     else return first <= today and @last_missed <= last and @runs_until(job, through + 1, today)
 
-  is_done =
-    job.standard_on(end.day)?.work == @standard.work and job.status_on(end.day, today) == :done
+  is_same_work = job.standard_on(end.day)?.work == @standard.work
+  is_done = is_same_work and job.status_on(end.day, today) == :done
+  is_credited = is_same_work and job.is_outstanding_as_of(end.day, end.day - 1)
   max(first, @last_missed) < end.day <= through
     and @runs_until(job, end.day, today)
     and not stays_overdue(job, @standard.work, end.day)
     and (end.outcome == :done) == is_done
+    and (end.outcome == :credited) == is_credited
 }
 
 // Each completion is of the work that applied on its day, as the route that records one sees to.

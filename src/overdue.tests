@@ -1,5 +1,5 @@
 import ./days { Span }
-import ./job { Completion, Rollout, Standard }
+import ./job { Completion, Credit, Rollout, Standard }
 
 // It's done on day 0, so it's due on day 7.
 fn weekly(also_done_on: [Day] = []) -> Job {
@@ -56,4 +56,14 @@ test "a stretch goes on through a revision, but lapses with new work or a longer
 
   expect shown(Job { ..weekly(), in_service: Span { first: 0, last: 8 } })
     == ["7-8: 2, lapsed on 9"]
+}
+
+test "a stretch is only credited if it would have gone on without that day's credits" {
+  credit = Credit { done_on: 9, work: 1, counts: Span { first: 10, last: 12 } }
+  var job = Job { ..weekly(), credits: [credit] }
+  expect shown(job) == ["7-9: 3, credited on 10", "13-19: 7, open"]
+
+  monthly = Standard { revision: 2, work: 1, every_days: 30 }
+  job.rollouts.push(Rollout { first_day: 10, standard: monthly })
+  expect shown(job) == ["7-9: 3, lapsed on 10"]
 }
