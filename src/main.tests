@@ -21,7 +21,21 @@ data Manual {
   newest_seen: Int = 0,
 }
 
+fn Manual.is_same_work(self, one: Int, other: Int) -> Bool {
+  not @versions[min(one, other)..max(one, other)].any(version => version.is_new_work)
+}
+
 data Excuse { id: Int, manual: Int, machine: Int?, first: Int, last: Int }
+
+// A credit, which is pinned up until the night of the day on which it's revoked.
+data Slip {
+  id: Int,
+  job: (Int, Int?),
+  revision: Int,
+  done_on: Int,
+  is_new: Bool = true,
+  is_revoked: Bool = false,
+}
 
 data Run {
   job: Text,
@@ -43,6 +57,7 @@ data Diary {
   manuals: List<Manual>,
   fleet: Fleet = Fleet(),
   excuses: List<Excuse> = [],
+  slips: List<Slip> = [],
   closed: Set<Int> = Set(),
   ticked: Set<(Int, Int?)> = Set(),
   cards: Map<(Int, Int?), Card> = Map(),
@@ -127,6 +142,36 @@ fn Diary.act(edit self, shop: Shop, edit rng: random.Rng) {
   }
 }
 
+// Records a credit, which is often too old to put its job off, or revokes one.
+fn Diary.vouch(edit self, shop: Shop, edit rng: random.Rng) {
+  if not @slips.is_empty() and rng.below(2) == 0 {
+    edit slip = @slips[rng.below(@slips.size)]
+    before = shop.checklist().body
+    expect shop.revoke_credit(slip.id).status() == 200 and shop.checklist().body == before
+    slip.is_revoked = true
+    return
+  }
+
+  manual = @manuals[rng.below(@manuals.size)]
+  own = @fleet.appliances.filter(appliance => appliance.kind == manual.kind)
+  machine = rng.choice(own.last_items(2))?.id
+  revision = max(manual.versions.size - rng.below(2), 1)
+  done_on = @today - 1 - rng.below(9)
+  id = created(shop.credit(manual.id, machine, date(done_on), revision))
+  @slips.push(Slip { id, job: (manual.id, machine), revision, done_on })
+}
+
+fn Card.latest(self, slips: [Slip]) -> Int? {
+  var known = slips.map(slip => slip.done_on)
+  if @last_done is some(last) { known.push(last) }
+  known.max()
+}
+
+fn Card.next(self, version: Version, slips: [Slip]) -> Int {
+  if @latest(slips) is some(last) { return last + version.every_days }
+  (@started else panic("its job has applied")) + version.lead_days
+}
+
 fn Card.end_run(edit self, edit runs: List<Run>, day: Int, outcome: Str) {
   @due_since = none
   if @run.take() is some(run) { runs.push(Run { ..run, end: day, outcome }) }
@@ -164,13 +209,22 @@ fn Diary.write_page(edit self) {
       }
 
       job = if machine is some(id) { "{manual.id} {id}" } else { "{manual.id}" }
-      Version { every_days, lead_days, .. } = manual.versions[revision - 1]
-      started = card.started else day
-      card.started = started
-      next = card.last_done.map(last => last + every_days) else (started + lead_days)
+      version = manual.versions[revision - 1]
+      every_days = version.every_days
+      card.started = card.started else day
+      slips = @slips.filter(
+        slip => slip.job == (manual.id, machine) and manual.is_same_work(slip.revision, revision)
+      )
+      was_due_at_dawn = card.next(version, slips.filter(slip => not slip.is_new)) <= day
+      next = if was_due_at_dawn {
+        card.next(version, slips)
+      } else {
+        max(card.next(version, slips), day + 1)
+      }
+
       if next <= day { card.due_since = card.due_since else day }
       due_on = date(if next <= day { card.due_since else day } else { next })
-      history = if card.last_done is some(last) { " {date(last)}" } else { "" }
+      history = if card.latest(slips) is some(last) { " {date(last)}" } else { "" }
       line = "{job} {revision} {every_days} {due_on}{history}"
       is_waived = @excuses.any(excuse => {
         excuse.manual == manual.id
@@ -184,7 +238,7 @@ fn Diary.write_page(edit self) {
         card.last_done = day
       } else if next > day {
         if not page.is_closed { page.upcoming.push("{line} not_due") }
-        card.end_run(edit @runs, day, "lapsed")
+        card.end_run(edit @runs, day, if was_due_at_dawn { "credited" } else { "lapsed" })
       } else if not page.is_closed {
         page.tasks.push("{line} {if is_waived { "waived" } else { "missed" }}")
         if is_waived { continue }
@@ -197,6 +251,8 @@ fn Diary.write_page(edit self) {
 
   @pages.push(page)
   @ticked = Set()
+  @slips.retain(slip => not slip.is_revoked)
+  for edit slip in @slips { slip.is_new = false }
 }
 
 fn Diary.runs_since(self, day: Int) -> List<Text> {
@@ -212,6 +268,7 @@ const days_kept = 40
 test "after weeks of changes, every past list and report matches the diary" {
   set_time_limit(5m)
   var rng = random.new(u64(each(0..12)))
+  vouches_a_day = each(0, 2)
   with_server(() => {
     shop = new_shop()
     kinds: List<Int> = [new_kind("Fryer"), new_kind("Oven")]
@@ -234,6 +291,7 @@ test "after weeks of changes, every past list and report matches the diary" {
     for _ in 0..days_kept {
       diary.take_in_revisions()
       for _ in 0..5 { diary.act(shop, edit rng) }
+      for _ in 0..vouches_a_day { diary.vouch(shop, edit rng) }
       diary.write_page()
       diary.today += 1
       move_clock(24h)
