@@ -4,6 +4,8 @@
 Restaurant 1 is a busy one. Restaurant 2 is at every quota, and has never done any work.
 Restaurant 3 has as many machines, and has done every job on each of the last 92 days.
 Restaurant 4 fills its quota with one chain of replacements, which are all due tomorrow.
+Restaurant 5 has lead times, 1,000 machines and 10,000 revoked credits, and has never done any work.
+Restaurant 6 has lead times too, and fills its quota of credits on one job.
 """
 import datetime, json, os, subprocess, time, urllib.request
 
@@ -72,6 +74,34 @@ insert into waiver (restaurant_id, procedure_id, machine_id, first_day, last_day
 analyze restaurant, procedure, revision, rollout, machine, completion, closure, excuse, waiver;
 """
 
+# These are loaded last, so their machines' ids begin at 3101. Each lead time is the whole interval.
+CREDITED_RECORDS = f"""
+insert into region (name) values ('South');
+insert into restaurant (region_id, name, time_zone, first_day)
+  select 2, 'Number ' || n, '{zone}', '{ago(3650)}' from generate_series(5, 6) n;
+insert into revision (procedure_id, revision, work, instructions, every_days, lead_days)
+  select procedure_id, revision + 10, 1, instructions, every_days, every_days from revision;
+insert into rollout (region_id, procedure_id, revision, first_day)
+  select 2, procedure_id, revision + 10, first_day + 1 from rollout;
+insert into machine (restaurant_id, kind_id, name, first_day)
+  select 5 + n / 1000, n % 20 + 1, 'Machine ' || n, '{ago(3650)}'
+  from generate_series(0, 1000) n order by n;
+
+-- Each excuses a weekly job for one day.
+insert into credit (restaurant_id, procedure_id, machine_id, revision, done_on, reason, recorded_by,
+    first_day, last_day, revoked_by)
+  select 5, kind_id * 3 - 1, id, 1, day - 1, repeat('x', 4000), 1, day, day, 1
+  from machine, (select date '{today}' - 10 * n as day from generate_series(1, 10) n) days
+  where restaurant_id = 5;
+
+-- Some are recorded on nearly every day, and all are too old to excuse anything.
+insert into credit (restaurant_id, procedure_id, machine_id, revision, done_on, reason, recorded_by,
+    first_day)
+  select 6, 3, 4101, 1, '{ago(4000)}', repeat('x', 4000), 1, date '{today}' - n % 3640
+  from generate_series(1, 9999) n;
+analyze restaurant, revision, rollout, machine, credit;
+"""
+
 
 def call(path, body=None, method=None):
     headers = {"authorization": f"Bearer {TOKEN}", "content-type": "application/json"}
@@ -84,14 +114,14 @@ def call(path, body=None, method=None):
     return json.loads(content)
 
 
-def load_records():
+def load_records(records):
     """The database refuses records for days that are over, so this lifts those rules meanwhile."""
     def switch(how):
-        tables = ["restaurant", "rollout", "machine", "completion", "excuse"]
+        tables = ["restaurant", "rollout", "machine", "completion", "excuse", "credit"]
         return "".join(f"alter table {t} {how} trigger {t}_is_not_backdated;" for t in tables)
 
     psql = ["psql", "-q", "-v", "ON_ERROR_STOP=1", os.environ["DATABASE_URL"]]
-    statements = switch("disable") + RECORDS + switch("enable")
+    statements = switch("disable") + records + switch("enable")
     subprocess.run(psql, input=statements, text=True, check=True)
 
 
@@ -150,14 +180,41 @@ def check_chain_of_replacements():
     assert [each["machine"] for each in ending if each["restaurant_id"] == 4] == ["Order 999"] * 10
 
 
+def check_many_credited_jobs():
+    tasks = call("/restaurants/5/checklist")["tasks"]
+    assert len(tasks) == 3000 and {task["due_on"] for task in tasks} == {ago(3648), ago(9), ago(3619)}
+    assert len(call(f"/restaurants/5/reports/missed?first_day={ago(90)}")["missed"]) == 2000
+    stretches = call(f"/restaurants/5/reports/overdue?first_day={ago(91)}")["stretches"]
+    outcomes = [each["outcome"] for each in stretches]
+    assert (outcomes.count("credited"), outcomes.count(None), len(outcomes)) == (9000, 3000, 12000)
+
+
+def check_job_with_many_credits():
+    def monthly(path, items):
+        [found] = [each for each in call(f"/restaurants/6/{path}")[items] if each["procedure_id"] == 3]
+        return found
+
+    assert monthly("checklist", "tasks")["due_on"] == ago(3638)
+    assert len(call(f"/restaurants/6/reports/missed?first_day={ago(91)}")["missed"]) == 91 * 3
+    last = {"procedure_id": 3, "machine_id": 4101, "revision": 1, "done_on": ago(1), "reason": "x" * 4000}
+    added = call("/restaurants/6/credits", last)
+    assert monthly("reports/overdue", "stretches")["outcome"] == "credited"
+    call(f"/restaurants/6/credits/{added['id']}/revoke", method="POST")
+    assert monthly("checklist?day=9999-12-31", "tasks")["due_on"] == ago(-1)
+    assert len(call("/restaurants/6/credits")["items"]) == 200
+
+
 server = subprocess.Popen([os.environ["PROGRAM"]], env={**os.environ, "ADMIN_TOKEN": TOKEN})
 try:
     wait_until_up()
-    load_records()
+    load_records(RECORDS)
     check_busy_restaurant()
     check_full_restaurant()
     check_diligent_restaurant()
     check_chain_of_replacements()
+    load_records(CREDITED_RECORDS)
+    check_many_credited_jobs()
+    check_job_with_many_credits()
 finally:
     server.terminate()
     server.wait()
