@@ -47,7 +47,9 @@ fn Job.rollout_on(self, day: Day) -> Rollout? {
     }
   }
 
-  @rollouts.filter(rollout => rollout.first_day <= day).max_by(rollout => rollout.first_day)
+  // The overdue report asks this several times for each day, so it makes no list.
+  latest = try @rollouts.max_by(rollout => (rollout.first_day <= day, rollout.first_day))
+  if latest.first_day <= day { latest } else { none }
 }
 
 // Returns none if the job didn't apply on that day.
@@ -129,7 +131,7 @@ pub fn Job.is_due_before_new_credits(self, standard: Standard, day: Day) -> Bool
 // A credit never adds a task to the day on which it's recorded, so that one waits until the next.
 fn Job.deadline(self, standard: Standard, day: Day) -> Int {
   deadline = @deadline_as_of(standard, day, day)
-  if deadline > day or @credits.is_empty() { return deadline }
+  if deadline > day or @credits.all(credit => credit.counts.first != day) { return deadline }
   if @is_due_before_new_credits(standard, day) { deadline } else { day + 1 }
 }
 
