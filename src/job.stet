@@ -104,9 +104,21 @@ spec fn Credit.counts_for(self, work: Int, day: Day, as_of: Int) -> Bool {
 
 // The first day on which the work that applies on `day` applied.
 fn Job.start(self, work: Int, day: Day) -> Day {
+  claim if @standard_on(day)?.work == work {
+    @standard_on(result)?.work == work
+      and every other: Day { other >= result or @standard_on(other)?.work != work }
+  }
+
   if @standard_on(@in_service.first)?.work == work { return @in_service.first }
   var start = day
-  for rollout in @rollouts {
+  for at, rollout in @rollouts {
+    invariant start == day or @standard_on(start)?.work == work
+    invariant every seen in @rollouts[..at] {
+      seen.standard?.work != work
+        or seen.first_day >= start
+        or @standard_on(seen.first_day)?.work != work
+    }
+
     if rollout.standard?.work != work or rollout.first_day >= start { continue }
     if @standard_on(rollout.first_day)?.work == work { start = rollout.first_day }
   }
@@ -124,6 +136,11 @@ fn Job.deadline_as_of(self, standard: Standard, day: Day, as_of: Int) -> Int {
 
 // Whether it would be due without the credits that were recorded on that day.
 pub fn Job.is_due_before_new_credits(self, standard: Standard, day: Day) -> Bool {
+  claim if @standard_on(day) == standard {
+    @is_outstanding_as_of(day, day - 1)
+      == (result and not @completions.has(Completion { day, work: standard.work }))
+  }
+
   @deadline_as_of(standard, day, day - 1) <= day
 }
 
@@ -136,7 +153,14 @@ fn Job.deadline(self, standard: Standard, day: Day) -> Int {
 }
 
 // The standard has to be that day's.
-pub fn Job.is_due(self, standard: Standard, day: Day) -> Bool { @deadline(standard, day) <= day }
+pub fn Job.is_due(self, standard: Standard, day: Day) -> Bool {
+  claim if @standard_on(day) == standard {
+    @is_outstanding(day)
+      == (result and not @completions.has(Completion { day, work: standard.work }))
+  }
+
+  @deadline(standard, day) <= day
+}
 
 // Returns none if the job didn't apply on that day.
 pub fn Job.status_on(self, day: Day, today: Day) -> Status? {
@@ -195,6 +219,12 @@ spec fn Job.is_owed(self, day: Day) -> Bool {
 // The work applies on that day, wasn't done within its interval, and isn't in its lead time.
 pub spec fn Job.is_outstanding(self, day: Day) -> Bool { @is_outstanding_as_of(day, day) }
 
+// Whether work that was overdue before that day still is after it. Closures and waivers have no
+// say.
+pub spec fn Job.stays_overdue(self, work: Int, day: Day) -> Bool {
+  @standard_on(day)?.work == work and @is_outstanding(day)
+}
+
 // It leaves out the credits that were recorded after `as_of`, which is that day or its eve.
 pub spec fn Job.is_outstanding_as_of(self, day: Day, as_of: Int) -> Bool {
   standard = @standard_on(day) else return false
@@ -223,6 +253,12 @@ spec fn Job.has_had_lead_time(self, standard: Standard, day: Day) -> Bool {
 
 // Since when the job has had the standard of `day`, and its credits have had the same effect.
 fn Job.unchanged_since(self, day: Day) -> Day {
+  claim result >= @in_service.first and @rollouts.any(rollout => rollout.first_day <= result)
+  claim if @in_service.has(day) { result <= day }
+  claim every other: Day {
+    if result <= other < day { @is_unchanged(other, day) }
+  }
+
   rollout = @rollout_on(day) else panic("a standard comes from a rollout")
   var since: Day = max(rollout.first_day, @in_service.first)
   for credit in @credits {
@@ -232,6 +268,27 @@ fn Job.unchanged_since(self, day: Day) -> Day {
   }
 
   since
+}
+
+// No rollout began, and no credit began or ended, from `from` to `until`.
+spec fn Job.is_unchanged(self, from: Day, until: Day) -> Bool {
+  @in_service.first <= from
+    and every rollout in @rollouts { not (from < rollout.first_day <= until) }
+    and every credit in @credits {
+      not (from <= credit.counts.first <= until)
+        and not (credit.counts.last is some(last) and from <= last < until)
+    }
+}
+
+// While nothing changes, a job becomes outstanding on its deadline.
+proof fn deadline_decides(job: Job, standard: Standard, earlier: Day, day: Day) {
+  require job.standard_on(day) == standard and job.is_unchanged(earlier, day)
+  require job.deadline(standard, day) - 1 <= earlier < day
+
+  claim job.stays_overdue(standard.work, earlier) == (earlier >= job.deadline(standard, day))
+
+  prove job.rollout_on(earlier) == job.rollout_on(day)
+  prove job.standard_on(earlier) == standard
 }
 
 // The day on which the job fell due, or will under the standard and the credits of `day`. No change
@@ -249,11 +306,38 @@ pub fn Job.due_on(self, day: Day) -> Int? {
     due >= @in_service.first and @rollouts.any(rollout => rollout.first_day <= due)
   }
 
+  // Then it's the first day of the run on which that work has been due, and never an earlier one.
+  claim if result is some(due) and due <= day and @standard_on(day) is some(now) {
+    every earlier: Day {
+      if due - 1 <= earlier < day { @stays_overdue(now.work, earlier) == (earlier >= due) }
+    }
+  }
+
+  claim if result is some(due) and due > day and @standard_on(day) is some(now) {
+    due == @deadline(now, day)
+  }
+
   var at = day
   var standard = try @standard_on(day)
   loop {
+    invariant at <= day
+      and @standard_on(at) == standard
+      and @standard_on(day)?.work == standard.work
+    invariant at == day or (@standard_on(day) is some(now) and @is_due(now, day))
+    invariant every later: Day {
+      if at <= later < day { @stays_overdue(standard.work, later) }
+    }
+
     reached = @unchanged_since(at)
     deadline = @deadline(standard, at)
+    prove every other: Day {
+      if max(reached, deadline - 1) <= other < at {
+        @stays_overdue(standard.work, other) == (other >= deadline)
+      }
+    } by {
+      deadline_decides(self, standard, other, at)
+    }
+
     if deadline > reached { return deadline }
 
     if reached == @in_service.first { return reached }
@@ -266,7 +350,7 @@ pub fn Job.due_on(self, day: Day) -> Int? {
 }
 
 // A day that's over is judged only by the records that are dated on or before it. So whatever is
-// added for later days, and however much time passes, its standard and its status stay the same.
+// added for later days, and however much time passes, its standard, status and dates stay the same.
 pub proof fn later_records_are_ignored(then: Job, now: Job, day: Day, today: Day, later: Day) {
   require day < today <= later
   require then.in_service.first == now.in_service.first
@@ -282,6 +366,34 @@ pub proof fn later_records_are_ignored(then: Job, now: Job, day: Day, today: Day
 
   claim then.standard_on(day) == now.standard_on(day)
   claim then.status_on(day, today) == now.status_on(day, later)
+  claim every work: Int { then.last_done(work, day) == now.last_done(work, day) }
+  claim then.due_on(day) == now.due_on(day)
+
+  prove every earlier: Day {
+    if earlier <= day { then.rollout_on(earlier) == now.rollout_on(earlier) }
+  }
+
+  if then.standard_on(day) is some(standard) {
+    prove every earlier: Day {
+      if earlier <= day { then.standard_on(earlier) == now.standard_on(earlier) }
+    }
+
+    prove every earlier: Day {
+      if earlier <= day { then.is_outstanding(earlier) == now.is_outstanding(earlier) }
+    } by {
+      if then.standard_on(earlier) is some(applied) {
+        prove then.has_had_lead_time(applied, earlier) == now.has_had_lead_time(applied, earlier)
+        prove then.has_history(applied.work, earlier) == now.has_history(applied.work, earlier)
+      }
+    }
+
+    prove then.start(standard.work, day) == now.start(standard.work, day)
+    prove then.last_done_as_of(standard.work, day, day)
+      == now.last_done_as_of(standard.work, day, day)
+    prove then.last_done_as_of(standard.work, day, day - 1)
+      == now.last_done_as_of(standard.work, day, day - 1)
+    prove then.deadline(standard, day) == now.deadline(standard, day)
+  }
 }
 
 // It began after that day, or the others have it too. They may differ on a last day from then on.
@@ -292,4 +404,14 @@ spec fn Credit.is_kept_until(self, day: Day, others: [Credit]) -> Bool {
       and other.counts.first == @counts.first
       and min(other.counts.last else day, day) == min(@counts.last else day, day)
   }
+}
+
+// On the day that it's recorded, a credit can only put a job off. It adds no task and marks none
+// done.
+pub proof fn new_credit_adds_no_task(then: Job, now: Job, credit: Credit, today: Day) {
+  require identical(now, Job { ..then, credits: now.credits })
+  require now.credits == then.credits + [credit]
+
+  claim now.status_on(credit.counts.first, today) == then.status_on(credit.counts.first, today)
+    or now.status_on(credit.counts.first, today) == :not_due
 }

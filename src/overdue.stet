@@ -128,17 +128,11 @@ spec fn Stretch.counts_its_misses(self, job: Job, today: Day) -> Bool {
     and 1 <= @missed_days <= @last_missed - @first_missed + 1
 }
 
-// Whether work that was overdue before that day still is after it. Closures and waivers have no
-// say.
-spec fn stays_overdue(job: Job, work: Int, day: Day) -> Bool {
-  job.standard_on(day)?.work == work and job.is_outstanding(day)
-}
-
 // Nothing ends it before `until`, and it has every miss before then.
 spec fn Stretch.runs_until(self, job: Job, until: Int, today: Day) -> Bool {
   every day: Day {
     if @first_missed <= day < until {
-      stays_overdue(job, @standard.work, day)
+      job.stays_overdue(@standard.work, day)
         and (day <= @last_missed or job.status_on(day, today) != :missed)
     }
   }
@@ -155,7 +149,7 @@ spec fn Stretch.ends_rightly(self, job: Job, first: Day, last: Day, today: Day) 
   is_credited = is_same_work and job.is_outstanding_as_of(end.day, end.day - 1)
   max(first, @last_missed) < end.day <= through
     and @runs_until(job, end.day, today)
-    and not stays_overdue(job, @standard.work, end.day)
+    and not job.stays_overdue(@standard.work, end.day)
     and (end.outcome == :done) == is_done
     and (end.outcome == :credited) == is_credited
 }
@@ -172,7 +166,7 @@ spec fn is_settled_by(job: Job, until: Int, today: Day) -> Bool {
         and job.status_on(missed, today) == :missed
         and job.standard_on(missed) is some(standard) {
       any day: Day {
-        missed < day <= until and not stays_overdue(job, standard.work, day)
+        missed < day <= until and not job.stays_overdue(standard.work, day)
       }
     }
   }
