@@ -112,7 +112,6 @@ fn Job.start(self, work: Int, day: Day) -> Day {
   if @standard_on(@in_service.first)?.work == work { return @in_service.first }
   var start = day
   for at, rollout in @rollouts {
-    invariant start == day or @standard_on(start)?.work == work
     invariant every seen in @rollouts[..at] {
       seen.standard?.work != work
         or seen.first_day >= start
@@ -286,9 +285,6 @@ proof fn deadline_decides(job: Job, standard: Standard, earlier: Day, day: Day) 
   require job.deadline(standard, day) - 1 <= earlier < day
 
   claim job.stays_overdue(standard.work, earlier) == (earlier >= job.deadline(standard, day))
-
-  prove job.rollout_on(earlier) == job.rollout_on(day)
-  prove job.standard_on(earlier) == standard
 }
 
 // The day on which the job fell due, or will under the standard and the credits of `day`. No change
@@ -380,14 +376,8 @@ pub proof fn later_records_are_ignored(then: Job, now: Job, day: Day, today: Day
 
     prove every earlier: Day {
       if earlier <= day { then.is_outstanding(earlier) == now.is_outstanding(earlier) }
-    } by {
-      if then.standard_on(earlier) is some(applied) {
-        prove then.has_had_lead_time(applied, earlier) == now.has_had_lead_time(applied, earlier)
-        prove then.has_history(applied.work, earlier) == now.has_history(applied.work, earlier)
-      }
     }
 
-    prove then.start(standard.work, day) == now.start(standard.work, day)
     prove then.last_done_as_of(standard.work, day, day)
       == now.last_done_as_of(standard.work, day, day)
     prove then.last_done_as_of(standard.work, day, day - 1)
