@@ -35,7 +35,7 @@ SPEC.md doesn't settle these. Each says what the service does until the owner de
 ## Other rules
 - An opening is over at midnight in the restaurant's time zone. There are no opening hours.
 - Work, arrivals, removals and waivers can't be dated on a day that's over, so a forgotten tick stays
-  a miss. A credit for it only stops further ones. A closure can be, but only by headquarters.
+  a miss, though a credit can stop further ones. Only a closure can be, and only by headquarters.
 - A write that's held up across midnight counts for the day on which it was checked, even if it's
   saved some seconds later. So a rollout can reach a day that has just begun. If it's new work, a tick
   from those seconds has to be undone and made again. Such a write can also change that day's

@@ -39,7 +39,7 @@ with the same `Idempotency-Key` gets the first reply, except that a token is iss
 | `POST /accounts` | `name` and `role`: `headquarters`, `manager` with a `restaurant_id`, or `inspector` with a `region_id` |
 | `POST` or `DELETE /accounts/:id/token` | None. It issues a new token, or revokes the one there is |
 | `POST /procedures` | `name`, `kind_id?`. With no kind, it's done once for the whole restaurant |
-| `POST /procedures/:id/revisions` | `instructions`, `every_days` (1 is daily), `is_new_work?` |
+| `POST /procedures/:id/revisions` | `instructions`, `every_days` (1 is daily), `lead_days?`, `is_new_work?` |
 | `POST /procedures/:id/rollouts` | `region_id`, `first_day`, `revision` (null withdraws the procedure) |
 | `DELETE /rollouts/:id` | None. It cancels one that hasn't begun |
 
@@ -52,6 +52,8 @@ with the same `Idempotency-Key` gets the first reply, except that a token is iss
 | `DELETE /completions/:id` | Manager | None. It undoes one of today's |
 | `POST /waivers` | Inspector | `procedure_id`, `first_day`, `last_day`, `reason`, `machine_id?` (without it, every machine) |
 | `POST /waivers/:id/revoke` | Inspector | None |
+| `POST /credits` | Inspector or headquarters | `procedure_id`, `machine_id?`, `revision` (the one that the work met), `done_on`, `reason` |
+| `POST /credits/:id/revoke` | Inspector or headquarters | None |
 
 Headquarters may also do what a manager does. A `GET` of each collection above lists it as `items`,
 in pages: send the reply's `next` as `?after=`. Completions also take `?day=`. Everyone can read the
@@ -64,11 +66,27 @@ with 409, except to revoke a second token that an older build issued to it.
 |-|-|
 | `GET /restaurants/:id/checklist?day=` | That day's `tasks`, each `to_do`, `done`, `waived` or `missed`, and the `upcoming` jobs that aren't due yet. It's today's by default |
 | `GET /restaurants/:id/reports/missed?first_day=&last_day=` | Each task that was `missed` on each day, and what was `excused` on the same days. If there's a `next_day`, send it as `first_day` for the rest |
-| `GET /restaurants/:id/reports/overdue?first_day=&last_day=` | The `stretches` of misses that were running in that period, each from its start, with its `outcome`: `done`, `lapsed`, or null if it was still open |
+| `GET /restaurants/:id/reports/overdue?first_day=&last_day=` | The `stretches` of misses that were running in that period, each from its start, with its `outcome`: `done`, `credited`, `lapsed`, or null if it was still open |
 | `GET /reports/ending-waivers?within_days=` | The waivers that end that soon (7 days by default) at all of the caller's restaurants, each with its `machine`'s name or null, and whether it `is_renewed`. One is left out while its machine has gone or is called off |
 
 The first two reports cover the last 30 days by default, and at most 92. A request that the rules
 refuse gets 409 with a `code`, such as `day_is_over`. NOTES.md has those rules.
+
+## Lead times and credits
+A job with no history is `upcoming` until `lead_days` after the first day on which its work applied to
+that machine, or to the restaurant if it needs none. That's from 0, the default, to `every_days`.
+
+A credit vouches for earlier work, such as a logbook's entry or a forgotten tick. Its `done_on` has to
+be before today (409 `day_not_over`), and the job needn't apply yet. It counts for its own machine
+under each revision of the same work, from its `first_day`, when it's recorded, through any `last_day`,
+when it's revoked. On those days `last_done_on` is the latest of the credits and the earlier
+completions, and the next due date runs from it. Finished days don't change, so earlier misses stay.
+
+A credit never adds a task to the day on which it's recorded. If an old one ends a lead time, the job
+is due from the next day. A stretch that would have gone on but for that day's credits is `credited`.
+
+Stop older builds before you upgrade, since they ignore lead times and credits. They don't start after
+the migration `add_revision_lead_days`, which gives each existing revision a lead time of 0.
 
 ## Work that's excused on its own day
 A day can be closed while it runs, and a machine can be taken out of it. Neither is a miss, but once
@@ -117,11 +135,16 @@ the last days that managers give through them. If one was left running after tha
 These hold for any records that the rules are given, in each call that returns:
 - A day is judged by the latest rollout that had begun by then. Nothing is missed before a standard
   arrives, or on a machine that wasn't there.
-- A task is missed exactly if its day is over, it was neither closed nor waived, and the same work
-  wasn't done within that standard's interval. None is done, closed or waived without a record of it.
-- A job has only its own machine's completions, so a replacement starts with none. It has only the
-  waivers of its procedure that name its machine or no machine.
-- Records for later days don't change a finished day's standard or status.
+- A task is missed exactly if its day is over, it was neither closed nor waived, no completion or
+  credit that counts has the same work within that standard's interval, and it isn't in its lead time.
+  A completion ends that early, and so does a credit, from its second day and while it counts.
+- No task is done without a completion, or closed or waived without a record of it. On the day that
+  it's recorded, a credit either leaves its job's status alone or makes it not due.
+- A job has only its own machine's completions and credits, so a replacement starts with none. It has
+  only the waivers of its procedure that name its machine or no machine.
+- A job that's due fell due on the first day of the unbroken run on which that work has been due.
+- Records for later days, including a credit's recording or revoking, don't change a job's standard,
+  status, due date or last day done on a finished day.
 - A day's `tasks` have each job that was done, or was due on an open day, exactly once, and no other.
   Each shows its job's status, revision and interval on that day.
 - A page of the missed report has each of the period's misses before its `next_day` once, and nothing
@@ -129,15 +152,17 @@ These hold for any records that the rules are given, in each call that returns:
   any `next_day`.
 - Each of a job's misses in a period is in exactly one of its stretches. A stretch begins and ends on
   missed days, counts those between exactly, has the last one's standard, and ends when its work is
-  done or stops being due. It's given from its start, provided that each completion was of the work
-  that applied on its day. A rollout that's held up across midnight can break that (see NOTES.md).
+  done or stops being due. It's `credited` exactly if it would have gone on without that day's new
+  credits. It's given from its start, provided that each completion was of the work that applied on
+  its day. A rollout that's held up across midnight can break that (see NOTES.md).
 - The check that routes make on a machine's or a closure's new last day never lets a finished day in
   or out, and always lets one that's running be stopped as of today. The check on a new record's date
   refuses exactly the days that are over.
 
 The proofs begin once the records have been read, and take today's date as given. They end before the
-JSON is written, and for stretches, before each job's are gathered into a report. They don't say that
-a route makes its check, and the check on a rollout's date is only tested.
+JSON is written, before a job's dates are put in a list, and before each job's stretches are gathered
+into a report. They don't say that a route makes its check, and the checks on a rollout's and a
+credit's date are only tested.
 
 ### Checked by Postgres on each write
 These hold whichever route or program makes the change:
@@ -146,10 +171,12 @@ These hold whichever route or program makes the change:
 - A machine's `last_day` is the earliest of the manager's and the eve of each replacement that still
   counts, including those that take a called-off one's place.
 - A day has at most one `excused` entry for its closing and one for each machine, and none is edited.
+- A lead time is from 0 to its interval. A credit's `done_on` is before its `first_day`, and neither
+  its `done_on` nor its revision is edited.
 - Nobody adds or deletes a finished day's completion or `excused` entry, a restaurant whose first day
   is over, or a rollout that has begun at any restaurant in its region.
-- No machine, closure or waiver gains or loses a finished day, or is moved to another restaurant, kind
-  or job. The exception is a new closure whose `recorded_by` is headquarters.
+- No machine, closure, waiver or credit gains or loses a finished day, or is moved to another
+  restaurant, kind or job. The exception is a new closure whose `recorded_by` is headquarters.
 
 The last two back up the routes' own checks, which turn at midnight. Postgres's day turns two hours
 later, in case its clock or its time zones differ from the server's. If it lacks a restaurant's zone,
@@ -158,11 +185,11 @@ a trigger. To load history, disable the `…_is_not_backdated` ones, as test/old
 
 ### Only tested
 The rest includes reading the records from Postgres, writing the replies, which revisions count as
-the same work, the exact due dates, that `upcoming` leaves no job out, the report on ending waivers,
+the same work, due dates still to come, that `upcoming` leaves no job out, the report on ending waivers,
 the routes' refusals, which replacements a manager has overruled, that each `excused` entry is written,
 and who may call or see what. Only the routes write those entries, so a change made in SQL gets none.
-- One test makes weeks of random changes through the server, and compares every past list and report
-  with a diary that's written a day at a time.
+- One test makes weeks of random changes through the server, including lead times and credits, and
+  compares every past list and report with a diary that's written a day at a time.
 - Another calls replacements off and on at random, and compares each last day and refusal with a model.
   A third checks that an order which is called off at once changes no last day, and a fourth that
   swapping one for another that's no later brings no machine back.
@@ -172,4 +199,4 @@ and who may call or see what. Only the routes write those entries, so a change m
 - Every route is called in every role, and from another region. Within a region, a neighbor's records
   don't count, and no reply to a manager depends on what they say. Ids are counted across the
   franchise, so their gaps do show how many records others have.
-- A script runs the built server on ten years of records.
+- A script runs the built server on ten years of records, with up to 10,000 credits for one job.
