@@ -66,7 +66,25 @@ pub fn Job.standard_on(self, day: Day) -> Standard? {
 }
 
 // The last day before `day` on which this work was done, by a completion or a credit that counts.
-pub fn Job.last_done(self, work: Int, day: Day) -> Day? { @last_done_as_of(work, day, day) }
+pub fn Job.last_done(self, work: Int, day: Day) -> Day? {
+  claim (result is none) == every other: Day { not @was_done_on(other, work, day) }
+  claim if result is some(last) { last < day and @was_done_on(last, work, day) }
+  claim if result is some(last) {
+    every other: Day { other <= last or not @was_done_on(other, work, day) }
+  }
+
+  found = @last_done_as_of(work, day, day)
+  prove if found is some(last) { @was_done_on(last, work, day) }
+  found
+}
+
+// Whether the history that `day` has says so.
+spec fn Job.was_done_on(self, earlier: Day, work: Int, day: Day) -> Bool {
+  (earlier < day and @completions.has(Completion { day: earlier, work }))
+    or any credit in @credits {
+      credit.counts_for(work, day, day) and credit.done_on == earlier
+    }
+}
 
 // It leaves out the credits that were recorded after `as_of`.
 fn Job.last_done_as_of(self, work: Int, day: Day, as_of: Int) -> Day? {
