@@ -73,9 +73,7 @@ pub fn Job.last_done(self, work: Int, day: Day) -> Day? {
     every other: Day { other <= last or not @was_done_on(other, work, day) }
   }
 
-  found = @last_done_as_of(work, day, day)
-  prove if found is some(last) { @was_done_on(last, work, day) }
-  found
+  @last_done_as_of(work, day, day)
 }
 
 // Whether the history that `day` has says so.
