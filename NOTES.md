@@ -3,9 +3,10 @@
 ## Open questions
 SPEC.md doesn't settle these. Each says what the service does until the owner decides.
 
-- **Should a replacement's lead time be reported when the old machine was about to be due?** It isn't.
-  A manager who records a new machine each time that a lead time is about to end never owes that job,
-  and only the list of machines shows it. The alternative is to have an inspector confirm replacements.
+- **Should new work count for the older work that a move brings back?** It doesn't. If a restaurant has
+  done revision 2, which is new work, and moves to a region that's on revision 1, the job goes by when
+  revision 1's work was last done. So it may be due on the first day there, unless it's credited or
+  waived. The alternative is to let newer work count for older.
 
 ## What must always hold
 1. A restaurant is never faulted under a standard that hadn't reached it.
@@ -31,16 +32,25 @@ SPEC.md doesn't settle these. Each says what the service does until the owner de
 12. Nobody is faulted within a job's lead time while it has no history, or within the interval after a
     credit that counts. All other work that's owed and not done is still reported.
 13. A manager can't credit their own restaurant, and no credit passes to another machine or to new work.
+14. Only headquarters moves a restaurant, and only one region's inspectors can reach it at any moment.
+15. A move changes no other restaurant's lists or reports.
 
 ## Other rules
 - An opening is over at midnight in the restaurant's time zone. There are no opening hours.
 - Work, arrivals, removals and waivers can't be dated on a day that's over, so a forgotten tick stays
   a miss, though a credit can stop further ones. Only a closure can be, and only by headquarters.
 - A write that's held up across midnight counts for the day on which it was checked, even if it's
-  saved some seconds later. So a rollout can reach a day that has just begun. If it's new work, a tick
-  from those seconds has to be undone and made again. Such a write can also change that day's
-  `excused`, or give a credit that day as its first or last. Reports don't wait for it.
-- A restaurant can't change its region or time zone, since its past is judged by them.
+  saved some seconds later. So a rollout or a move can reach a day that has just begun. If it changes
+  the work, a tick from those seconds has to be undone and made again. Such a write can also change that
+  day's `excused`, or give a credit that day as its first or last. Reports don't wait for it.
+- A restaurant can't change its time zone, since its past is judged by it.
+- A restaurant that's moved before its first day never follows the old region. One that's moved on its
+  first day follows it for that day.
+- A standard that a move brings arrives on the restaurant's first day under the new region, however
+  long that region has had it. Lead times and shorter intervals go by that day.
+- Work that a move brings back has the completions, the credits and the start of its lead time that it
+  had before. A procedure that the new region lacks is as good as withdrawn.
+- Each replacement gets its lead time, and no inspector has to confirm it.
 - A job with no completion, and no credit that counts, is due `lead_days` after the first day on which
   its work applied to that machine. Closures, waivers, withdrawals and revisions of the same work
   neither move that day nor pause the count. Each day goes by its own revision's lead time.
@@ -54,8 +64,9 @@ SPEC.md doesn't settle these. Each says what the service does until the owner de
 - Closed and waived days don't stop a job's clock. A job that falls due in them is on the first list
   after them.
 - A waiver is for the procedure, so it outlasts a revision, even one that's new work.
-- A rollout or a withdrawal can't start, or be canceled, on a day that has begun at any restaurant
-  that its region already tracks. So it starts tomorrow at the earliest, unless there's none yet.
+- A rollout or a withdrawal can't be added or canceled if it starts on or before a day that any
+  restaurant has begun under its region, even one that has since moved away. So it starts tomorrow at
+  the earliest, unless no restaurant follows that region today.
 - A restaurant's or a machine's first day may be today, and its tasks are then owed today. If it
   comes after the opening, give tomorrow.
 - Each rollout of a procedure to a region starts after the one before, and never has an older
