@@ -418,5 +418,67 @@ pub Migrations is db.Schema {
           execute function refuse()
         """,
     ).block_rollback(),
+    // A departure has the last day on which a restaurant follows a region that it was moved from.
+    // A stay is a run of days under one region. The one in its present region has no last day.
+    //
+    // An older build would judge all of a restaurant's past by that region, so it mustn't start.
+    db.step(
+      "create_departure",
+      """
+        create table departure (
+          restaurant_id bigint not null references restaurant,
+          region_id bigint not null references region,
+          last_day date not null,
+          primary key (restaurant_id, last_day));
+        create index departure_by_region on departure (region_id, last_day);
+        create view stay as
+          select ending.restaurant_id, restaurant.time_zone, ending.region_id, ending.last_day,
+            greatest(restaurant.first_day, (
+              select max(earlier.last_day) + 1 from departure earlier
+              where earlier.restaurant_id = ending.restaurant_id
+                and earlier.last_day < coalesce(ending.last_day, 'infinity'))) as first_day
+          from (
+            select restaurant_id, region_id, last_day from departure
+            union all
+            select id, region_id, null::date from restaurant) ending
+          join restaurant on restaurant.id = ending.restaurant_id
+          where ending.last_day is null or ending.last_day >= restaurant.first_day
+        """,
+    ).block_rollback(),
+    db_rules.on_update("departure_is_final", "departure", "false"),
+    db_rules.on_delete("departure_is_kept", "departure", "false"),
+    // A departure can only end the present stay, so by itself it changes no day's region. The
+    // restaurant's region can only change once a departure covers each day that has begun.
+    db.step(
+      "guard_begun_stays",
+      """
+        create function ends_present_stay(added departure) returns boolean language sql stable as $$
+          select added.region_id = (select region_id from restaurant where id = added.restaurant_id)
+            and not exists (
+              select 1 from departure
+              where restaurant_id = added.restaurant_id and last_day > added.last_day)
+        $$;
+        create trigger departure_ends_present_stay after insert on departure for each row
+          when (not ends_present_stay(new)) execute function refuse();
+        create function is_departing(site restaurant) returns boolean language sql stable as $$
+          select exists (
+            select 1 from departure
+            where restaurant_id = site.id and last_day >= today_in(site.time_zone))
+        $$;
+        create trigger restaurant_keeps_its_past after update on restaurant for each row
+          when ((new.region_id <> old.region_id and not is_departing(old))
+            or (new.time_zone, new.first_day) <> (old.time_zone, old.first_day))
+          execute function refuse();
+        create or replace function has_begun(rollout rollout) returns boolean
+        language sql stable as $$
+          select exists (
+            select 1 from stay
+            where stay.region_id = rollout.region_id
+              and greatest(stay.first_day, rollout.first_day)
+                <= least(stay.last_day, today_in(time_zone)))
+        $$
+        """,
+    ),
+    db_rules.drop("restaurant_keeps_its_past"),  // The trigger of that name takes its place.
   ]
 }

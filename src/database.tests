@@ -366,3 +366,45 @@ test "the database itself keeps the facts that say which standards had reached a
     expect is_saved("update restaurant set name = 'High Street'")
   })
 }
+
+// ## Moves
+
+const leave_north_on_march_3: Sql = "insert into departure values (1, 1, '2027-03-03')"
+const join_south: Sql = "update restaurant set region_id = 2"
+
+test "the database itself keeps the region that a restaurant followed on each day that has begun" {
+  with_server(() => {
+    _ = (new_shop(), scenes.new_region("South"))
+    move_clock(day * 2)
+    expect is_saved("insert into departure values (1, 1, '2027-03-01')")
+    expect breaks("restaurant_keeps_its_past", join_south)
+
+    rule = "departure_ends_present_stay"
+    expect breaks(rule, "insert into departure values (1, 2, '2027-03-03')")
+    expect is_saved(leave_north_on_march_3) and is_saved(join_south)
+    expect breaks(rule, "insert into departure values (1, 2, '2027-03-02')")
+    expect breaks("departure_is_final", "update departure set region_id = 2")
+    expect breaks("departure_is_kept", "delete from departure")
+
+    move_clock(day)
+    expect breaks("restaurant_keeps_its_past", "update restaurant set region_id = 1")
+  })
+}
+
+test "the database itself keeps the rollouts that a restaurant followed before it moved" {
+  with_server(() => {
+    _ = (new_shop().adopt("Mop", 1), scenes.new_region("South"))
+    move_clock(day * 2)
+    expect is_saved(leave_north_on_march_3) and is_saved(join_south)
+    expect is_saved("insert into rollout values (default, 2, 1, 1, '2027-01-01')")
+
+    move_clock(day * 2)
+    expect breaks("begun_rollout_is_kept", "delete from rollout where region_id = 1")
+    expect breaks("begun_rollout_is_kept", "delete from rollout where region_id = 2")
+    expect breaks(
+      "rollout_is_not_backdated",
+      "insert into rollout values (default, 1, 1, null, '2027-03-03')",
+    )
+    expect is_saved("insert into rollout values (default, 1, 1, null, '2027-03-04')")
+  })
+}
