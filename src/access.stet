@@ -89,13 +89,12 @@ pub Headquarters is verbs.Caller<Credential> {
 pub check Viewer {
   pub readonly user: User,
   pub readonly restaurant_id: Int,
-  pub readonly region_id: Int,
   pub readonly first_day: Date,
   pub readonly today: Date,  // In the restaurant's time zone.
 }
 
 data AtRestaurant { restaurant_id: Int }
-data Site is Row { id: Int, region_id: Int, time_zone: Text, first_day: Date }
+data Site is Row { id: Int, time_zone: Text, first_day: Date }
 
 pub Viewer is verbs.Caller<Credential> {
   checks = ["sees the restaurant"]
@@ -108,13 +107,7 @@ fn find_viewer(edit tx: Tx, by: SignedIn<Credential>, at: AtRestaurant) -> Viewe
   user = find_user(edit tx, by.id)
   site = error.found(tx.find<Site>(restaurants(user), at.restaurant_id))
   today = days.date_in(site.time_zone, Clock.now()) else panic("a saved time zone exists")
-  Viewer {
-    user,
-    restaurant_id: site.id,
-    region_id: site.region_id,
-    first_day: site.first_day,
-    today,
-  }
+  Viewer { user, restaurant_id: site.id, first_day: site.first_day, today }
 }
 
 // The manager of the restaurant in the path, or headquarters on their behalf.
@@ -197,6 +190,31 @@ pub fn restaurant(viewer: Viewer) -> sql.Rows<Restaurants> {
 }
 
 pub fn restaurants_to_edit(_: Headquarters) -> Editable<Restaurants> { Restaurants.rows() }
+
+pub type Departures {}
+Departures is tables.Shared { name = "departure" }
+
+// A run of days on which a restaurant follows one region. The one in its present region has no last
+// day, and may not have begun.
+pub data Stay is Row { region_id: Int, time_zone: Text, first_day: Date, last_day: Date? }
+
+pub fn stays(viewer: Viewer) -> sql.Rows<Stay> { stays_of(restaurant(viewer)) }
+
+// Postgres's own guards read the view `stay`, but a statement here may not name a view.
+fn stays_of(sites: sql.Rows<Restaurants>) -> sql.Rows<Stay> {
+  departures = Departures.rows().read_only()
+  """
+    select ending.region_id, restaurant.time_zone, ending.last_day,
+      coalesce(ending.after_day + 1, restaurant.first_day) as first_day
+    from {sites}, lateral (
+      select ends.region_id, ends.last_day, lag(ends.last_day) over (order by ends.last_day) as after_day
+      from (
+        select departure.region_id, departure.last_day from {departures}
+        where departure.restaurant_id = restaurant.id and departure.last_day >= restaurant.first_day
+        union all
+        select restaurant.region_id, null::date) ends) ending
+    """
+}
 
 pub type Accounts {}
 

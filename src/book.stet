@@ -2,7 +2,7 @@
 import ./days { Day, Span }
 import ./job { Completion, Credit, Job, Rollout, Status }
 
-// A procedure, with its rollouts to the restaurant's region.
+// A procedure, with the rollouts that reached the restaurant in each region that it has been in.
 pub data Plan { kind_id: Int?, rollouts: List<Rollout> }
 
 pub data Unit { kind_id: Int, in_service: Span }

@@ -121,14 +121,16 @@ spec fn Task.is_true(self, known: Records, date: Date, today: Date) -> Bool {
 
 data Wording is Row { procedure_id: Int, revision: Int, instructions: Text }
 
-// The instructions of each procedure's latest rollout by that date.
+// The instructions of each procedure's latest rollout by that date, to the region of that date.
 fn load_instructions(viewer: Viewer, edit tx: Tx, date: Date) -> Instructions {
   rows = tx.all<Wording>("""
     select procedure_id, revision, instructions from {access.revisions(viewer.user)}
     where (procedure_id, revision) in (
       select distinct on (rollout.procedure_id) rollout.procedure_id, rollout.revision
       from {access.rollouts(viewer.user)}
-      where rollout.region_id = {viewer.region_id} and rollout.first_day <= {date}
+      where rollout.first_day <= {date} and rollout.region_id = (
+        select stay.region_id from {access.stays(viewer)} stay
+        where stay.first_day <= {date} and (stay.last_day is null or stay.last_day >= {date}))
       order by rollout.procedure_id, rollout.first_day desc)
     """)
 

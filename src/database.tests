@@ -408,3 +408,14 @@ test "the database itself keeps the rollouts that a restaurant followed before i
     expect is_saved("insert into rollout values (default, 1, 1, null, '2027-03-04')")
   })
 }
+
+test "each day's list is by the region of its stay" {
+  with_server(() => {
+    shop = new_shop()
+    _ = (shop.adopt("Mop", 1), new_shop("South").adopt("Drains", 1))
+    move_clock(day * 2)
+    expect is_saved(leave_north_on_march_3) and is_saved(join_south)
+    expect [2, 3, 4].map(number => shop.tasks(scenes.march(number)))
+      == ["Mop missed", "Mop to_do", "Drains to_do"]
+  })
+}

@@ -38,19 +38,33 @@ pub type Status = done | closed | not_due | waived | to_do | missed
 pub Status is Json
 
 // The latest rollout that had begun by that day.
-fn Job.rollout_on(self, day: Day) -> Rollout? {
-  claim (result is none) == every rollout in @rollouts { rollout.first_day > day }
-  claim if result is some(found) { @rollouts.has(found) and found.first_day <= day }
+fn latest_begun(rollouts: [Rollout], day: Day) -> Rollout? {
+  claim (result is none) == every rollout in rollouts { rollout.first_day > day }
+  claim if result is some(found) { rollouts.has(found) and found.first_day <= day }
   claim if result is some(found) {
-    every rollout in @rollouts {
+    every rollout in rollouts {
       rollout.first_day > day or rollout.first_day <= found.first_day
     }
   }
 
   // The overdue report asks this several times for each day, so it makes no list.
-  latest = try @rollouts.max_by(rollout => (rollout.first_day <= day, rollout.first_day))
+  latest = try rollouts.max_by(rollout => (rollout.first_day <= day, rollout.first_day))
   if latest.first_day <= day { latest } else { none }
 }
+
+// Has a restaurant follow another region's rollouts from `first_day`. Whatever that region has in
+// force then arrives on that day, as if it were rolled out.
+pub fn follow(edit rollouts: List<Rollout>, regional: [Rollout], first_day: Day) {
+  rollouts.retain(rollout => rollout.first_day < first_day)
+  standard = latest_begun(regional, first_day)?.standard
+  if standard != latest_begun(rollouts, first_day)?.standard {
+    rollouts.push(Rollout { first_day, standard })
+  }
+
+  rollouts.append(regional.filter(rollout => rollout.first_day > first_day))
+}
+
+fn Job.rollout_on(self, day: Day) -> Rollout? { latest_begun(@rollouts, day) }
 
 // Returns none if the job didn't apply on that day.
 pub fn Job.standard_on(self, day: Day) -> Standard? {

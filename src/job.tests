@@ -120,3 +120,22 @@ test "a credit that's revoked on the day that it's recorded counts for that day 
   job = descaling().credited(19, first: 20, last: 20)
   expect [19, 20, 21].map(day => job.due_on(day)) == [10, 49, 21]
 }
+
+test "another region's standard arrives with the move, and the old region's later ones never do" {
+  (older, newer) = (
+    Standard { revision: 1, work: 1, every_days: 14 },
+    Standard { revision: 2, work: 1, every_days: 7 },
+  )
+  var rollouts: List<Rollout> = [
+    Rollout { first_day: 2, standard: newer },
+    Rollout { first_day: 7, standard: none },
+  ]
+  follow(
+    edit rollouts,
+    [Rollout { first_day: 9, standard: newer }, Rollout { first_day: 0, standard: older }],
+    5,
+  )
+  follow(edit rollouts, [], 12)
+  expect rollouts.map(rollout => "{rollout.first_day}: {rollout.standard?.revision else 0}")
+    == ["2: 2", "5: 1", "9: 2", "12: 0"]
+}

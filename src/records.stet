@@ -3,7 +3,7 @@ import json { Json }
 import sql { Row }
 import time { Date }
 import server/db { Tx }
-import ./access { Viewer }
+import ./access { Stay, Viewer }
 import ./book { Book, JobKey, Plan, Unit }
 import ./days { Span }
 import ./job { Completion, Credit, Interval, LeadTime, Rollout, Standard }
@@ -76,6 +76,7 @@ fn load_jobs(viewer: Viewer, edit tx: Tx, first: Date, last: Date) -> Records {
 
 // A withdrawal has no revision.
 data RolloutRow is Row {
+  region_id: Int,
   procedure_id: Int,
   name: Text,
   kind_id: Int?,
@@ -97,23 +98,37 @@ fn RolloutRow.standard(self) -> Standard? {
 
 fn Records.load_plans(edit self, viewer: Viewer, edit tx: Tx, last: Date) {
   user = viewer.user
+  stays = tx.all<Stay>(
+    "select * from {access.stays(viewer)} stay where first_day <= {last} order by first_day"
+  )
+  region_ids = Set.of(stays.map(stay => stay.region_id)).keys()
   rows = tx.all<RolloutRow>("""
-    select rollout.procedure_id, procedure.name, procedure.kind_id, rollout.first_day,
-      revision.revision, revision.work, revision.every_days, revision.lead_days
+    select rollout.region_id, rollout.procedure_id, procedure.name, procedure.kind_id,
+      rollout.first_day, revision.revision, revision.work, revision.every_days, revision.lead_days
     from {access.rollouts(user)}
     join {access.procedures(user)} on procedure.id = rollout.procedure_id
     left join {access.revisions(user)}
       on revision.procedure_id = rollout.procedure_id and revision.revision = rollout.revision
-    where rollout.region_id = {viewer.region_id} and rollout.first_day <= {last}
-    order by rollout.procedure_id
+    where rollout.region_id = any({region_ids}) and rollout.first_day <= {last}
+    order by rollout.procedure_id, rollout.first_day
     """)
 
+  var regional = Map<(Int, Int), List<Rollout>>()  // By procedure and region.
   for row in rows {
-    edit plan =
-      @book.plans.get_or_insert(row.procedure_id, Plan { kind_id: row.kind_id, rollouts: [] })
-    plan.rollouts.push(Rollout { first_day: row.first_day.day_number(), standard: row.standard() })
+    regional.get_or_insert((row.procedure_id, row.region_id), [])
+      .push(Rollout { first_day: row.first_day.day_number(), standard: row.standard() })
+    @book.plans[row.procedure_id] = Plan { kind_id: row.kind_id, rollouts: [] }
     @procedure_names[row.procedure_id] = row.name
   }
+
+  for procedure_id, edit plan in @book.plans {
+    for stay in stays {
+      rollouts = regional.get((procedure_id, stay.region_id)) else []
+      job.follow(edit plan.rollouts, rollouts, stay.first_day.day_number())
+    }
+  }
+
+  @book.plans.retain((_, plan) => not plan.rollouts.is_empty())
 }
 
 data MachineRow is Row { id: Int, kind_id: Int, name: Text, first_day: Date, last_day: Date? }
