@@ -149,6 +149,18 @@ pub Overseer is verbs.Caller<Credential> {
   }
 }
 
+// Headquarters, at the restaurant in the path. Others only get 403 if they can see it.
+pub check Mover { pub readonly staff: Headquarters, pub readonly viewer: Viewer }
+
+pub Mover is verbs.Caller<Credential> {
+  checks = ["sees the restaurant", "headquarters"]
+  fn admit(take by: SignedIn<Credential>, given: AtRestaurant, edit tx: Tx) -> Mover {
+    viewer = find_viewer(edit tx, by, given)
+    if viewer.user.account.role != :headquarters { fail error.forbidden() }
+    Mover { staff: Headquarters {}, viewer }
+  }
+}
+
 // ## Tables
 
 pub type Editable<T> = sql.Writable<T, sql.Everyone>
@@ -168,7 +180,7 @@ pub type Restaurants {}
 
 Restaurants is tables.Shared {
   name = "restaurant"
-  fixed = ["region_id", "time_zone", "first_day"]
+  fixed = ["time_zone", "first_day"]
 }
 
 pub Restaurants is row_ids.Table {
@@ -194,11 +206,19 @@ pub fn restaurants_to_edit(_: Headquarters) -> Editable<Restaurants> { Restauran
 pub type Departures {}
 Departures is tables.Shared { name = "departure" }
 
+pub fn departures_to_edit(mover: Mover) -> Editable<Departures> {
+  Departures.rows().restrict_to("restaurant_id = {mover.viewer.restaurant_id}")
+}
+
 // A run of days on which a restaurant follows one region. The one in its present region has no last
 // day, and may not have begun.
 pub data Stay is Row { region_id: Int, time_zone: Text, first_day: Date, last_day: Date? }
 
 pub fn stays(viewer: Viewer) -> sql.Rows<Stay> { stays_of(restaurant(viewer)) }
+
+pub fn stays_anywhere(_: Headquarters) -> sql.Rows<Stay> {
+  stays_of(Restaurants.rows().read_only())
+}
 
 // Postgres's own guards read the view `stay`, but a statement here may not name a view.
 fn stays_of(sites: sql.Rows<Restaurants>) -> sql.Rows<Stay> {

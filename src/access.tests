@@ -44,6 +44,7 @@ fn set_up_shop(name: Str) -> Customer {
       "/accounts/*",
       "POST /regions",
       "POST /restaurants",
+      "PUT /restaurants/:restaurant_id/region",
       "POST /equipment-kinds",
       "POST /procedures/*",
       "/rollouts/*",

@@ -419,3 +419,16 @@ test "each day's list is by the region of its stay" {
       == ["Mop missed", "Mop to_do", "Drains to_do"]
   })
 }
+
+test "a move by a server whose clock is behind changes no earlier day" {
+  with_server(() => {
+    (shop, south, east) = (new_shop(), new_shop("South"), new_shop("East"))
+    _ = (shop.adopt("Mop", 1), south.adopt("Drains", 1), east.adopt("Vents", 1))
+    move_clock(39h + 1m)  // It's just March 3.
+    expect shop.move_to(south.region_id).status() == 200
+    move_clock(-2m)
+    expect shop.move_to(east.region_id).status() == 200
+    expect [2, 3, 4].map(number => shop.tasks(scenes.march(number)))
+      == ["Mop to_do", "Mop to_do", "Vents to_do"]
+  })
+}

@@ -1,4 +1,4 @@
-// Headquarters lists its regions and their restaurants.
+// Headquarters lists its regions and their restaurants, and moves restaurants between them.
 import error
 import json { Json }
 import sql { Row }
@@ -8,7 +8,7 @@ import server/http { Created }
 import server/row
 import server/row_ids { Id }
 import server/verbs { Verbs }
-import ./access { Headquarters, Regions, Restaurants, User, Viewer }
+import ./access { Headquarters, Mover, Regions, Restaurants, User, Viewer }
 import ./days
 import ./fields { Name, Paging }
 
@@ -18,6 +18,7 @@ pub fn add_routes(edit router: http.Router<access.Credential>) {
   router.change("POST /restaurants", add_restaurant)
   router.query("GET /restaurants", list_restaurants)
   router.query("GET /restaurants/:restaurant_id", show_restaurant)
+  router.change("PUT /restaurants/:restaurant_id/region", move_restaurant)
 }
 
 data Region is Json, Row { id: Id<Regions>, name: Text }
@@ -68,4 +69,29 @@ fn list_restaurants(user: User, edit tx: Tx, paging: Paging) -> Page<Restaurant>
 
 fn show_restaurant(viewer: Viewer, edit tx: Tx) -> Restaurant {
   row.required(tx.one<Restaurant>("select * from {access.restaurant(viewer)}"))
+}
+
+data Move is Json { region_id: Int }
+
+// Its inspectors change at once, but it follows the old region's rollouts until today is over.
+fn move_restaurant(mover: Mover, edit tx: Tx, move: Move) -> Restaurant {
+  (viewer, departures) = (mover.viewer, access.departures_to_edit(mover))
+  region = tx.find<Region>(access.regions(viewer.user), move.region_id)
+  _ = error.check_field("region_id", region, "isn't a region")
+  restaurant = show_restaurant(viewer, edit tx)
+  if restaurant.region_id == move.region_id { return restaurant }
+
+  // Only a day's first move leaves a region that it has followed. Another server's clock may
+  // already have said that it's tomorrow.
+  if tx.one<Date>("select last_day from {departures} where last_day >= {viewer.today} limit 1")
+      is none {
+    tx.execute("""
+      insert into {departures} (restaurant_id, region_id, last_day)
+      values ({viewer.restaurant_id}, {restaurant.region_id}, {viewer.today})
+      """)
+  }
+
+  moved = Restaurant { ..restaurant, region_id: move.region_id }
+  tx.save(access.restaurants_to_edit(mover.staff), restaurant, moved)
+  moved
 }

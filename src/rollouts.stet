@@ -72,12 +72,13 @@ fn cancel_rollout(staff: Headquarters, edit tx: Tx, id: Int) {
 
 data ZoneInUse is Row { time_zone: Text, since: Date }
 
-// Refuses a change of standard from `first_day` if it would alter a day that has begun at any of
-// the region's restaurants, since that one may already have opened by the old list.
+// Refuses a change of standard from `first_day` if it would alter a day that any restaurant has
+// begun under that region, even one that has left, since it may have opened by the old list.
 fn check_not_begun(staff: Headquarters, edit tx: Tx, region_id: Int, first_day: Date) {
   zones = tx.all<ZoneInUse>("""
-    select time_zone, min(first_day) as since from {access.restaurants_to_edit(staff)}
-    where region_id = {region_id} group by time_zone
+    select time_zone, min(first_day) as since from {access.stays_anywhere(staff)} stay
+    where region_id = {region_id} and (last_day is null or last_day >= {first_day})
+    group by time_zone
     """)
 
   now = Clock.now()

@@ -65,3 +65,36 @@ test "of two rollouts at once that would go backward, one is refused" {
     expect statuses.sorted() == [201, 409]
   })
 }
+
+test "a region's rollouts can't change the days of a restaurant that has left it" {
+  with_server(() => {
+    (shop, drains) = (new_shop(), new_procedure("Drains", 1))
+    _ = shop.adopt("Mop", 1)
+    move_clock(day)
+    _ = shop.move_to(new_region("South"))
+    for _ in 0..3 {
+      expect refusal(admin().delete("/rollouts/1")) == "409 day_has_begun"
+      expect refusal(roll_out(drains, shop.region_id, 1, "2027-03-02")) == "409 day_has_begun"
+      move_clock(day)
+    }
+
+    after_it_left = created(roll_out(drains, shop.region_id, 1, "2027-03-03"))
+    expect shop.misses() == "03-02"
+    expect admin().delete("/rollouts/{after_it_left}").status() == 204
+  })
+}
+
+test "a region hasn't started until a restaurant has begun a day under it" {
+  with_server(() => {
+    (shop, mop) = (new_shop(), new_procedure("Mop", 1))
+    unopened = new_shop("West", first_day: "2027-03-02")
+    (east, south) = (new_region("East"), new_region("South"))
+    _ = (shop.move_to(east), shop.move_to(south), unopened.move_to(shop.region_id))
+    begun = created(roll_out(mop, south, 1, "2020-01-01"))
+
+    move_clock(day)
+    expect shop.tasks("2027-03-01") == "" and shop.tasks() == "Mop to_do"
+    expect refusal(admin().delete("/rollouts/{begun}")) == "409 day_has_begun"
+    for region in [east, unopened.region_id] { _ = created(roll_out(mop, region, 1, "2020-01-01")) }
+  })
+}

@@ -92,6 +92,10 @@ pub fn shop_in(
   }
 }
 
+pub fn Shop.move_to(self, region_id: Int) -> Reply {
+  admin().put("{@path}/region", json.object().put("region_id", region_id).finish())
+}
+
 pub fn new_kind(name: Str) -> Int {
   created(admin().post("/equipment-kinds", json.object().put("name", name).finish()))
 }
