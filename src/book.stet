@@ -5,6 +5,22 @@ import ./job { Completion, Credit, Job, Rollout, Status }
 // A procedure, with the rollouts that reached the restaurant in each region that it has been in.
 pub data Plan { kind_id: Int?, rollouts: List<Rollout> }
 
+// The work that applies on or after `first`, having given way to other work before. Only a move
+// brings work back like that.
+pub fn Plan.resumed_work(self, first: Day) -> Set<Int> {
+  var seen = Set<Int>(), resumed = Set<Int>(), latest: Int? = none, is_resumed = false
+  for rollout in @rollouts.sorted_by(rollout => rollout.first_day) {
+    if rollout.first_day <= first { resumed = Set() }
+    work = rollout.standard?.work else continue
+    if work != latest { is_resumed = seen.has(work) }
+    if is_resumed { resumed.add(work) }
+    seen.add(work)
+    latest = work
+  }
+
+  resumed
+}
+
 pub data Unit { kind_id: Int, in_service: Span }
 
 // A job has no machine if it's done for the whole restaurant.

@@ -12,17 +12,25 @@ with Keys, keys.KeyChecks = scenes.fake_keys()
 
 data Version { every_days: Int, is_new_work: Bool, lead_days: Int = 0 }
 
+data Arrival { region: Int, day: Int, revision: Int? }
+
 data Manual {
   id: Int,
   kind: Int?,
   versions: List<Version>,
-  arrivals: Map<Int, Int?> = Map(),  // The revision that arrives on each day.
+  arrivals: List<Arrival>,
   in_force: Int? = none,
-  newest_seen: Int = 0,
 }
 
 fn Manual.is_same_work(self, one: Int, other: Int) -> Bool {
   not @versions[min(one, other)..max(one, other)].any(version => version.is_new_work)
+}
+
+// The revision that brought in this one's work.
+fn Manual.origin(self, revision: Int) -> Int {
+  1
+    + (@versions[..revision].find_last_where(version => version.is_new_work)
+      else panic("the first is"))
 }
 
 data Excuse { id: Int, manual: Int, machine: Int?, first: Int, last: Int }
@@ -49,18 +57,20 @@ data Run {
 
 data Page { is_closed: Bool, tasks: List<Text> = [], upcoming: List<Text> = [] }
 
-// The card that hangs by a machine, for one procedure.
+// The card that hangs by a machine, for one procedure. New work gets another, and the old one is
+// kept.
 data Card { started: Int? = none, last_done: Int? = none, due_since: Int? = none, run: Run? = none }
 
 data Diary {
   today: Int = 0,
+  region: Int,
   manuals: List<Manual>,
   fleet: Fleet = Fleet(),
   excuses: List<Excuse> = [],
   slips: List<Slip> = [],
   closed: Set<Int> = Set(),
   ticked: Set<(Int, Int?)> = Set(),
-  cards: Map<(Int, Int?), Card> = Map(),
+  cards: Map<(Int, Int?, Int), Card> = Map(),
   pages: List<Page> = [],
   misses: List<Text> = [],
   runs: List<Run> = [],
@@ -95,7 +105,7 @@ fn Diary.act(edit self, shop: Shop, edit rng: random.Rng) {
       }
 
       if is_accepted(roll_out(manual.id, shop.region_id, revision, date(first))) {
-        manual.arrivals[first] = revision
+        manual.arrivals.push(Arrival { region: shop.region_id, day: first, revision })
       }
     }
     6 | 7 => {
@@ -161,6 +171,28 @@ fn Diary.vouch(edit self, shop: Shop, edit rng: random.Rng) {
   @slips.push(Slip { id, job: (manual.id, machine), revision, done_on })
 }
 
+// Rolls a revision out to any region, often for a day that's over, and may move the restaurant once
+// or twice. It would be each of `places` if it were in that region.
+fn Diary.redraw(edit self, edit shop: Shop, places: [Shop], edit rng: random.Rng) {
+  edit manual = @manuals[rng.below(@manuals.size)]
+  arrival = Arrival {
+    region: places[rng.below(places.size)].region_id,
+    day: @today + rng.below(6) - 3,
+    revision: 1 + rng.below(manual.versions.size),
+  }
+
+  if is_accepted(roll_out(manual.id, arrival.region, arrival.revision, date(arrival.day))) {
+    manual.arrivals.push(arrival)
+  }
+
+  if rng.below(3) != 0 { return }
+  for _ in 0..=rng.below(2) {
+    shop = places[rng.below(places.size)]
+    expect shop.move_to(shop.region_id).status() == 200
+    @region = shop.region_id
+  }
+}
+
 fn Card.latest(self, slips: [Slip]) -> Int? {
   var known = slips.map(slip => slip.done_on)
   if @last_done is some(last) { known.push(last) }
@@ -179,15 +211,11 @@ fn Card.end_run(edit self, edit runs: List<Run>, day: Int, outcome: Str) {
 
 fn Diary.take_in_revisions(edit self) {
   for edit manual in @manuals {
-    manual.in_force = manual.arrivals.get(@today) else continue
-    revision = manual.in_force else continue
-    is_new_work = manual.versions[manual.newest_seen..revision].any(version => version.is_new_work)
-    manual.newest_seen = revision
+    arrived = manual.arrivals.filter(each => each.region == @region and each.day <= @today)
+    manual.in_force = arrived.max_by(each => each.day)?.revision
+    origin = manual.in_force.map(revision => manual.origin(revision))
     for key, edit card in @cards {
-      if key.0 != manual.id or not is_new_work { continue }
-      card.end_run(edit @runs, @today, "lapsed")
-      card.last_done = none
-      card.started = none
+      if key.0 == manual.id and key.2 != origin { card.end_run(edit @runs, @today, "lapsed") }
     }
   }
 }
@@ -202,8 +230,9 @@ fn Diary.write_page(edit self) {
     }
 
     for (machine, is_there) in places {
-      edit card = @cards.get_or_insert((manual.id, machine), Card {})
-      revision = (if is_there { manual.in_force } else { none }) else {
+      revision = manual.in_force else continue
+      edit card = @cards.get_or_insert((manual.id, machine, manual.origin(revision)), Card {})
+      if not is_there {
         card.end_run(edit @runs, day, "lapsed")
         continue
       }
@@ -268,11 +297,12 @@ const days_kept = 40
 test "after weeks of changes, every past list and report matches the diary" {
   set_time_limit(5m)
   var rng = random.new(u64(each(0..12)))
-  vouches_a_day = each(0, 2)
+  (vouches_a_day, is_moved) = each((0, false), (2, false), (1, true))
   with_server(() => {
-    shop = new_shop()
+    var shop = new_shop()
+    places: List<Shop> = [shop, shop.if_in_new_region("South"), shop.if_in_new_region("East")]
     kinds: List<Int> = [new_kind("Fryer"), new_kind("Oven")]
-    var diary = Diary { manuals: [] }
+    var diary = Diary { region: shop.region_id, manuals: [] }
     for (kind, every_days) in [
       (none, 1),
       (some(kinds[0]), 3),
@@ -281,7 +311,9 @@ test "after weeks of changes, every past list and report matches the diary" {
     ] {
       id = shop.adopt("Job", every_days, kind)
       versions: List<Version> = [Version { every_days, is_new_work: true }]
-      diary.manuals.push(Manual { id, kind, versions, arrivals: Map.of_pairs([(1, some(1))]) })
+      _ = created(roll_out(id, places[1].region_id, 1, date(1)))
+      arrivals = places[..2].map(place => Arrival { region: place.region_id, day: 1, revision: 1 })
+      diary.manuals.push(Manual { id, kind, versions, arrivals })
     }
 
     for kind in kinds {
@@ -290,6 +322,7 @@ test "after weeks of changes, every past list and report matches the diary" {
 
     for _ in 0..days_kept {
       diary.take_in_revisions()
+      if is_moved { diary.redraw(edit shop, places, edit rng) }
       for _ in 0..5 { diary.act(shop, edit rng) }
       for _ in 0..vouches_a_day { diary.vouch(shop, edit rng) }
       diary.write_page()

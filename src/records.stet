@@ -175,13 +175,24 @@ fn Records.load_waivers(edit self, viewer: Viewer, edit tx: Tx, first: Date, las
 
 data CompletionRow is Row { procedure_id: Int, machine_id: Int?, day: Date, work: Int }
 
+const any_work = 0  // Work is numbered from 1.
+
 // Reads the completions on those days, and each job's last one before them, so the cost doesn't
-// grow with the restaurant's age. That one is enough because rollouts only go forward: if it was
-// for work that has since been replaced, so were all before it.
+// grow with the restaurant's age. If that was for work that has since been replaced, so were all
+// before it, unless a move has brought some work back. So it reads that work's last one too.
 fn Records.load_completions(edit self, viewer: Viewer, edit tx: Tx, first: Date, last: Date) {
-  keys = @book.keys().keys()
-  procedure_ids = keys.map(key => key.procedure_id)
-  machine_ids = keys.map(key => key.machine_id else 0)  // As in the index done_once_a_day.
+  resumed = Map.of_pairs(@book.plans.map((id, plan) => (id, plan.resumed_work(first.day_number()))))
+  var wanted = List<(JobKey, Int)>()
+  for key in @book.keys() {
+    wanted.push((key, any_work))
+    for work in resumed.get(key.procedure_id) else panic("a job has a plan") {
+      wanted.push((key, work))
+    }
+  }
+
+  procedure_ids = wanted.map(((key, _)) => key.procedure_id)
+  machine_ids = wanted.map(((key, _)) => key.machine_id else 0)  // As in the index done_once_a_day.
+  works = wanted.map(((_, work)) => work)
   completions = access.completions(viewer)
   rows = tx.all<CompletionRow>("""
     select done.procedure_id, done.machine_id, done.day, revision.work
@@ -190,12 +201,16 @@ fn Records.load_completions(edit self, viewer: Viewer, edit tx: Tx, first: Date,
       where day between {first} and {last}
       union all
       select latest.*
-      from unnest({procedure_ids}::bigint[], {machine_ids}::bigint[]) job (procedure_id, machine_id),
+      from unnest({procedure_ids}::bigint[], {machine_ids}::bigint[], {works}::bigint[])
+        job (procedure_id, machine_id, work),
       lateral (
         select completion.procedure_id, completion.machine_id, completion.day, completion.revision
         from {completions}
         where completion.procedure_id = job.procedure_id
           and coalesce(completion.machine_id, 0) = job.machine_id and completion.day < {first}
+          and (job.work = {any_work} or completion.revision = any(array(
+            select revision.revision from {access.revisions(viewer.user)}
+            where revision.procedure_id = job.procedure_id and revision.work = job.work)))
         order by completion.day desc limit 1) latest) done
     join {access.revisions(viewer.user)}
       on revision.procedure_id = done.procedure_id and revision.revision = done.revision

@@ -209,3 +209,26 @@ test "a lead time or a shorter interval that a move brings runs from its arrival
     expect shop.stretches() == "03-01 03-09 9 lapsed 03-10; 03-10 03-10 1"
   })
 }
+
+test "work that a move brings back has its own history, however much other work was done since" {
+  with_server(() => {
+    Franchise { shop, north, south, boil, fryer, .. } = new_franchise()
+    _ = created(revise(boil, 7, is_new_work: true))
+    _ = created(roll_out(boil, north.region_id, 2, march(2)))
+    for day in 1..=3 {
+      go_to_march(day)
+      _ = created(shop.complete(march(day), boil, fryer))
+    }
+
+    _ = shop.move_to(south.region_id)
+    go_to_march(6)
+    expect shop.schedule() == "to_do 03-04; Fryer not_due 03-15 03-01"
+    for (report, list) in [("missed", "missed"), ("overdue", "stretches")] {
+      reply = shop.manager.get("{shop.path}/reports/{report}?first_day={march(5)}")
+      expect summary(reply, list, ["procedure"]) == "Pest"
+    }
+
+    _ = (created(shop.complete(march(6), boil, fryer)), shop.move_to(north.region_id))
+    expect shop.schedule(march(7)) == "to_do 03-07; Fryer not_due 03-10 03-03"
+  })
+}

@@ -92,6 +92,16 @@ pub fn shop_in(
   }
 }
 
+// Adds a region and its inspector. Returns the shop as it would be if it were moved there.
+pub fn Shop.if_in_new_region(self, name: Str) -> Shop {
+  region_id = new_region(name)
+  Shop {
+    ..self,
+    region_id,
+    inspector: sign_up("{name} inspector", "inspector", "region_id", region_id),
+  }
+}
+
 pub fn Shop.move_to(self, region_id: Int) -> Reply {
   admin().put("{@path}/region", json.object().put("region_id", region_id).finish())
 }
