@@ -110,6 +110,12 @@ fn find_viewer(edit tx: Tx, by: SignedIn<Credential>, at: AtRestaurant) -> Viewe
   Viewer { user, restaurant_id: site.id, first_day: site.first_day, today }
 }
 
+// A list or a report is read in a later snapshot than its caller was admitted in, and the
+// restaurant may have moved in between.
+pub fn Viewer.check_still_sees(self, edit tx: Tx) {
+  _ = error.found(tx.find<Site>(restaurants(@user), @restaurant_id))
+}
+
 // The manager of the restaurant in the path, or headquarters on their behalf.
 pub check Manager { pub readonly viewer: Viewer }
 
@@ -133,6 +139,7 @@ pub Inspector is verbs.Caller<Credential> {
   fn admit(take by: SignedIn<Credential>, given: AtRestaurant, edit tx: Tx) -> Inspector {
     viewer = find_viewer(edit tx, by, given)
     if viewer.user.account.role != :inspector { fail error.forbidden() }
+    hold_off_moves(viewer, edit tx)
     Inspector { viewer }
   }
 }
@@ -145,8 +152,14 @@ pub Overseer is verbs.Caller<Credential> {
   fn admit(take by: SignedIn<Credential>, given: AtRestaurant, edit tx: Tx) -> Overseer {
     viewer = find_viewer(edit tx, by, given)
     if viewer.user.account.role == :manager { fail error.forbidden() }
+    hold_off_moves(viewer, edit tx)
     Overseer { viewer }
   }
+}
+
+// Without this lock, an inspector's write could be saved after a move had been answered.
+fn hold_off_moves(viewer: Viewer, edit tx: Tx) {
+  _ = tx.one<Int>("select id from {Restaurants.rows()} where id = {viewer.restaurant_id} for share")
 }
 
 // Headquarters, at the restaurant in the path. Others only get 403 if they can see it.

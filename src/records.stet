@@ -37,6 +37,7 @@ pub fn Records.label(self, key: JobKey) -> Label {
 
 // The book is only right about the days from `first` to `last`.
 pub fn load(viewer: Viewer, edit tx: Tx, first: Date, last: Date) -> Records {
+  viewer.check_still_sees(edit tx)
   var records = load_jobs(viewer, edit tx, first, last)
   records.load_closures(viewer, edit tx, first, last)
   records.load_waivers(viewer, edit tx, first, last)
@@ -48,6 +49,7 @@ pub fn load(viewer: Viewer, edit tx: Tx, first: Date, last: Date) -> Records {
 // Like `load`, but it can also trace a job that was overdue on `first` back to its first miss.
 // It's only right about days that have begun.
 pub fn load_with_arrears(viewer: Viewer, edit tx: Tx, first: Date, last: Date) -> Records {
+  viewer.check_still_sees(edit tx)
   var records = load_jobs(viewer, edit tx, first, last)
   records.load_closures(viewer, edit tx, viewer.first_day, min(last, viewer.today))
   records.load_waivers(viewer, edit tx, viewer.first_day, last)

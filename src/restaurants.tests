@@ -1,4 +1,5 @@
 import keys
+import tasks
 import server/scenarios { anonymous, move_clock }
 import ./scenes {
   Shop, admin, created, go_to_march, march, new_procedure, new_region, post_restaurant, refusal,
@@ -230,5 +231,43 @@ test "work that a move brings back has its own history, however much other work 
 
     _ = (created(shop.complete(march(6), boil, fryer)), shop.move_to(north.region_id))
     expect shop.schedule(march(7)) == "to_do 03-07; Fryer not_due 03-10 03-03"
+  })
+}
+
+test "after several moves at once, one region has the restaurant, and today's list is as it was" {
+  with_server(() => {
+    Franchise { shop, north, south, .. } = new_franchise()
+    (places, list) = ([north, south, scenes.new_shop("East")], shop.checklist().body)
+    expect tasks
+      .map_index(6, i => shop.move_to(places[i % 3].region_id).status())
+      .all(status => status == 200)
+
+    region_id = shop.manager.get(shop.path).int_at("region_id")
+    expect places
+        .filter(place => place.inspector.get(shop.path).status() == 200)
+        .map(place => place.region_id)
+      == [region_id]
+    expect shop.checklist().body == list
+    expect summary(shop.checklist(march(2)), "tasks", ["procedure"])
+      == ["Sink; Boil", "Pest; Boil", ""][region_id - 1]
+  })
+}
+
+// Every list from March 1 through that day of March, and both reports on them.
+fn Shop.pages(self, last: Int) -> List<Text> {
+  period = "first_day={march(1)}&last_day={march(last)}"
+  List.filled_by(last, day => @checklist(march(day + 1)).body)
+    + ["missed", "overdue"].map(name => @manager.get("{@path}/reports/{name}?{period}").body)
+}
+
+test "a move changes no day that has begun, and no other restaurant's lists or reports" {
+  with_server(() => {
+    Franchise { shop, north, south, .. } = new_franchise()
+    for (day, place) in [(3, south), (4, north), (7, south)] {
+      go_to_march(day)
+      before = [shop.pages(day), north.pages(9), south.pages(9)]
+      expect shop.move_to(place.region_id).status() == 200
+      expect [shop.pages(day), north.pages(9), south.pages(9)] == before
+    }
   })
 }
