@@ -6,6 +6,7 @@ Restaurant 3 has as many machines, and has done every job on each of the last 92
 Restaurant 4 fills its quota with one chain of replacements, which are all due tomorrow.
 Restaurant 5 has lead times, 1,000 machines and 10,000 revoked credits, and has never done any work.
 Restaurant 6 has lead times too, and fills its quota of credits on one job.
+Lastly, restaurants 1 and 5 are given ten years of moves.
 """
 import datetime, json, os, subprocess, time, urllib.request
 
@@ -100,6 +101,24 @@ insert into credit (restaurant_id, procedure_id, machine_id, revision, done_on, 
   select 6, 3, 4101, 1, '{ago(4000)}', repeat('x', 4000), 1, date '{today}' - n % 3640
   from generate_series(1, 9999) n;
 analyze restaurant, revision, rollout, machine, credit;
+"""
+
+# East has other work. Restaurant 1 has spent one day of each 30 there, and did none of it.
+# Restaurant 5 has spent every other year in North.
+MOVED_RECORDS = f"""
+insert into region (name) values ('East');
+insert into revision (procedure_id, revision, work, instructions, every_days)
+  select id, 21, 21, repeat('x', 4000), 7 from procedure;
+insert into rollout (region_id, procedure_id, revision, first_day)
+  select 3, id, 21, '{ago(3650)}' from procedure;
+alter table departure disable trigger departure_ends_present_stay;
+insert into departure (restaurant_id, region_id, last_day)
+  select 1, 1 + 2 * away, date '{today}' - 30 * n + away
+  from generate_series(1, 120) n, generate_series(0, 1) away;
+insert into departure (restaurant_id, region_id, last_day)
+  select 5, 2 - n % 2, date '{today}' - 360 * n from generate_series(1, 10) n;
+alter table departure enable trigger departure_ends_present_stay;
+analyze revision, rollout, departure;
 """
 
 
@@ -204,6 +223,25 @@ def check_job_with_many_credits():
     assert len(call("/restaurants/6/credits")["items"]) == 200
 
 
+def check_often_moved_restaurant():
+    assert call("/restaurants/1/region", {"region_id": 3}, "PUT")["region_id"] == 3
+    tasks = call(f"/restaurants/1/checklist?day={ago(-1)}")["tasks"]
+    assert [(task["due_on"], task["last_done_on"]) for task in tasks] == [(ago(-1), None)] * 300
+    missed = call(f"/restaurants/1/reports/missed?first_day={ago(91)}")["missed"]
+    assert sum(miss["revision"] == 21 for miss in missed) == 3 * 300
+    assert len(call(f"/restaurants/1/reports/overdue?first_day={ago(91)}")["stretches"]) == 3 * 300 + 200
+    call("/restaurants/1/completions", {"day": ago(0), "procedure_id": 2, "machine_id": 1})
+    call("/procedures/1/rollouts", {"region_id": 3, "revision": None, "first_day": ago(-1)})
+
+
+def check_large_moved_restaurant():
+    call("/restaurants/5/region", {"region_id": 1}, "PUT")
+    for day, revision in [(ago(0), 20), (ago(-1), 10)]:
+        tasks = call(f"/restaurants/5/checklist?day={day}")["tasks"]
+        assert [task["revision"] for task in tasks] == [revision] * 3000
+    assert len(call(f"/restaurants/5/reports/overdue?last_day={ago(3200)}")["stretches"]) == 3000
+
+
 server = subprocess.Popen([os.environ["PROGRAM"]], env={**os.environ, "ADMIN_TOKEN": TOKEN})
 try:
     wait_until_up()
@@ -215,6 +253,9 @@ try:
     load_records(CREDITED_RECORDS)
     check_many_credited_jobs()
     check_job_with_many_credits()
+    load_records(MOVED_RECORDS)
+    check_often_moved_restaurant()
+    check_large_moved_restaurant()
 finally:
     server.terminate()
     server.wait()
