@@ -55,13 +55,61 @@ fn latest_begun(rollouts: [Rollout], day: Day) -> Rollout? {
 // Has a restaurant follow another region's rollouts from `first_day`. Whatever that region has in
 // force then arrives on that day, as if it were rolled out.
 pub fn follow(edit rollouts: List<Rollout>, regional: [Rollout], first_day: Day) {
+  // Each earlier day keeps its standard, and each other day has that region's, or none if it has
+  // none.
+  claim every day: Day {
+    if day < first_day {
+      latest_begun(rollouts, day) == latest_begun(old rollouts, day)
+    }
+  }
+
+  claim every day: Day {
+    if day >= first_day {
+      latest_begun(rollouts, day)?.standard == latest_begun(regional, day)?.standard
+    }
+  }
+
+  // This is all that `later_records_are_ignored` asks of rollouts. So whatever that region has had,
+  // a move faults nobody for an earlier day, and lets nobody off one.
+  claim every day: Day {
+    if day < first_day {
+      rollouts.filter(rollout => rollout.first_day <= day)
+        == (old rollouts).filter(rollout => rollout.first_day <= day)
+    }
+  }
+
   rollouts.retain(rollout => rollout.first_day < first_day)
+  prove every day: Day {
+    if day < first_day {
+      rollouts.filter(rollout => rollout.first_day <= day)
+        == (old rollouts).filter(rollout => rollout.first_day <= day)
+    }
+  } by {
+    cutting_keeps_earlier(old rollouts, first_day, day)
+  }
+
   standard = latest_begun(regional, first_day)?.standard
   if standard != latest_begun(rollouts, first_day)?.standard {
     rollouts.push(Rollout { first_day, standard })
   }
 
-  rollouts.append(regional.filter(rollout => rollout.first_day > first_day))
+  later = regional.filter(rollout => rollout.first_day > first_day)
+  prove every day: Day {
+    if day < first_day { later.filter(rollout => rollout.first_day <= day).size == 0 }
+  } by {
+    filter_none(later, rollout => rollout.first_day <= day)
+  }
+
+  rollouts.append(later)
+}
+
+proof fn cutting_keeps_earlier(rollouts: [Rollout], first_day: Day, day: Day) {
+  require day < first_day
+
+  claim rollouts
+      .filter(rollout => rollout.first_day < first_day)
+      .filter(rollout => rollout.first_day <= day)
+    == rollouts.filter(rollout => rollout.first_day <= day)
 }
 
 fn Job.rollout_on(self, day: Day) -> Rollout? { latest_begun(@rollouts, day) }
