@@ -36,6 +36,7 @@ with the same `Idempotency-Key` gets the first reply, except that a token is iss
 |-|-|
 | `POST /regions`, `POST /equipment-kinds` | `name` |
 | `POST /restaurants` | `region_id`, `name`, `time_zone`, `first_day` |
+| `PUT /restaurants/:id/region` | `region_id`. It moves the restaurant there |
 | `POST /accounts` | `name` and `role`: `headquarters`, `manager` with a `restaurant_id`, or `inspector` with a `region_id` |
 | `POST` or `DELETE /accounts/:id/token` | None. It issues a new token, or revokes the one there is |
 | `POST /procedures` | `name`, `kind_id?`. With no kind, it's done once for the whole restaurant |
@@ -71,6 +72,16 @@ with 409, except to revoke a second token that an older build issued to it.
 
 The first two reports cover the last 30 days by default, and at most 92. A request that the rules
 refuse gets 409 with a `code`, such as `day_is_over`. NOTES.md has those rules.
+
+## Moving a restaurant
+The new region's inspectors take over at once, with all of the restaurant's records, and the old
+region's no longer see it. It follows the new region's rollouts from its own next day, even if that
+means an older revision. Today and earlier days are still judged by the region that it followed then.
+It keeps its managers, machines, closures, completions, waivers and credits. It can be moved again or
+moved back, and a day's last move counts.
+
+Stop older builds before you upgrade, since they would judge a moved restaurant's past by its new
+region. They don't start after the migration `create_departure`.
 
 ## Lead times and credits
 A job with no history is `upcoming` until `lead_days` after the first day on which its work applied to
@@ -145,7 +156,10 @@ These hold for any records that the rules are given, in each call that returns:
 - A job that's due fell due on the first day of the unbroken run on which that work has been due.
 - Records for later days, including a credit's recording or revoking, don't change a job's standard,
   status, due date or last day done on a finished day.
-- A day's `tasks` have each job that was done, or was due on an open day, exactly once, and no other.
+- Applying a move to a procedure's rollouts gives each day from then on the new region's standard, or
+  none if it has none. It leaves each earlier day's rollouts as they were. Finding each move's day and
+  region, and applying them in order, is only tested.
+ job that was done, or was due on an open day, exactly once, and no other.
   Each shows its job's status, revision and interval on that day.
 - A page of the missed report has each of the period's misses before its `next_day` once, and nothing
   else. Of the `excused` entries that were read, it has exactly those whose day is over and before
@@ -167,14 +181,15 @@ credit's date are only tested.
 ### Checked by Postgres on each write
 These hold whichever route or program makes the change:
 - A task is completed at most once a day. No procedure, revision, rollout or completion is edited, and
-  nor is a restaurant's region, time zone or first day.
+  nor is a restaurant's time zone or first day. No record of a region that it left is edited or deleted.
 - A machine's `last_day` is the earliest of the manager's and the eve of each replacement that still
   counts, including those that take a called-off one's place.
 - A day has at most one `excused` entry for its closing and one for each machine, and none is edited.
 - A lead time is from 0 to its interval. A credit's `done_on` is before its `first_day`, and neither
   its `done_on` nor its revision is edited.
 - Nobody adds or deletes a finished day's completion or `excused` entry, a restaurant whose first day
-  is over, or a rollout that has begun at any restaurant in its region.
+  is over, or a rollout that had begun at any restaurant while it followed that region. Nobody changes
+  the region that a restaurant follows on a day that has begun.
 - No machine, closure, waiver or credit gains or loses a finished day, or is moved to another
   restaurant, kind or job. The exception is a new closure whose `recorded_by` is headquarters.
 
@@ -188,8 +203,8 @@ The rest includes reading the records from Postgres, writing the replies, which 
 the same work, due dates still to come, that `upcoming` leaves no job out, the report on ending waivers,
 the routes' refusals, which replacements a manager has overruled, that each `excused` entry is written,
 and who may call or see what. Only the routes write those entries, so a change made in SQL gets none.
-- One test makes weeks of random changes through the server, including lead times and credits, and
-  compares every past list and report with a diary that's written a day at a time.
+- One test makes weeks of random changes through the server, including lead times, credits and moves,
+  and compares every past list and report with a diary that's written a day at a time.
 - Another calls replacements off and on at random, and compares each last day and refusal with a model.
   A third checks that an order which is called off at once changes no last day, and a fourth that
   swapping one for another that's no later brings no machine back.
@@ -199,4 +214,5 @@ and who may call or see what. Only the routes write those entries, so a change m
 - Every route is called in every role, and from another region. Within a region, a neighbor's records
   don't count, and no reply to a manager depends on what they say. Ids are counted across the
   franchise, so their gaps do show how many records others have.
-- A script runs the built server on ten years of records, with up to 10,000 credits for one job.
+- A script runs the built server on ten years of records, with up to 10,000 credits for one job and 240
+  moves for one restaurant. Another moves a restaurant while its old inspector's request is held up.
