@@ -146,37 +146,41 @@ the last days that managers give through them. If one was left running after tha
 These hold for any records that the rules are given, in each call that returns:
 - A day is judged by the latest rollout that had begun by then. Nothing is missed before a standard
   arrives, or on a machine that wasn't there.
-- A task is missed exactly if its day is over, it was neither closed nor waived, no completion or
-  credit that counts has the same work within that standard's interval, and it isn't in its lead time.
-  A completion ends that early, and so does a credit, from its second day and while it counts.
+- A job that applies is due unless it's in its lead time, or the same work was done within that day's
+  interval, by a completion or a credit that counts. A completion ends a lead time early. So does a
+  credit, from its second day and while it counts.
+- A task is missed exactly if it was due, its day is over, and it was neither closed nor waived.
 - No task is done without a completion, or closed or waived without a record of it. On the day that
   it's recorded, a credit either leaves its job's status alone or makes it not due.
 - A job has only its own machine's completions and credits, so a replacement starts with none. It has
   only the waivers of its procedure that name its machine or no machine.
-- A job that's due fell due on the first day of the unbroken run on which that work has been due.
+- Once a job is due, its due date is the first day since which that work has been due without a break.
 - Records for later days, including a credit's recording or revoking, don't change a job's standard,
   status, due date or last day done on a finished day.
-- Applying a move to a procedure's rollouts gives each day from then on the new region's standard, or
-  none if it has none. It leaves each earlier day's rollouts as they were. Finding each move's day and
-  region, and applying them in order, is only tested.
- job that was done, or was due on an open day, exactly once, and no other.
+- From the day that a move takes effect, a procedure has the new region's standard, or none if that
+  region has none. Earlier days keep theirs.
+- A day's `tasks` have each job that was done, or was due on an open day, exactly once, and no other.
   Each shows its job's status, revision and interval on that day.
 - A page of the missed report has each of the period's misses before its `next_day` once, and nothing
   else. Of the `excused` entries that were read, it has exactly those whose day is over and before
   any `next_day`.
-- Each of a job's misses in a period is in exactly one of its stretches. A stretch begins and ends on
-  missed days, counts those between exactly, has the last one's standard, and ends when its work is
+- Each of a job's misses in a period is in exactly one of its stretches. A stretch has its first and
+  last miss, the exact number of its misses, and the standard of the last. It ends when its work is
   done or stops being due. It's `credited` exactly if it would have gone on without that day's new
-  credits. It's given from its start, provided that each completion was of the work that applied on
-  its day. A rollout that's held up across midnight can break that (see NOTES.md).
+  credits.
+- A stretch that began before the period is given from its start, provided that each completion was of
+  the work that applied on its day. A rollout or a move that's held up across midnight can break that
+  (see NOTES.md).
 - The check that routes make on a machine's or a closure's new last day never lets a finished day in
   or out, and always lets one that's running be stopped as of today. The check on a new record's date
   refuses exactly the days that are over.
 
-The proofs begin once the records have been read, and take today's date as given. They end before the
-JSON is written, before a job's dates are put in a list, and before each job's stretches are gathered
-into a report. They don't say that a route makes its check, and the checks on a rollout's and a
-credit's date are only tested.
+The steps on either side of these rules are only tested:
+- Before: finding today's date, reading enough of the history, filing each record under its job,
+  finding each move's day and region, and applying the moves in order.
+- After: putting each task's names, instructions and dates in the list, gathering the jobs' stretches
+  into a report, and writing the JSON.
+- In the routes: that each one makes its check, and the checks on a rollout's and a credit's date.
 
 ### Checked by Postgres on each write
 These hold whichever route or program makes the change:
