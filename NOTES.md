@@ -1,12 +1,7 @@
 # Notes
 
 ## Open questions
-SPEC.md doesn't settle these. Each says what the service does until the owner decides.
-
-- **Should new work count for the older work that a move brings back?** It doesn't. If a restaurant has
-  done revision 2, which is new work, and moves to a region that's on revision 1, the job goes by when
-  revision 1's work was last done. So it may be due on the first day there, unless it's credited or
-  waived. The alternative is to let newer work count for older.
+None.
 
 ## What must always hold
 1. A restaurant is never faulted under a standard that hadn't reached it.
@@ -50,6 +45,8 @@ SPEC.md doesn't settle these. Each says what the service does until the owner de
   long that region has had it. Lead times and shorter intervals go by that day.
 - Work that a move brings back has the completions, the credits and the start of its lead time that it
   had before. A procedure that the new region lacks is as good as withdrawn.
+- New work doesn't count for the older work that a move brings back. That goes by when it was itself
+  last done, so it may be due on the first day there, unless it's credited or waived.
 - Each replacement gets its lead time, and no inspector has to confirm it.
 - A job with no completion, and no credit that counts, is due `lead_days` after the first day on which
   its work applied to that machine. Closures, waivers, withdrawals and revisions of the same work
