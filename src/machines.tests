@@ -458,6 +458,46 @@ test "an older swap takes nobody's place until it's called on again, but a newer
   })
 }
 
+// ## Confirming a last day
+
+test "confirming a replaced machine's last day doesn't make it outlast the order" {
+  (given_before, left, tasks) = each(
+    (none, "Old", "Oil Old to_do; Boil Old to_do"),
+    (some(20), "Old 2027-03-20", "Oil Old to_do; Boil Old to_do"),
+    (some(4), "Old 2027-03-04", ""),
+  )
+
+  with_kitchen(kitchen => {
+    if given_before is some(last) { kitchen.give(kitchen.old_id, march(last)) }
+    new = kitchen.order("New", 5)
+    reply = kitchen.shop.remove(kitchen.old_id, march(4))
+    expect reply.status() == 200 and reply.text_at("last_day") == march(4)
+    kitchen.call_off(new)
+    expect kitchen.last_days() == "{left}; New 2027-03-04"
+    expect kitchen.shop.tasks(march(5)) == tasks
+  })
+}
+
+test "confirming that a machine has no end doesn't overrule its called-off order" {
+  with_kitchen(kitchen => {
+    new = kitchen.order("New", 5)
+    kitchen.call_off(new)
+    expect kitchen.shop.remove(kitchen.old_id, none).json_at("last_day") == "null"
+    _ = kitchen.swap(new, "Other", 10)
+    expect kitchen.last_days() == "Old 2027-03-09; New 2027-03-04; Other"
+  })
+}
+
+test "a call-off counts even if the order already shows that last day" {
+  with_kitchen(kitchen => {
+    new = kitchen.order("New", 5)
+    other = kitchen.swap(new, "Other", 5)
+    kitchen.give(new.id, march(4))
+    kitchen.call_off(other)
+    expect kitchen.last_days() == "Old; New 2027-03-04; Other 2027-03-04"
+  })
+}
+
 // ## Random orders, against a model
 
 data Trial { fleet: Fleet = Fleet(), today: Int = 1, worked_on: List<Int> = [] }
