@@ -638,3 +638,58 @@ test "whatever came before, swapping an order for one that's no later gives no m
     }
   })
 }
+
+// ## Requests that must leave no trace
+
+// Two restaurants get the same random requests for three days, and `meddle` makes more at one of
+// them. Their last days and their lists must never differ.
+fn expect_no_trace(seed: Int, meddle: fn(Kitchen, Trial)) {
+  with_kitchen(kitchen => {
+    shop = scenes.shop_in(kitchen.shop.region_id, "Twin")
+    old_id = created(shop.install(kitchen.fryer, march(1), name: "Old"))
+    twin = Kitchen { ..kitchen, shop, old_id }
+    var trial = Trial {}, rng = random.new(u64(seed))
+    var twin_trial = Trial {}, twin_rng = random.new(u64(seed))
+    trial.fleet.add(kitchen.old_id, kitchen.fryer, 1)
+    twin_trial.fleet.add(twin.old_id, twin.fryer, 1)
+
+    for today in 1..=3 {
+      for _ in 0..3 {
+        for _ in 0..5 {
+          trial.act(kitchen, edit rng)
+          twin_trial.act(twin, edit twin_rng)
+          expect twin.last_days() == kitchen.last_days()
+        }
+
+        meddle(twin, twin_trial)
+        expect twin.last_days() == kitchen.last_days()
+        expect twin.shop.tasks(march(today + 1)) == kitchen.shop.tasks(march(today + 1))
+      }
+
+      trial = Trial { fleet: trial.fleet, today: today + 1 }
+      twin_trial = Trial { fleet: twin_trial.fleet, today: today + 1 }
+      move_clock(day)
+    }
+
+    expect twin.shop.misses() == kitchen.shop.misses()
+  })
+}
+
+// Each machine that isn't called off, and the last day that it shows.
+fn Kitchen.shown(self, fleet: Fleet) -> List<(Int, Text?)> {
+  var shown = List<(Int, Text?)>()
+  for at, last_day in @listed_last_days() {
+    machine = fleet.appliances[at]
+    if last_day < march(machine.first) { continue }
+    shown.push((machine.id, if last_day == "null" { none } else { last_day }))
+  }
+
+  shown
+}
+
+test "whatever comes before or after, confirming last days changes nothing" {
+  set_time_limit(5m)
+  expect_no_trace(each(0..10), (kitchen, trial) => {
+    for (id, last_day) in kitchen.shown(trial.fleet) { kitchen.give(id, last_day) }
+  })
+}
