@@ -29,6 +29,7 @@ None.
 13. A manager can't credit their own restaurant, and no credit passes to another machine or to new work.
 14. Only headquarters moves a restaurant, and only one region's inspectors can reach it at any moment.
 15. A move changes no other restaurant's lists or reports.
+16. Confirming the last day of a machine that isn't called off never changes any list, then or later.
 
 ## Other rules
 - An opening is over at midnight in the restaurant's time zone. There are no opening hours.
@@ -77,9 +78,9 @@ None.
 - Any job that applies today may be completed, even if it's early, waived or on a closed day. Its
   next due date counts from then.
 - A replacement ends the old machine's service the day before its own first day. It doesn't get a
-  waiver that named the old machine. A last day that a manager then gives the old machine overrules
-  it, even a later one, so both can be in service. That lasts until the manager calls it on again,
-  and not just until it's called off once more, or an order that had displaced it is.
+  waiver that named the old machine. Another last day that a manager then gives the old machine
+  overrules it, even a later one, so both can be in service. That lasts until the manager calls it on
+  again, and not just until it's called off once more, or an order that had displaced it is.
 - A machine can't be taken out of a day on which work on it was recorded, and a day with recorded
   work can't be closed. Once a closed day is over, nobody can reopen it.
 - Until midnight a manager may close the running day, after undoing any ticks, or end a machine's

@@ -112,6 +112,11 @@ was reversed before it ended, or was closed by headquarters afterward. Nor is th
 restaurant's first day, or from before the migration `create_excuse`, after which older builds don't
 start.
 
+## A machine's last day
+Giving a machine the last day that it already shows, null included, gets 200 and changes nothing, then
+or later. The exception is a call-off, which is a last day before the first. That always counts as the
+manager's own.
+
 ## Calling off or swapping a replacement
 To call a replacement off, give it a `last_day` before its `first_day`. If nothing takes its place, the
 old machine gets the last day that it would have had if that replacement had never been recorded, and

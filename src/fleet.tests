@@ -56,6 +56,7 @@ pub fn Fleet.add(edit self, id: Int, kind: Int, first: Int, replaces: Int? = non
 // A replacement that's called on again is noted afresh, so that it counts as newly recorded.
 pub fn Fleet.give(edit self, id: Int, last: Int) {
   was_coming = @arrives(id)
+  if was_coming and last == @last(id) { return }
   @note(id, :given_last_day(last))
   if not was_coming and @arrives(id) and @appliances[@place(id)].replaces is some(replaced) {
     @note(replaced, :replaced_by(id))

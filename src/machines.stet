@@ -73,6 +73,10 @@ fn set_last_day(manager: Manager, edit tx: Tx, id: Int, new: NewLastDay) -> Mach
   machines = access.machines_to_edit(manager)
   machine = error.found(tx.find<Machine>(machines, id))
   changed = Machine { ..machine, last_day: new.date() }
+
+  // Saving a day that it already shows would make that outlast the replacement that it came from.
+  if changed.last_day == machine.last_day and not changed.is_called_off() { return machine }
+
   tx.execute("update {machines} set given_last_day = {changed.last_day} where id = {id}")
   tx.execute("update {machines} set is_overruled = true where replaces_id = {id}")
 

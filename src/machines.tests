@@ -127,8 +127,8 @@ test "a last day that was given before a replacement counts once that's called o
   })
 }
 
-test "a last day that was given since a replacement outlasts its calling off" {
-  last_day = march(each(1, 2, 20))
+test "another last day that was given since a replacement outlasts its calling off" {
+  last_day = march(each(1, 3, 20))
   with_kitchen(kitchen => {
     new = kitchen.order()
     kitchen.give(kitchen.old_id, last_day)
