@@ -498,6 +498,66 @@ test "a call-off counts even if the order already shows that last day" {
   })
 }
 
+// ## Taking a last day back
+
+test "a mistaken last day is taken back by giving the eve of the replacement" {
+  tries_null = each(true, false)
+  with_kitchen(kitchen => {
+    (shop, new) = (kitchen.shop, kitchen.order("New", 5))
+    move_clock(day)
+    kitchen.give(kitchen.old_id, march(1))
+    if tries_null {
+      kitchen.give(kitchen.old_id, none)
+      expect shop.tasks(march(5)) == "Oil Old to_do; Oil New to_do; Boil Old to_do; Boil New to_do"
+    }
+
+    expect shop.remove(kitchen.old_id, march(4)).text_at("last_day") == march(4)
+    expect shop.tasks(march(5)) == "Oil New to_do; Boil New to_do"
+    kitchen.call_off(new)
+    expect kitchen.last_days() == "Old; New 2027-03-04"
+    move_clock(day)
+    expect shop.manager.get("{shop.path}/reports/missed").json_at("excused") == "[]"
+  })
+}
+
+test "taking a call-off back calls the order on again, and its own replacement counts again" {
+  with_kitchen(kitchen => {
+    new = kitchen.order("New", 5)
+    other = kitchen.swap(new, "Other", 10)
+    kitchen.call_off(new)
+    expect kitchen.last_days() == "Old 2027-03-09; New 2027-03-04; Other"
+    kitchen.give(new.id, march(9))
+    expect kitchen.last_days() == "Old 2027-03-04; New 2027-03-09; Other"
+    kitchen.call_off(other)
+    expect kitchen.last_days() == "Old 2027-03-04; New; Other 2027-03-09"
+  })
+}
+
+test "null takes a last day back if no replacement is coming" {
+  with_kitchen(kitchen => {
+    new = kitchen.order("New", 5)
+    kitchen.give(kitchen.old_id, march(20))
+    kitchen.call_off(new)
+    kitchen.give(kitchen.old_id, none)
+    _ = kitchen.swap(new, "Other", 10)
+    expect kitchen.last_days() == "Old 2027-03-09; New 2027-03-04; Other"
+  })
+}
+
+test "a last day can't be taken back if that would hide work, or change a day that's over" {
+  with_kitchen(kitchen => {
+    shop = kitchen.shop
+    _ = kitchen.order("New", 5)
+    kitchen.give(kitchen.old_id, march(20))
+    move_clock(day * 4)
+    _ = created(shop.complete(march(5), kitchen.oil, kitchen.old_id))
+    expect refusal(shop.remove(kitchen.old_id, march(4))) == "409 work_recorded"
+    move_clock(day)
+    expect refusal(shop.remove(kitchen.old_id, march(4))) == "409 day_is_over"
+    expect kitchen.last_days() == "Old 2027-03-20; New"
+  })
+}
+
 // ## Random orders, against a model
 
 data Trial { fleet: Fleet = Fleet(), today: Int = 1, worked_on: List<Int> = [] }
