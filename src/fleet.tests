@@ -14,6 +14,10 @@ pub type Appliance {
   entries: List<Entry> = [],
 }
 
+pub fn Appliance.was_given_last_day(self) -> Bool {
+  @entries.any(entry => entry is :given_last_day(_))
+}
+
 pub type Fleet { pub readonly appliances: List<Appliance> }
 
 pub fn Fleet.new() -> Fleet { Fleet { appliances: [] } }

@@ -4,7 +4,7 @@ import tasks
 import server/scenarios { Reply, day, move_clock }
 import server/test_db
 import ./database
-import ./fleet { Fleet, no_end }
+import ./fleet { Appliance, Fleet, no_end }
 import ./main
 import ./scenes { Shop, created, march, new_kind, new_shop, refusal, summary, with_server }
 
@@ -736,12 +736,12 @@ fn expect_no_trace(seed: Int, meddle: fn(Kitchen, Trial)) {
 }
 
 // Each machine that isn't called off, and the last day that it shows.
-fn Kitchen.shown(self, fleet: Fleet) -> List<(Int, Text?)> {
-  var shown = List<(Int, Text?)>()
+fn Kitchen.shown(self, fleet: Fleet) -> List<(Appliance, Text?)> {
+  var shown = List<(Appliance, Text?)>()
   for at, last_day in @listed_last_days() {
     machine = fleet.appliances[at]
     if last_day < march(machine.first) { continue }
-    shown.push((machine.id, if last_day == "null" { none } else { last_day }))
+    shown.push((machine, if last_day == "null" { none } else { last_day }))
   }
 
   shown
@@ -750,6 +750,26 @@ fn Kitchen.shown(self, fleet: Fleet) -> List<(Int, Text?)> {
 test "whatever comes before or after, confirming last days changes nothing" {
   set_time_limit(5m)
   expect_no_trace(each(0..10), (kitchen, trial) => {
-    for (id, last_day) in kitchen.shown(trial.fleet) { kitchen.give(id, last_day) }
+    for (machine, last_day) in kitchen.shown(trial.fleet) { kitchen.give(machine.id, last_day) }
+  })
+}
+
+test "whatever comes before or after, putting back the day from before any mistakes undoes them" {
+  set_time_limit(5m)
+  seed = each(0..10)
+  var rng = random.new(u64(seed))
+  expect_no_trace(seed, (kitchen, trial) => {
+    for (machine, last_day) in kitchen.shown(trial.fleet) {
+      if machine.was_given_last_day() { continue }
+      for _ in 0..=rng.below(2) {
+        // None is a call-off, since an order that's called on again counts as newly recorded.
+        mistake = max(machine.first, trial.today - 1) + rng.below(4)
+        reply =
+          kitchen.shop.remove(machine.id, if rng.below(3) == 0 { none } else { march(mistake) })
+        expect reply.status() is 200 | 409
+      }
+
+      kitchen.give(machine.id, last_day)
+    }
   })
 }
