@@ -79,8 +79,9 @@ None.
   next due date counts from then.
 - A replacement ends the old machine's service the day before its own first day. It doesn't get a
   waiver that named the old machine. Another last day that a manager then gives the old machine
-  overrules it, even a later one, so both can be in service. That lasts until the manager calls it on
-  again, and not just until it's called off once more, or an order that had displaced it is.
+  overrules it, even a later one, so both can be in service. That lasts until the manager takes that
+  day back or calls the replacement on again, and not just until it's called off once more, or an
+  order that had displaced it is.
 - A machine can't be taken out of a day on which work on it was recorded, and a day with recorded
   work can't be closed. Once a closed day is over, nobody can reopen it.
 - Until midnight a manager may close the running day, after undoing any ticks, or end a machine's

@@ -114,8 +114,16 @@ start.
 
 ## A machine's last day
 Giving a machine the last day that it already shows, null included, gets 200 and changes nothing, then
-or later. The exception is a call-off, which is a last day before the first. That always counts as the
-manager's own.
+or later.
+
+To take a last day back, change it to the one that the machine would have if no manager had ever given
+it any. That's the eve of the first machine that's coming in its place, or null if none is. None of its
+replacements is overruled after that, so calling them off keeps it in service. The refusals
+`day_is_over` and `work_recorded` still apply.
+
+Any other last day is the manager's own, and overrules the machine's replacements so far. Null means no
+end, so **null keeps a replaced machine in service** beside its replacement. A call-off, which is a last
+day before the first, is always the manager's own, whatever the machine shows or would have.
 
 ## Calling off or swapping a replacement
 To call a replacement off, give it a `last_day` before its `first_day`. If nothing takes its place, the

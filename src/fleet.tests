@@ -26,9 +26,11 @@ fn Fleet.place(self, id: Int) -> Int {
   @appliances.find_where(appliance => appliance.id == id) else panic("it was added")
 }
 
-pub fn Fleet.last(self, id: Int) -> Int {
+pub fn Fleet.last(self, id: Int) -> Int { @last_after(@appliances[@place(id)].entries) }
+
+fn Fleet.last_after(self, entries: [Entry]) -> Int {
   var last = no_end
-  for entry in @appliances[@place(id)].entries {
+  for entry in entries {
     match entry {
       :given_last_day(day) => last = day
       :replaced_by(order) => for other in @deliveries(order) {
@@ -61,8 +63,17 @@ pub fn Fleet.add(edit self, id: Int, kind: Int, first: Int, replaces: Int? = non
 pub fn Fleet.give(edit self, id: Int, last: Int) {
   was_coming = @arrives(id)
   if was_coming and last == @last(id) { return }
-  @note(id, :given_last_day(last))
-  if not was_coming and @arrives(id) and @appliances[@place(id)].replaces is some(replaced) {
+
+  // To take a last day back is to forget that any was given.
+  place = @place(id)
+  orders = @appliances[place].entries.filter(entry => entry is :replaced_by(_))
+  if last >= @appliances[place].first and last == @last_after(orders) {
+    @appliances[place].entries = orders
+  } else {
+    @note(id, :given_last_day(last))
+  }
+
+  if not was_coming and @arrives(id) and @appliances[place].replaces is some(replaced) {
     @note(replaced, :replaced_by(id))
   }
 }

@@ -69,6 +69,7 @@ fn list_machines(viewer: Viewer, edit tx: Tx, paging: Paging) -> Page<Machine> {
 }
 
 // The manager's word overrules the machine's replacements so far, so the two can run side by side.
+// They take it back by giving the last day that the replacements alone would leave.
 fn set_last_day(manager: Manager, edit tx: Tx, id: Int, new: NewLastDay) -> Machine {
   machines = access.machines_to_edit(manager)
   machine = error.found(tx.find<Machine>(machines, id))
@@ -77,8 +78,11 @@ fn set_last_day(manager: Manager, edit tx: Tx, id: Int, new: NewLastDay) -> Mach
   // Saving a day that it already shows would make that outlast the replacement that it came from.
   if changed.last_day == machine.last_day and not changed.is_called_off() { return machine }
 
-  tx.execute("update {machines} set given_last_day = {changed.last_day} where id = {id}")
-  tx.execute("update {machines} set is_overruled = true where replaces_id = {id}")
+  replacements = tx.all<Link>("select * from {machines} where replaces_id = {id}")
+  is_taken_back = changed.last_day == eve_of_first(replacements) and not changed.is_called_off()
+  given: Date? = if is_taken_back { none } else { changed.last_day }
+  tx.execute("update {machines} set given_last_day = {given} where id = {id}")
+  tx.execute("update {machines} set is_overruled = {not is_taken_back} where replaces_id = {id}")
 
   // One that the manager calls on again counts as newly recorded.
   if machine.is_called_off() and not changed.is_called_off() {
@@ -114,12 +118,15 @@ fn Link.takes_over_on(self) -> Date? {
   if @arrives() { @first_day } else { @stand_in_day }
 }
 
+// The day before the first of these takes over, or none if nothing is coming.
+fn eve_of_first(replacements: [Link]) -> Date? {
+  replacements.filter_map(other => other.takes_over_on()).min().map(days.eve_of)
+}
+
 // Works out the last day and the stand-in day from the machines that replace this one.
 fn Link.settled(self, replacements: [Link]) -> Link {
-  var ends = replacements
-    .filter(other => not other.is_overruled)
-    .filter_map(other => other.takes_over_on().map(days.eve_of))
-  if @given_last_day is some(given) { ends.push(given) }
+  eve = eve_of_first(replacements.filter(other => not other.is_overruled))
+  ends = [eve, @given_last_day].filter_map(end => end)
   var link = Link { ..self, last_day: ends.min(), stand_in_day: none }
 
   // Overruled ones count here, since calling a machine off by hand overrules all that replace it.

@@ -141,7 +141,8 @@ fn Diary.act(edit self, shop: Shop, edit rng: random.Rng) {
       // Calls the latest replacement off, or on again.
       order = @fleet.appliances.last_where(appliance => appliance.replaces is not none) else return
       (id, until) = (order.id, if @fleet.arrives(order.id) { order.first - 1 } else { no_end })
-      if is_accepted(shop.remove(id, date(until))) { @fleet.give(id, until) }
+      reply = shop.remove(id, if until == no_end { none } else { date(until) })
+      if is_accepted(reply) { @fleet.give(id, until) }
     }
     else => {
       day = if rng.below(6) == 0 { first } else { @today }
