@@ -1,5 +1,8 @@
 import keys
 import server/scenarios { TestClient, day, move_clock }
+import server/test_db
+import ./database
+import ./main
 import ./scenes { Shop, admin, created, march, new_kind, new_shop, refusal, summary, with_server }
 
 with scenarios
@@ -53,6 +56,44 @@ test "only the region's inspector grants a waiver, and never for a day that's ov
     fryer = created(shop.install(new_kind("Fryer"), "2027-03-01"))
     expect shop.waive(mop, "2027-03-02", "2027-03-03", fryer).text_at("field") == "machine_id"
     expect shop.manager.get("{shop.path}/waivers").int_at("items.size") == 0
+  })
+}
+
+test "a new waiver covers at most 366 days, and is renewed by granting another" {
+  with_server(() => {
+    shop = new_shop()
+    mop = shop.adopt("Mop", 1)
+    _ = created(shop.waive(mop, march(1), "2028-02-29"))
+    _ = created(shop.waive(mop, "2028-03-01", "2029-03-01"))
+    for last_day in ["2028-03-01", "9999-12-31"] {
+      expect shop.waive(mop, march(1), last_day).status() == 400
+    }
+
+    expect shop.manager.get("{shop.path}/waivers").int_at("items.size") == 2
+  })
+}
+
+const endless_waiver: Sql = """
+  alter table restaurant disable trigger restaurant_is_not_backdated;
+  alter table waiver disable trigger waiver_is_not_backdated;
+  insert into region (name) values ('North');
+  insert into procedure (name) values ('Mop');
+  insert into revision (procedure_id, revision, work, instructions, every_days)
+    values (1, 1, 1, 'Mop it.', 1);
+  insert into rollout (region_id, procedure_id, revision, first_day) values (1, 1, 1, '2025-01-01');
+  insert into restaurant (region_id, name, time_zone, first_day)
+    values (1, 'North', 'UTC', '2025-03-01');
+  insert into waiver (restaurant_id, procedure_id, first_day, last_day, reason, granted_by)
+    values (1, 1, '2025-03-01', '9999-12-31', 'Parts', 1)
+  """
+
+test "a longer waiver that's already saved keeps its days, and can be revoked" {
+  test_db.run(main.main, database.Migrations.steps, inserts: [endless_waiver], () => {
+    inspector = scenes.shop_in(1, "Next door").inspector
+    shop = Shop { id: 1, region_id: 1, path: "/restaurants/1", manager: admin(), inspector }
+    expect shop.tasks() == "Mop waived" and shop.tasks("9999-12-31") == "Mop waived"
+    expect shop.revoke(1).status() == 200
+    expect shop.tasks() == "Mop waived" and shop.tasks(march(2)) == "Mop to_do"
   })
 }
 
