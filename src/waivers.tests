@@ -1,4 +1,5 @@
 import keys
+import random
 import server/scenarios { TestClient, day, move_clock }
 import server/test_db
 import ./database
@@ -70,6 +71,29 @@ test "a new waiver covers at most 366 days, and is renewed by granting another" 
     }
 
     expect shop.manager.get("{shop.path}/waivers").int_at("items.size") == 2
+  })
+}
+
+test "whenever it begins, a waiver is saved exactly if it covers 1 to 366 days" {
+  var rng = random.new(1)
+  with_server(() => {
+    (shop, fryer) = (new_shop(), new_kind("Fryer"))
+    (oil, old_id) = (shop.adopt("Oil", 1, fryer), created(shop.install(fryer, march(1))))
+    var saved = List<Text>()
+    for _ in 0..20 {
+      first = rng.below(3000)
+      machine: Int? = if rng.below(2) == 0 { old_id } else { none }
+      for count in [0, 1, 366, 367, rng.below(800), rng.below(2_900_000)] {
+        (first_day, last_day) = (scenes.date(first), scenes.date(first + count - 1))
+        fits = 1 <= count <= 366
+        expect shop.waive(oil, first_day, last_day, machine).status()
+          == if fits { 201 } else { 400 }
+        if fits { saved.push("{first_day} {last_day}") }
+      }
+    }
+
+    expect summary(shop.manager.get("{shop.path}/waivers"), "items", ["first_day", "last_day"])
+      == saved.join("; ")
   })
 }
 
