@@ -30,6 +30,7 @@ None.
 14. Only headquarters moves a restaurant, and only one region's inspectors can reach it at any moment.
 15. A move changes no other restaurant's lists or reports.
 16. Confirming the last day of a machine that isn't called off never changes any list, then or later.
+17. No new waiver covers more than 366 days.
 
 ## Other rules
 - An opening is over at midnight in the restaurant's time zone. There are no opening hours.

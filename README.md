@@ -83,6 +83,10 @@ moved back, and a day's last move counts.
 Stop older builds before you upgrade, since they would judge a moved restaurant's past by its new
 region. They don't start after the migration `create_departure`.
 
+## Waivers
+A new waiver covers at most 366 days, counting its first and last, and a longer one gets 400. To renew
+one, grant another. A longer one that an older build saved keeps its days, and can be revoked.
+
 ## Lead times and credits
 A job with no history is `upcoming` until `lead_days` after the first day on which its work applied to
 that machine, or to the restaurant if it needs none. That's from 0, the default, to `every_days`.

@@ -22,6 +22,7 @@ pub fn add_routes(edit router: http.Router<access.Credential>) {
 }
 
 const max_waivers = 10_000  // For each restaurant.
+const max_days = 366        // For a new waiver. Older builds saved longer ones.
 
 // With no machine, it covers each one that the procedure is done to.
 data Waiver is Row {
@@ -56,6 +57,11 @@ fn grant(inspector: Inspector, edit tx: Tx, new: NewWaiver) -> Created<Waiver> {
   }
 
   error.check(new.first_day <= new.last_day, "last_day is before first_day")
+  error.check(
+    time.days_between(new.first_day, new.last_day) < max_days,
+    "a waiver covers at most {max_days} days",
+  )
+
   fields.check_not_over(new.first_day, viewer.today)
   fields.check_quota(tx.one<Int>("select count(*) from {waivers}"), max_waivers)
 
