@@ -249,3 +249,34 @@ test "whatever a machine's days, its waiver is reported exactly while it has a t
     }
   })
 }
+
+test "a waiver isn't reported as ending while it has no machine or no standard left" {
+  with_server(() => {
+    (north, south) = (scenes.new_region("North"), scenes.new_region("South"))
+    fryer = new_kind("Fryer")
+    oil = scenes.new_procedure("Oil", 1, fryer)
+    _ = created(scenes.roll_out(oil, north, 1, "2027-01-01"))
+    shop = scenes.shop_in(north, "North")
+    old_id = created(shop.install(fryer, march(1), name: "Old"))
+    _ = created(shop.waive(oil, march(1), march(7)))
+    _ = created(shop.waive(oil, march(5), march(7), old_id))
+
+    headquarters = shop.overseen_by(admin())
+    expect ending_with(headquarters, "id") == "1; 2"
+    expect shop.remove(old_id, march(2)).status() == 200
+    expect ending_with(headquarters, "id") == "1"
+    move_clock(day * 2)
+    expect ending_with(headquarters, "id") == ""
+    expect shop.manager.get("{shop.path}/waivers").int_at("items.size") == 2
+    _ = created(shop.install(fryer, march(20)))
+    expect ending_with(headquarters, "id") == "1"
+
+    expect shop.move_to(south).status() == 200
+    expect ending_with(headquarters, "id") == "1"
+    move_clock(day)
+    expect ending_with(headquarters, "id") == ""
+    expect shop.manager.get("{shop.path}/waivers").int_at("items.size") == 2
+    _ = created(scenes.roll_out(oil, south, 1, march(10)))
+    expect ending_with(headquarters, "id") == "1"
+  })
+}
