@@ -280,3 +280,93 @@ test "a waiver isn't reported as ending while it has no machine or no standard l
     expect ending_with(headquarters, "id") == "1"
   })
 }
+
+// ## Random rollouts, moves and machines
+
+// Oil is for fryers and Mop is for no machine. They get the same rollouts, so both have a standard
+// on just those days when the list has Mop.
+data Franchise { shop: Shop, regions: List<Shop>, fryer: Int, oil: Int, mop: Int }
+
+// Whatever it records has begun or ended within four days.
+fn Franchise.change(edit self, today: Int, edit rng: random.Rng) {
+  (first, region) = (march(today + rng.below(4)), @regions[rng.below(@regions.size)])
+  match rng.below(8) {
+    0 | 1 => {
+      revision: Int? = if rng.below(2) == 0 { 1 } else { none }
+      statuses =
+        [@oil, @mop].map(id => scenes.roll_out(id, region.region_id, revision, first).status())
+      expect statuses == [201, 201] or statuses == [409, 409]
+    }
+    2 => {
+      expect @shop.move_to(region.region_id).status() == 200
+      @shop = region
+    }
+    3 | 4 => {
+      id = created(@shop.install(@fryer, march(today + rng.below(3))))
+      last_day: Text? = if rng.below(12) == 0 { none } else { march(today + rng.below(4)) }
+      expect @shop.remove(id, last_day).status() == 200
+      _ = created(@shop.waive(@oil, first, march(today + 3), id))
+    }
+    else => _ = created(@shop.waive([@oil, @mop][rng.below(2)], first, march(today + 3)))
+  }
+}
+
+// The waivers that should be reported, going by the restaurant's own lists.
+fn Franchise.worth_chasing(self, today: Int) -> Text {
+  coming = List.filled_by(5, i => march(today + i))
+  with_standard = coming.filter(date => @shop.tasks(date).contains("Mop"))
+  machines = @shop.manager.get("{@shop.path}/machines")
+  waivers = @shop.manager.get("{@shop.path}/waivers")
+  var ids = List<Text>()
+  for i in 0..waivers.int_at("items.size") {
+    if waivers.text_at("items.{i}.last_day") < march(today) { continue }
+    (first, named) =
+      (waivers.text_at("items.{i}.first_day"), waivers.json_at("items.{i}.machine_id"))
+    var has_machine = waivers.int_at("items.{i}.procedure_id") == @mop
+    for j in 0..machines.int_at("items.size") {
+      is_covered = machines.int_at("items.{j}.kind_id") == @fryer
+        and (named == "null" or named == machines.json_at("items.{j}.id"))
+      arrival = machines.text_at("items.{j}.first_day")
+      last = machines.json_at("items.{j}.last_day").replace(`"`, "")  // "null" sorts last.
+      if is_covered and coming.any(date => date >= first and arrival <= date <= last) {
+        has_machine = true
+      }
+    }
+
+    if has_machine and with_standard.any(date => date >= first) {
+      ids.push(waivers.json_at("items.{i}.id"))
+    }
+  }
+
+  ids.join("; ")
+}
+
+test "whatever is recorded, a waiver is reported exactly while a standard and a machine are left" {
+  set_time_limit(5m)
+  seed = each(0..12)
+  var rng = random.new(u64(seed))
+
+  // Honolulu's date is the day before UTC's, and some restaurants haven't opened yet.
+  (time_zone, start) = [("UTC", 1), ("Pacific/Honolulu", 0)][seed % 2]
+  with_server(() => {
+    (shop, fryer) = (new_shop("North", time_zone, march(start + seed % 3 * 2)), new_kind("Fryer"))
+    regions = [shop, shop.if_in_new_region("South"), shop.if_in_new_region("East")]
+    (oil, mop) = (scenes.new_procedure("Oil", 1, fryer), scenes.new_procedure("Mop", 1))
+    var franchise = Franchise { shop, regions, fryer, oil, mop }
+
+    // Another procedure, another kind of machine and a neighbor's fryer mustn't count.
+    _ = shop.adopt("Sweep", 1)
+    _ = created(shop.install(new_kind("Grill"), march(1)))
+    _ = created(new_shop("West").install(fryer, march(1)))
+
+    for today in start..start + 10 {
+      for _ in 0..5 { franchise.change(today, edit rng) }
+      expected = franchise.worth_chasing(today)
+      for person in [admin(), franchise.shop.inspector, shop.manager] {
+        expect ending_with(shop.overseen_by(person), "id") == expected
+      }
+
+      move_clock(day)
+    }
+  })
+}
