@@ -91,6 +91,8 @@ None.
   place that day, the old machine is in `excused` too. It isn't if the other is recorded first.
 - A last day that's before the first calls off a machine's arrival or a closure.
 - A revoked waiver still covers the rest of that day. To extend a waiver, grant another.
+- A restaurant has no standard before its first day. So a waiver isn't reported as ending if its
+  procedure is withdrawn before the restaurant opens.
 - Daily tasks have overdue stretches too. Closed and waived days neither end a stretch nor count in
   it. It lapses if the job stops being due without being done, even on a closed day. It's `credited`
   instead if it would have gone on but for credits recorded that day, unless the work was also done.

@@ -68,7 +68,7 @@ with 409, except to revoke a second token that an older build issued to it.
 | `GET /restaurants/:id/checklist?day=` | That day's `tasks`, each `to_do`, `done`, `waived` or `missed`, and the `upcoming` jobs that aren't due yet. It's today's by default |
 | `GET /restaurants/:id/reports/missed?first_day=&last_day=` | Each task that was `missed` on each day, and what was `excused` on the same days. If there's a `next_day`, send it as `first_day` for the rest |
 | `GET /restaurants/:id/reports/overdue?first_day=&last_day=` | The `stretches` of misses that were running in that period, each from its start, with its `outcome`: `done`, `credited`, `lapsed`, or null if it was still open |
-| `GET /reports/ending-waivers?within_days=` | The waivers that end that soon (7 days by default) at all of the caller's restaurants, each with its `machine`'s name or null, and whether it `is_renewed`. One is left out while its machine has gone or is called off |
+| `GET /reports/ending-waivers?within_days=` | The waivers that end that soon (7 days by default) at all of the caller's restaurants, each with its `machine`'s name or null, and whether it `is_renewed` |
 
 The first two reports cover the last 30 days by default, and at most 92. A request that the rules
 refuse gets 409 with a `code`, such as `day_is_over`. NOTES.md has those rules.
@@ -86,6 +86,13 @@ region. They don't start after the migration `create_departure`.
 ## Waivers
 A new waiver covers at most 366 days, counting its first and last, and a longer one gets 400. To renew
 one, grant another. A longer one that an older build saved keeps its days, and can be revoked.
+
+The report on ending waivers leaves out one that has nothing left to waive. Take the later of its first
+day and the restaurant's today. It's left out while either of these is so, by what's recorded so far:
+- Its procedure has no standard at that restaurant on that day or any later one.
+- Its procedure is for equipment, and no machine that it covers is in service on that day or any later one.
+
+The restaurant's own list still has it, and it still counts toward another's `is_renewed`.
 
 ## Lead times and credits
 A job with no history is `upcoming` until `lead_days` after the first day on which its work applied to

@@ -112,7 +112,7 @@ data Ending is Row {
 Ending is Json { writes_null = true }
 
 // The waivers whose last day is today or soon after, at all of the caller's restaurants. It leaves
-// out those whose machine has gone or is called off.
+// out those that have no standard left to waive, or no machine if they need one.
 fn list_ending(user: User, edit tx: Tx, wanted: Wanted, paging: Paging) -> Page<Ending> {
   (restaurants, waivers) = (access.restaurants(user), access.waivers_anywhere(user))
 
@@ -121,6 +121,8 @@ fn list_ending(user: User, edit tx: Tx, wanted: Wanted, paging: Paging) -> Page<
   now = Clock.now()
   todays = zones.map(zone => days.date_in(zone, now) else panic("a saved time zone exists"))
 
+  // Each waiver looks through its restaurant's stays, so those that are over would slow it down.
+  (stays, machines) = (access.stays_since(user, todays.min()), access.machines_anywhere(user))
   ending: sql.Rows<Ending> = """
     select waiver.id, waiver.restaurant_id, restaurant.name as restaurant, waiver.procedure_id,
       procedure.name as procedure, waiver.machine_id, machine.name as machine, waiver.last_day,
@@ -136,10 +138,30 @@ fn list_ending(user: User, edit tx: Tx, wanted: Wanted, paging: Paging) -> Page<
     join {access.procedures(user)} on procedure.id = waiver.procedure_id
     join unnest({zones}::text[], {todays}::date[]) zone (name, today)
       on zone.name = restaurant.time_zone
-    left join {access.machines_anywhere(user)} on machine.id = waiver.machine_id
+    left join {machines} on machine.id = waiver.machine_id
     where waiver.last_day between zone.today and zone.today + {wanted.within_days}::int
       and waiver.first_day <= waiver.last_day
-      and (machine.last_day is null or machine.last_day >= greatest(machine.first_day, zone.today))
+      and exists (
+        select 1 from {stays} stay, lateral (
+          select rollout.revision, rollout.first_day,
+            lead(rollout.first_day) over (order by rollout.first_day) - 1 as last_day
+          from {access.rollouts(user)}
+          where rollout.region_id = stay.region_id and rollout.procedure_id = waiver.procedure_id
+        ) standard
+        where stay.restaurant_id = waiver.restaurant_id and standard.revision is not null
+          and greatest(waiver.first_day, zone.today, stay.first_day, standard.first_day)
+            <= least(stay.last_day, standard.last_day, 'infinity'))
+      and case
+        when procedure.kind_id is null then true
+        when waiver.machine_id is not null then
+          greatest(waiver.first_day, zone.today, machine.first_day)
+            <= coalesce(machine.last_day, 'infinity')
+        else exists (
+          select 1 from {machines} covered
+          where covered.restaurant_id = waiver.restaurant_id and covered.kind_id = procedure.kind_id
+            and greatest(waiver.first_day, zone.today, covered.first_day)
+              <= coalesce(covered.last_day, 'infinity'))
+        end
     """
 
   tx.page<Ending>(ending, "last_day, id", paging.page())

@@ -135,6 +135,7 @@ test "waivers that are about to end are reported by each restaurant's own date" 
       _ = created(north.waive(mop, "2027-03-01", last_day))
     }
 
+    _ = created(scenes.roll_out(mop, isle.region_id, 1, "2027-03-01"))
     _ = created(isle.waive(mop, "2027-03-01", "2027-03-01"))
     move_clock(day)  // It's still March 1 in Honolulu.
     _ = north.revoke(created(north.waive(mop, "2027-03-04", "2027-03-05")))
