@@ -44,3 +44,32 @@ test "a route's own query names are accepted, and any at all by a write or the h
     expect admin().post("/regions?probe=1", `{"name":"East"}`).status() == 201
   })
 }
+
+// This finds each route by itself, including any that's added later. No name can have this value,
+// so a route that reads one has to refuse that.
+test "every GET route either reads a query name or calls it unknown" {
+  names: List<Str> = [
+    "after", "limit", "day", "first_day", "last_day", "within_days", "id", "other",
+  ]
+  with_server(() => {
+    _ = new_shop().adopt("Mop", 1)
+    for (method, pattern) in scenarios.served_routes() {
+      if method != "GET" or pattern == "/healthz" { continue }
+      path = pattern.replace(":restaurant_id", "1").replace(":id", "1")
+      plain = admin().get(path)
+      expect plain.status() == 200
+
+      for name in names {
+        reply = admin().get("{path}?{name}=nonsense")
+        expect reply.status() == 400
+        if reply.contains("unknown_name") {
+          expect reply.text_at("field") == name
+
+          // Every list has pages, and every report a period.
+          if name is "after" | "limit" { expect not plain.body.starts_with(`{"items"`) }
+          if name is "first_day" | "last_day" { expect not plain.body.starts_with(`{"first_day"`) }
+        }
+      }
+    }
+  })
+}
