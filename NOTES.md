@@ -100,6 +100,7 @@ None.
 - A list for a future day supposes that nothing more is done before then.
 - A restaurant that the caller can't see gets 404. A manager may still learn how many records other
   restaurants have, from the gaps between ids.
+- A `HEAD` is refused for an unknown query name, as its `GET` is. A write's query is ignored.
 - There's no limit on how fast an account may write. Each write with a new `Idempotency-Key` keeps
   about 650 bytes for a day.
 - No route erases a table or renames a machine, but Postgres needn't refuse either.

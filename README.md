@@ -57,8 +57,11 @@ with the same `Idempotency-Key` gets the first reply, except that a token is iss
 | `POST /credits/:id/revoke` | Inspector or headquarters | None |
 
 Headquarters may also do what a manager does. A `GET` of each collection above lists it as `items`,
-in pages: send the reply's `next` as `?after=`. Completions also take `?day=`. Everyone can read the
-regions and the standards, and only headquarters the accounts.
+in pages of up to 200, or `?limit=`: send the reply's `next` as `?after=`. Completions also take `?day=`.
+Everyone can read the regions and the standards, and only headquarters the accounts.
+
+A `GET` with a query name that its route doesn't take gets 400, with the `code` `unknown_name` and that
+name as its `field`. `/healthz` ignores its query.
 
 Account 1 is the admin, whose token only ends when you change ADMIN_TOKEN. The token routes refuse it
 with 409, except to revoke a second token that an older build issued to it.

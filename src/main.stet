@@ -17,6 +17,7 @@ import ./credits
 import ./database
 import ./machines
 import ./procedures
+import ./queries
 import ./reports
 import ./restaurants
 import ./rollouts
@@ -73,6 +74,7 @@ pub fn main() {
         request => access.sign_in(request, admin_token),
         http.json_errors,
         add_routes,
+        order: queries.KnownNamesOnly {},
       )
     }
   })
