@@ -558,6 +558,19 @@ test "a last day can't be taken back if that would hide work, or change a day th
   })
 }
 
+test "a last day can be taken back twice, and an order recorded, at the same moment" {
+  with_kitchen(kitchen => {
+    new = kitchen.order("New", 5)
+    kitchen.give(kitchen.old_id, march(20))
+    _ = tasks.map_index(3, i => {
+      if i < 2 { kitchen.give(kitchen.old_id, march(4)) } else { _ = kitchen.order("Later", 10) }
+    })
+
+    kitchen.call_off(new)
+    expect kitchen.last_days() == "Old 2027-03-09; New 2027-03-04; Later"
+  })
+}
+
 // ## Random orders, against a model
 
 data Trial { fleet: Fleet = Fleet(), today: Int = 1, worked_on: List<Int> = [] }

@@ -6,7 +6,8 @@ Restaurant 3 has as many machines, and has done every job on each of the last 92
 Restaurant 4 fills its quota with one chain of replacements, which are all due tomorrow.
 Restaurant 5 has lead times, 1,000 machines and 10,000 revoked credits, and has never done any work.
 Restaurant 6 has lead times too, and fills its quota of credits on one job.
-Lastly, restaurants 1 and 5 are given ten years of moves.
+Then restaurants 1 and 5 are given ten years of moves.
+Restaurant 7 has 999 orders for one machine, and 10,000 waivers for kinds of machine that it lacks.
 """
 import datetime, json, os, subprocess, time, urllib.request
 
@@ -121,9 +122,25 @@ alter table departure enable trigger departure_ends_present_stay;
 analyze revision, rollout, departure;
 """
 
+# Its machines' ids begin at 4102. Only the last waiver is for their kind.
+OVERORDERED_RECORDS = f"""
+insert into region (name) values ('West');
+insert into restaurant (region_id, name, time_zone, first_day) values (4, 'Number 7', '{zone}', '{today}');
+insert into rollout (region_id, procedure_id, revision, first_day)
+  select 4, procedure_id, revision, first_day from rollout where region_id = 1;
+insert into machine (restaurant_id, kind_id, name, first_day, last_day, replaces_id)
+  select 7, 1, 'Order ' || n, date '{today}' + n, case when n = 0 then date '{today}' end,
+    case when n > 0 then 4102 end
+  from generate_series(0, 999) n order by n;
+insert into waiver (restaurant_id, procedure_id, first_day, last_day, reason, granted_by)
+  select 7, case when n < 10000 then n % 57 + 4 else 1 end, '{today}', '{today}', 'Parts', 1
+  from generate_series(1, 10000) n order by n;
+analyze restaurant, rollout, machine, waiver;
+"""
 
-def call(path, body=None, method=None):
-    headers = {"authorization": f"Bearer {TOKEN}", "content-type": "application/json"}
+
+def call(path, body=None, method=None, token=TOKEN):
+    headers = {"authorization": f"Bearer {token}", "content-type": "application/json"}
     data = json.dumps(body).encode() if body else None
     started = time.monotonic()
     request = urllib.request.Request(URL + path, data, headers, method=method)
@@ -242,6 +259,18 @@ def check_large_moved_restaurant():
     assert len(call(f"/restaurants/5/reports/overdue?last_day={ago(3200)}")["stretches"]) == 3000
 
 
+def check_overordered_restaurant():
+    # A mistake, taking it back, confirming that, and calling the first order off.
+    for id, last_day in [(4102, None), (4102, ago(0)), (4102, ago(0)), (4103, ago(0))]:
+        call(f"/restaurants/7/machines/{id}/last-day", {"last_day": last_day}, "PUT")
+    assert call("/restaurants/7/machines?limit=1")["items"][0]["last_day"] == ago(-1)
+
+    manager = call("/accounts", {"name": "Ann", "role": "manager", "restaurant_id": 7})
+    token = call(f"/accounts/{manager['id']}/token", method="POST")["token"]
+    ending = call("/reports/ending-waivers", token=token)["items"]
+    assert [each["procedure_id"] for each in ending] == [1]
+
+
 server = subprocess.Popen([os.environ["PROGRAM"]], env={**os.environ, "ADMIN_TOKEN": TOKEN})
 try:
     wait_until_up()
@@ -256,6 +285,8 @@ try:
     load_records(MOVED_RECORDS)
     check_often_moved_restaurant()
     check_large_moved_restaurant()
+    load_records(OVERORDERED_RECORDS)
+    check_overordered_restaurant()
 finally:
     server.terminate()
     server.wait()
