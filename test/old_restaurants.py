@@ -138,6 +138,16 @@ insert into waiver (restaurant_id, procedure_id, first_day, last_day, reason, gr
 analyze restaurant, rollout, machine, waiver;
 """
 
+# Postgres checks a whole table's foreign keys much faster than it checks each new row's.
+DROP_KEYS = r"""
+create temp table dropped as select conname, pg_get_constraintdef(oid) as definition
+  from pg_constraint where conrelid = 'completion'::regclass and contype = 'f';
+select format('alter table completion drop constraint %I', conname) from dropped \gexec
+"""
+RESTORE_KEYS = r"""
+select format('alter table completion add constraint %I %s', conname, definition) from dropped \gexec
+"""
+
 
 def call(path, body=None, method=None, token=TOKEN):
     headers = {"authorization": f"Bearer {token}", "content-type": "application/json"}
@@ -274,7 +284,7 @@ def check_overordered_restaurant():
 server = subprocess.Popen([os.environ["PROGRAM"]], env={**os.environ, "ADMIN_TOKEN": TOKEN})
 try:
     wait_until_up()
-    load_records(RECORDS)
+    load_records(DROP_KEYS + RECORDS + RESTORE_KEYS)
     check_busy_restaurant()
     check_full_restaurant()
     check_diligent_restaurant()
