@@ -239,6 +239,11 @@ and who may call or see what. Only the routes write those entries, so a change m
 - Another calls replacements off and on at random, and compares each last day and refusal with a model.
   A third checks that an order which is called off at once changes no last day, and a fourth that
   swapping one for another that's no later brings no machine back.
+- Two restaurants get the same random requests, and have to stay alike while one also confirms its last
+  days, or gives wrong ones and takes them back.
+- The report on ending waivers is compared with a restaurant's own lists, through random rollouts, moves
+  and machines. Waivers of random dates test the limit of 366 days, which Postgres doesn't check.
+- Every `GET` route is sent the query names of all the others, and may ignore none.
 - A watcher looks at a restaurant after each of many random requests, and `excused` has to match what
   they saw leave each day.
 - Each role's token is revoked and replaced while one of its writes is still being sent.
