@@ -133,7 +133,9 @@ or later.
 To take a last day back, change it to the one that the machine would have if no manager had ever given
 it any. That's the eve of the first machine that's coming in its place, or null if none is. None of its
 replacements is overruled after that, so calling them off keeps it in service. The refusals
-`day_is_over` and `work_recorded` still apply.
+`day_is_over` and `work_recorded` still apply. If the machine already shows that day, give it null
+first. That's also how to free one whose last day was confirmed under an older build, which saved it as
+the manager's.
 
 Any other last day is the manager's own, and overrules the machine's replacements so far. Null means no
 end, so **null keeps a replaced machine in service** beside its replacement. A call-off, which is a last
