@@ -193,8 +193,8 @@ pub Migrations is db.Schema {
             and (other.last_day is null or other.last_day >= other.first_day)))
         """,
     ),
-    // The next steps guard rule 2, in case a route or another program forgets to. They're plain
-    // triggers, since one of db_rules can't call these functions.
+    // The next steps guard rule 2 of NOTES.md, in case a route or another program forgets to.
+    // They're plain triggers, since one of db_rules can't call these functions.
     //
     // Postgres's clock and time zones may differ from this program's, and it mustn't refuse what a
     // route allows. So its day turns two hours late, and a zone that it lacks is the last on Earth.

@@ -648,7 +648,7 @@ test "each machine's last day follows from the manager's and from what's coming 
   })
 }
 
-// This is rule 7 itself, so it doesn't depend on what the model expects.
+// This is rule 7 of NOTES.md itself, so it doesn't depend on what the model expects.
 test "whatever came before, an order that's called off at once leaves each machine as it was" {
   set_time_limit(5m)
   var rng = random.new(u64(each(0..10)))
@@ -683,7 +683,7 @@ fn Kitchen.listed_last_days(self) -> List<Text> {
   })
 }
 
-// This is rule 9 itself. It only takes each machine's first day from the model.
+// This is rule 8 of NOTES.md itself. It only takes each machine's first day from the model.
 test "whatever came before, swapping an order for one that's no later gives no machine another day" {
   set_time_limit(5m)
   var rng = random.new(u64(each(0..10)))
