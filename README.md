@@ -170,6 +170,15 @@ already called off stays as it is. Stop those builds before you upgrade, since P
 the last days that managers give through them. If one was left running after that migration,
 `keep_stray_last_days` keeps each last day that no replacement explains, as a manager's.
 
+## Known limits
+- `/healthz` doesn't look at the database, so it says 200 even while that's unreachable.
+- An order that another displaced, and that was then called on again, can refuse to be called off once
+  the other machine has come. It gets 409 `day_is_over`, since the other would take its place and end the
+  old machine's service on a day that's over. Give the old machine a last day first, other than the one
+  that it shows.
+- Postgres lets a revision be deleted and inserted again in one statement, which changes finished days.
+  No route does that.
+
 ## What's proved, checked and tested
 ### Proved
 These hold for any records that the rules are given, in each call that returns:
