@@ -29,7 +29,7 @@ fn set_up_shop(name: Str) -> Customer {
 
   move_clock(24h)
   _ = created(shop.install(kind, "2027-03-06", machines[0], name: "{name}'s new fryer"))
-  expect shop.remove(machines[2], "2027-03-10").status() == 200
+  expect shop.set_last_day(machines[2], "2027-03-10").status() == 200
   for machine in machines[..2] {
     _ = created(shop.complete("2027-03-02", filter, machine))
     _ = created(shop.waive(filter, "2027-03-04", "2027-03-05", machine))
@@ -132,7 +132,7 @@ test "a neighbor's records can't be changed from here, and stop nothing here" {
     expect own.revoke(waiver).status() == 404
     expect own.revoke_credit(credit).status() == 404
     expect own.end_closure(closure, "2027-03-04").status() == 404
-    expect own.remove(their_fryer, "2027-03-04").status() == 404
+    expect own.set_last_day(their_fryer, "2027-03-04").status() == 404
     expect own.install(fryer, "2027-03-04", their_fryer).text_at("field") == "replaces_id"
     expect own.waive(filter, "2027-03-04", "2027-03-04", their_fryer).text_at("field")
       == "machine_id"

@@ -96,8 +96,8 @@ test "when several people tick a task at once, it's recorded once" {
 
     expect statuses[..3].sorted() == [201, 409, 409] and statuses[3..].sorted() == [201, 409, 409]
     expect shop.tasks() == "Mop done; Filter Fryer done"
-    expect refusal(shop.remove(machine, "2027-03-01")) == "409 work_recorded"
-    expect shop.remove(machine, "2027-03-02").status() == 200
+    expect refusal(shop.set_last_day(machine, "2027-03-01")) == "409 work_recorded"
+    expect shop.set_last_day(machine, "2027-03-02").status() == 200
   })
 }
 
@@ -110,7 +110,7 @@ test "a machine can't be both serviced and removed, even at the same moment" {
       reply = if i == 0 {
         shop.complete("2027-03-02", filter, machine)
       } else {
-        shop.remove(machine, "2027-03-01")
+        shop.set_last_day(machine, "2027-03-01")
       }
 
       reply.status()

@@ -231,7 +231,7 @@ test "a credit blocks no removal, and the stretch has then lapsed" {
     kitchen = new_kitchen()
     go_to_march(5)
     _ = kitchen.credit(march(2))
-    expect kitchen.shop.remove(kitchen.old_fryer, march(4)).status() == 200
+    expect kitchen.shop.set_last_day(kitchen.old_fryer, march(4)).status() == 200
     expect kitchen.shop.stretches() == "03-01 03-04 4 lapsed 03-05"
   })
 }

@@ -204,7 +204,7 @@ fn with_spans(scene: fn()) {
     (fryer, _) = (new_kind("Fryer"), new_kind("Oven"))
     (filter, _) = (shop.adopt("Filter", 1, fryer), shop.adopt("Mop", 1))
     for (first, last) in [("2027-03-02", "2027-03-09"), ("2027-03-04", "2027-03-04")] {
-      expect shop.remove(created(shop.install(fryer, first)), last).status() == 200
+      expect shop.set_last_day(created(shop.install(fryer, first)), last).status() == 200
       _ = (created(shop.close(first, last)), created(shop.waive(filter, first, last)))
     }
 
@@ -335,7 +335,7 @@ test "the database itself keeps what was excused on a finished day" {
     expect is_saved(excuse_march_1) and breaks("excused_once_a_day", excuse_march_1)
     expect is_saved("delete from excuse")
     fryer = created(shop.install(new_kind("Fryer"), "2027-03-01"))
-    expect shop.remove(fryer, "2027-02-28").status() == 200
+    expect shop.set_last_day(fryer, "2027-02-28").status() == 200
 
     move_clock(day)
     expect breaks("excuse_is_not_backdated", excuse_march_1)

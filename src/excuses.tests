@@ -65,9 +65,9 @@ test "a day that's closed while it runs is reported, with who closed it and when
 test "a machine that's taken out of the running day is reported once that day is over" {
   with_fryer(shop => {
     move_clock(day)
-    expect shop.remove(old_id, march(1)).status() == 200
-    expect shop.remove(old_id, none).status() == 200
-    expect by_headquarters(shop).remove(old_id, march(1)).status() == 200
+    expect shop.set_last_day(old_id, march(1)).status() == 200
+    expect shop.set_last_day(old_id, none).status() == 200
+    expect by_headquarters(shop).set_last_day(old_id, march(1)).status() == 200
     _ = created(shop.close(march(2), march(2)))
     expect excused(shop) == "" and excused(shop, "last_day=2027-03-09") == ""
 
@@ -82,7 +82,7 @@ test "a call-off or a replacement on its own day is reported" {
   with_fryer(shop => {
     new = created(shop.install(fryer, march(5), old_id, "New"))
     move_clock(day * 4)
-    expect shop.remove(new, march(4)).status() == 200
+    expect shop.set_last_day(new, march(4)).status() == 200
     move_clock(day)
     _ = created(shop.install(fryer, march(6), old_id, "Later"))
 
@@ -108,13 +108,13 @@ test "nothing is reported before a restaurant's first day, for a refusal, or fro
     next_door = scenes.shop_in(shop.region_id, "Next door")
     for place in [shop, next_door] {
       _ = created(place.close(march(1), march(1)))
-      expect place.remove(created(place.install(fryer, march(1))), march(0)).status() == 200
+      expect place.set_last_day(created(place.install(fryer, march(1))), march(0)).status() == 200
     }
 
     move_clock(day)
     _ = created(shop.complete(march(2), oil, old_id))
     expect refusal(shop.close(march(2), none)) == "409 work_recorded"
-    expect refusal(shop.remove(old_id, march(1))) == "409 work_recorded"
+    expect refusal(shop.set_last_day(old_id, march(1))) == "409 work_recorded"
 
     // Reopening here doesn't take the neighbor's entry away.
     move_clock(day)
@@ -192,7 +192,7 @@ fn make_request(shop: Shop, today: Int, edit rng: random.Rng) {
   reply = match rng.below(12) {
     0 => shop.install(fryer, march(first))
     1 | 2 => shop.install(fryer, march(first), machine)
-    3..=5 => shop.remove(machine, last)
+    3..=5 => shop.set_last_day(machine, last)
     6 => shop.close(march(first), march(first + rng.below(2)))
     7..=10 => shop.end_closure(recent_id(shop, "closures", edit rng) else return, last)
     else => shop.complete(march(today), oil, machine)

@@ -31,12 +31,12 @@ test "a machine can't be added to a day that's over, or taken out of one" {
     id = created(shop.install(fryer, "2027-03-01"))
     move_clock(day * 2)
     expect refusal(shop.install(fryer, "2027-03-02")) == "409 day_is_over"
-    expect refusal(shop.remove(id, "2027-03-01")) == "409 day_is_over"
-    expect shop.remove(id, "2027-03-02").status() == 200
-    expect shop.remove(id, none).json_at("last_day") == "null"
-    expect shop.remove(id, "2027-03-02").status() == 200
+    expect refusal(shop.set_last_day(id, "2027-03-01")) == "409 day_is_over"
+    expect shop.set_last_day(id, "2027-03-02").status() == 200
+    expect shop.set_last_day(id, none).json_at("last_day") == "null"
+    expect shop.set_last_day(id, "2027-03-02").status() == 200
     move_clock(day)
-    expect refusal(shop.remove(id, none)) == "409 day_is_over"
+    expect refusal(shop.set_last_day(id, none)) == "409 day_is_over"
   })
 }
 
@@ -45,7 +45,7 @@ test "only the restaurant's own manager records its equipment" {
     (north, south, fryer) = (new_shop("North"), new_shop("South"), new_kind("Fryer"))
     id = created(north.install(fryer, "2027-03-01"))
     expect south.install(fryer, "2027-03-02", id).text_at("field") == "replaces_id"
-    expect south.remove(id, "2027-03-02").status() == 404
+    expect south.set_last_day(id, "2027-03-02").status() == 404
     expect north.install(fryer + 1, "2027-03-02").text_at("field") == "kind_id"
     expect north.inspector.put("{north.path}/machines/{id}/last-day", `{"last_day":null}`).status()
       == 403
@@ -76,7 +76,7 @@ fn Kitchen.order(self, name: Str = "New", first: Int = 3) -> Order {
 }
 
 fn Kitchen.give(self, id: Int, last_day: Text?) {
-  expect @shop.remove(id, last_day).status() == 200
+  expect @shop.set_last_day(id, last_day).status() == 200
 }
 
 fn Kitchen.call_off(self, order: Order) { @give(order.id, march(order.first - 1)) }
@@ -144,7 +144,7 @@ test "a replacement can't be called on again for a day when the old machine was 
     kitchen.call_off(new)
     expect shop.tasks() == "Oil Old to_do; Boil Old to_do"
     _ = created(shop.complete(march(3), kitchen.oil, kitchen.old_id))
-    expect refusal(shop.remove(new.id, none)) == "409 work_recorded"
+    expect refusal(shop.set_last_day(new.id, none)) == "409 work_recorded"
     expect kitchen.last_days() == "Old; New 2027-03-02"
   })
 }
@@ -163,7 +163,7 @@ test "removing a replacement that arrived doesn't bring the old machine back" {
   with_kitchen(kitchen => {
     new = kitchen.order()
     move_clock(day * 3)
-    expect refusal(kitchen.shop.remove(new.id, march(2))) == "409 day_is_over"
+    expect refusal(kitchen.shop.set_last_day(new.id, march(2))) == "409 day_is_over"
     kitchen.give(new.id, march(3))
     expect kitchen.last_days() == "Old 2027-03-02; New 2027-03-03"
     expect kitchen.shop.tasks() == ""
@@ -226,7 +226,7 @@ test "the old machine can't be serviced as its replacement is called on for that
         return shop.complete(march(3), kitchen.oil, kitchen.old_id).status()
       }
 
-      shop.remove(new.id, none).status()
+      shop.set_last_day(new.id, none).status()
     })
 
     expect (statuses == [201, 409] and kitchen.last_days() == "Old; New 2027-03-02")
@@ -368,7 +368,7 @@ test "an order can't take its place back if that would put the old machine in a 
     new = kitchen.order("New", 5)
     _ = kitchen.swap(new, "Other", 3)
     move_clock(day * 3)
-    expect refusal(kitchen.shop.remove(new.id, none)) == "409 day_is_over"
+    expect refusal(kitchen.shop.set_last_day(new.id, none)) == "409 day_is_over"
     expect kitchen.last_days() == "Old 2027-03-02; New 2027-03-02; Other"
   })
 }
@@ -435,25 +435,26 @@ test "an older swap changes no last day, and stops no request" {
   with_older_swaps(shop => {
     expect oldest_machines(shop, 16) == saved
     for id in 1..=16 {
-      expect shop.remove(created(shop.install(1, march(3), id)), march(2)).status() == 200
+      expect shop.set_last_day(created(shop.install(1, march(3), id)), march(2)).status() == 200
       expect oldest_machines(shop, 16) == saved
     }
 
     // A's first order, machine 6, was due on a day that's over, so it has to stay called off.
     for step in 1..=16 {
       id = if is_newest_first { 17 - step } else { step }
-      expect shop.remove(id, if id == 6 { "2027-02-19" } else { march(2) }).status() == 200
+      expect shop.set_last_day(id, if id == 6 { "2027-02-19" } else { march(2) }).status() == 200
     }
   })
 }
 
 test "an older swap takes nobody's place until it's called on again, but a newer one does" {
   with_older_swaps(shop => {
-    for id in [8, 11, 15] { expect shop.remove(id, march(9)).status() == 200 }
+    for id in [8, 11, 15] { expect shop.set_last_day(id, march(9)).status() == 200 }
     expect oldest_machines(shop, 5) == "A; B; C; D; E 2027-03-14"
 
     _ = created(shop.install(1, march(5), 6))
-    expect shop.remove(14, march(9)).status() == 200 and shop.remove(14, none).status() == 200
+    expect shop.set_last_day(14, march(9)).status() == 200
+      and shop.set_last_day(14, none).status() == 200
     expect oldest_machines(shop, 5) == "A 2027-03-04; B; C; D 2027-03-09; E 2027-03-14"
   })
 }
@@ -470,7 +471,7 @@ test "confirming a replaced machine's last day doesn't make it outlast the order
   with_kitchen(kitchen => {
     if given_before is some(last) { kitchen.give(kitchen.old_id, march(last)) }
     new = kitchen.order("New", 5)
-    reply = kitchen.shop.remove(kitchen.old_id, march(4))
+    reply = kitchen.shop.set_last_day(kitchen.old_id, march(4))
     expect reply.status() == 200 and reply.text_at("last_day") == march(4)
     kitchen.call_off(new)
     expect kitchen.last_days() == "{left}; New 2027-03-04"
@@ -482,7 +483,7 @@ test "confirming that a machine has no end doesn't overrule its called-off order
   with_kitchen(kitchen => {
     new = kitchen.order("New", 5)
     kitchen.call_off(new)
-    expect kitchen.shop.remove(kitchen.old_id, none).json_at("last_day") == "null"
+    expect kitchen.shop.set_last_day(kitchen.old_id, none).json_at("last_day") == "null"
     _ = kitchen.swap(new, "Other", 10)
     expect kitchen.last_days() == "Old 2027-03-09; New 2027-03-04; Other"
   })
@@ -511,7 +512,7 @@ test "a mistaken last day is taken back by giving the eve of the replacement" {
       expect shop.tasks(march(5)) == "Oil Old to_do; Oil New to_do; Boil Old to_do; Boil New to_do"
     }
 
-    expect shop.remove(kitchen.old_id, march(4)).text_at("last_day") == march(4)
+    expect shop.set_last_day(kitchen.old_id, march(4)).text_at("last_day") == march(4)
     expect shop.tasks(march(5)) == "Oil New to_do; Boil New to_do"
     kitchen.call_off(new)
     expect kitchen.last_days() == "Old; New 2027-03-04"
@@ -551,9 +552,9 @@ test "a last day can't be taken back if that would hide work, or change a day th
     kitchen.give(kitchen.old_id, march(20))
     move_clock(day * 4)
     _ = created(shop.complete(march(5), kitchen.oil, kitchen.old_id))
-    expect refusal(shop.remove(kitchen.old_id, march(4))) == "409 work_recorded"
+    expect refusal(shop.set_last_day(kitchen.old_id, march(4))) == "409 work_recorded"
     move_clock(day)
-    expect refusal(shop.remove(kitchen.old_id, march(4))) == "409 day_is_over"
+    expect refusal(shop.set_last_day(kitchen.old_id, march(4))) == "409 day_is_over"
     expect kitchen.last_days() == "Old 2027-03-20; New"
   })
 }
@@ -614,7 +615,7 @@ fn Trial.act(edit self, kitchen: Kitchen, edit rng: random.Rng) {
       }
 
       after.give(machine.id, last)
-      reply = shop.remove(machine.id, if last == no_end { none } else { march(last) })
+      reply = shop.set_last_day(machine.id, if last == no_end { none } else { march(last) })
       if @is_accepted(reply, after) { @fleet = after }
     }
     else => if @fleet.is_there(machine.id, @today) and not @worked_on.has(machine.id) {
@@ -777,8 +778,10 @@ test "whatever comes before or after, putting back the day from before any mista
       for _ in 0..=rng.below(2) {
         // None is a call-off, since an order that's called on again counts as newly recorded.
         mistake = max(machine.first, trial.today - 1) + rng.below(4)
-        reply =
-          kitchen.shop.remove(machine.id, if rng.below(3) == 0 { none } else { march(mistake) })
+        reply = kitchen.shop.set_last_day(
+          machine.id,
+          if rng.below(3) == 0 { none } else { march(mistake) },
+        )
         expect reply.status() is 200 | 409
       }
 

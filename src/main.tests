@@ -33,7 +33,7 @@ fn Manual.origin(self, revision: Int) -> Int {
       else panic("the first is"))
 }
 
-data Excuse { id: Int, manual: Int, machine: Int?, first: Int, last: Int }
+data Waiver { id: Int, manual: Int, machine: Int?, first: Int, last: Int }
 
 // A credit, which is pinned up until the night of the day on which it's revoked.
 data Slip {
@@ -66,7 +66,7 @@ data Diary {
   region: Int,
   manuals: List<Manual>,
   fleet: Fleet = Fleet(),
-  excuses: List<Excuse> = [],
+  waivers: List<Waiver> = [],
   slips: List<Slip> = [],
   closed: Set<Int> = Set(),
   ticked: Set<(Int, Int?)> = Set(),
@@ -116,7 +116,7 @@ fn Diary.act(edit self, shop: Shop, edit rng: random.Rng) {
     }
     8 => {
       id = machine else return
-      if is_accepted(shop.remove(id, date(last - 1))) { @fleet.give(id, last - 1) }
+      if is_accepted(shop.set_last_day(id, date(last - 1))) { @fleet.give(id, last - 1) }
     }
     9 => if is_accepted(shop.close(date(first), date(last))) {
       for day in first..=last { @closed.add(day) }
@@ -125,7 +125,7 @@ fn Diary.act(edit self, shop: Shop, edit rng: random.Rng) {
       named = if rng.below(2) == 0 { machine } else { none }
       reply = shop.waive(manual.id, date(first), date(last), named)
       if not is_accepted(reply) { return }
-      @excuses.push(Excuse {
+      @waivers.push(Waiver {
         id: reply.int_at("id"),
         manual: manual.id,
         machine: named,
@@ -134,14 +134,14 @@ fn Diary.act(edit self, shop: Shop, edit rng: random.Rng) {
       })
     }
     12 => {
-      edit excuse = @excuses.last() else return
-      if is_accepted(shop.revoke(excuse.id)) { excuse.last = min(excuse.last, @today) }
+      edit waiver = @waivers.last() else return
+      if is_accepted(shop.revoke(waiver.id)) { waiver.last = min(waiver.last, @today) }
     }
     13..=15 => {
       // Calls the latest replacement off, or on again.
       order = @fleet.appliances.last_where(appliance => appliance.replaces is not none) else return
       (id, until) = (order.id, if @fleet.arrives(order.id) { order.first - 1 } else { no_end })
-      reply = shop.remove(id, if until == no_end { none } else { date(until) })
+      reply = shop.set_last_day(id, if until == no_end { none } else { date(until) })
       if is_accepted(reply) { @fleet.give(id, until) }
     }
     else => {
@@ -256,10 +256,10 @@ fn Diary.write_page(edit self) {
       due_on = date(if next <= day { card.due_since else day } else { next })
       history = if card.latest(slips) is some(last) { " {date(last)}" } else { "" }
       line = "{job} {revision} {every_days} {due_on}{history}"
-      is_waived = @excuses.any(excuse => {
-        excuse.manual == manual.id
-          and (excuse.machine is none or excuse.machine == machine)
-          and excuse.first <= day <= excuse.last
+      is_waived = @waivers.any(waiver => {
+        waiver.manual == manual.id
+          and (waiver.machine is none or waiver.machine == machine)
+          and waiver.first <= day <= waiver.last
       })
 
       if @ticked.has((manual.id, machine)) {

@@ -59,7 +59,7 @@ test "each page of misses has what was excused on the same days" {
 
     move_clock(day * 80)
     for today in ["2027-05-20", "2027-05-21"] {
-      expect shop.remove(created(shop.install(oven, today)), "2027-03-01").status() == 200
+      expect shop.set_last_day(created(shop.install(oven, today)), "2027-03-01").status() == 200
       move_clock(day)
     }
 

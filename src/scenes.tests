@@ -154,7 +154,7 @@ pub fn Shop.install(
   @manager.post("{@path}/machines", body.finish())
 }
 
-pub fn Shop.remove(self, machine_id: Int, last_day: Text?) -> Reply {
+pub fn Shop.set_last_day(self, machine_id: Int, last_day: Text?) -> Reply {
   @manager.put(
     "{@path}/machines/{machine_id}/last-day",
     json.object().put("last_day", last_day).finish(),

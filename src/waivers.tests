@@ -210,9 +210,9 @@ test "a waiver isn't reported as ending while its machine is called off, or once
       _ = created(shop.waive(oil, march(1), march(7), named))
     }
 
-    expect shop.remove(new, march(4)).status() == 200
+    expect shop.set_last_day(new, march(4)).status() == 200
     expect ending_with(shop, "id") == "1; 3"
-    expect shop.remove(new, none).status() == 200
+    expect shop.set_last_day(new, none).status() == 200
     expect ending_with(shop, "machine") == "Old; New; "
 
     move_clock(day * 3)
@@ -232,7 +232,7 @@ test "whatever a machine's days, its waiver is reported exactly while it has a t
     for first in 2..=5 {
       for last in 0..=6 {
         id = created(shop.install(fryer, march(first)))
-        expect shop.remove(id, if last == 6 { none } else { march(last) }).status() == 200
+        expect shop.set_last_day(id, if last == 6 { none } else { march(last) }).status() == 200
         _ = created(shop.waive(oil, march(2), march(7), id))
       }
     }
@@ -264,7 +264,7 @@ test "a waiver isn't reported as ending while it has no machine or no standard l
 
     headquarters = shop.overseen_by(admin())
     expect ending_with(headquarters, "id") == "1; 2"
-    expect shop.remove(old_id, march(2)).status() == 200
+    expect shop.set_last_day(old_id, march(2)).status() == 200
     expect ending_with(headquarters, "id") == "1"
     move_clock(day * 2)
     expect ending_with(headquarters, "id") == ""
@@ -286,10 +286,10 @@ test "a waiver isn't reported as ending while it has no machine or no standard l
 
 // Oil is for fryers and Mop is for no machine. They get the same rollouts, so both have a standard
 // on just those days when the list has Mop.
-data Franchise { shop: Shop, regions: List<Shop>, fryer: Int, oil: Int, mop: Int }
+data MovingShop { shop: Shop, regions: List<Shop>, fryer: Int, oil: Int, mop: Int }
 
 // Whatever it records has begun or ended within four days.
-fn Franchise.change(edit self, today: Int, edit rng: random.Rng) {
+fn MovingShop.change(edit self, today: Int, edit rng: random.Rng) {
   (first, region) = (march(today + rng.below(4)), @regions[rng.below(@regions.size)])
   match rng.below(8) {
     0 | 1 => {
@@ -305,7 +305,7 @@ fn Franchise.change(edit self, today: Int, edit rng: random.Rng) {
     3 | 4 => {
       id = created(@shop.install(@fryer, march(today + rng.below(3))))
       last_day: Text? = if rng.below(12) == 0 { none } else { march(today + rng.below(4)) }
-      expect @shop.remove(id, last_day).status() == 200
+      expect @shop.set_last_day(id, last_day).status() == 200
       _ = created(@shop.waive(@oil, first, march(today + 3), id))
     }
     else => _ = created(@shop.waive([@oil, @mop][rng.below(2)], first, march(today + 3)))
@@ -313,7 +313,7 @@ fn Franchise.change(edit self, today: Int, edit rng: random.Rng) {
 }
 
 // The waivers that should be reported, going by the restaurant's own lists.
-fn Franchise.worth_chasing(self, today: Int) -> Text {
+fn MovingShop.worth_chasing(self, today: Int) -> Text {
   coming = List.filled_by(5, i => march(today + i))
   with_standard = coming.filter(date => @shop.tasks(date).contains("Mop"))
   machines = @shop.manager.get("{@shop.path}/machines")
@@ -353,7 +353,7 @@ test "whatever is recorded, a waiver is reported exactly while a standard and a 
     (shop, fryer) = (new_shop("North", time_zone, march(start + seed % 3 * 2)), new_kind("Fryer"))
     regions = [shop, shop.if_in_new_region("South"), shop.if_in_new_region("East")]
     (oil, mop) = (scenes.new_procedure("Oil", 1, fryer), scenes.new_procedure("Mop", 1))
-    var franchise = Franchise { shop, regions, fryer, oil, mop }
+    var moving = MovingShop { shop, regions, fryer, oil, mop }
 
     // Another procedure, another kind of machine and a neighbor's fryer mustn't count.
     _ = shop.adopt("Sweep", 1)
@@ -361,9 +361,9 @@ test "whatever is recorded, a waiver is reported exactly while a standard and a 
     _ = created(new_shop("West").install(fryer, march(1)))
 
     for today in start..start + 10 {
-      for _ in 0..5 { franchise.change(today, edit rng) }
-      expected = franchise.worth_chasing(today)
-      for person in [admin(), franchise.shop.inspector, shop.manager] {
+      for _ in 0..5 { moving.change(today, edit rng) }
+      expected = moving.worth_chasing(today)
+      for person in [admin(), moving.shop.inspector, shop.manager] {
         expect ending_with(shop.overseen_by(person), "id") == expected
       }
 
