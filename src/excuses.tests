@@ -30,8 +30,6 @@ fn report(shop: Shop, query: Str = "") -> Reply {
   shop.inspector.get("{shop.path}/reports/missed?{query}")
 }
 
-fn missed(shop: Shop) -> Text { summary(report(shop), "missed", ["day", "machine"]) }
-
 fn excused(shop: Shop, query: Str = "") -> Text {
   summary(report(shop, query), "excused", ["day", "machine", "recorded_by"])
 }
@@ -52,7 +50,7 @@ test "a day that's closed while it runs is reported, with who closed it and when
     move_clock(day)
     _ = created(by_headquarters(shop).close(march(6), march(6)))
 
-    expect missed(shop) == "2027-03-01 Old"
+    expect shop.misses() == "Old 03-01"
     expect excused(shop) == "2027-03-03 2; 2027-03-05 2"
     expect report(shop).text_at("excused.0.recorded_at").starts_with("2027-03-03T09:0")
     expect report(shop).json_at("excused.1")
@@ -88,8 +86,7 @@ test "a call-off or a replacement on its own day is reported" {
 
     move_clock(day)
     expect excused(shop) == "2027-03-05 New 2; 2027-03-06 Old 2"
-    expect missed(shop)
-      == List.filled_by(5, i => "{march(i + 1)} Old").join("; ") + "; 2027-03-06 Later"
+    expect shop.misses() == "Old 03-01; Old 03-02; Old 03-03; Old 03-04; Old 03-05; Later 03-06"
   })
 }
 
@@ -152,7 +149,7 @@ test "closures that are recorded or called off at the same moment leave the righ
       move_clock(day)
     }
 
-    expect excused(shop) == "2027-03-01 2; 2027-03-03 2" and missed(shop) == "2027-03-02 Old"
+    expect excused(shop) == "2027-03-01 2; 2027-03-03 2" and shop.misses() == "Old 03-02"
   })
 }
 

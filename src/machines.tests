@@ -98,6 +98,11 @@ test "calling off a replacement gives the old machine back its tasks, due dates 
   })
 }
 
+fn Kitchen.missed_oil_tests(self) -> Text {
+  misses = @shop.misses(shown: ["procedure", "machine", "day"])
+  misses.split_text("; ").filter(miss => miss.starts_with("Oil")).join("; ")
+}
+
 test "when a delivery slips, the old machine's work is owed until the new date" {
   is_called_off_first = each(true, false)
   with_kitchen(kitchen => {
@@ -108,10 +113,8 @@ test "when a delivery slips, the old machine's work is owed until the new date" 
     expect kitchen.last_days() == "Old 2027-03-09; New 2027-03-02; Later"
 
     move_clock(day * 10)
-    report = kitchen.shop.manager.get("{kitchen.shop.path}/reports/missed")
-    missed = summary(report, "missed", ["procedure", "machine", "day"])
-    expect missed.split_text("; ").filter(miss => miss.starts_with("Oil")).join("; ")
-      == List.filled_by(9, i => "Oil Old {march(i + 1)}").join("; ") + "; Oil Later 2027-03-10"
+    expect kitchen.missed_oil_tests()
+      == List.filled_by(9, i => "Oil Old 03-0{i + 1}").join("; ") + "; Oil Later 03-10"
   })
 }
 
@@ -325,11 +328,9 @@ test "an order may be called off before or after the one that takes its place is
     expect kitchen.last_days() == "Old 2027-03-09; New 2027-03-04; Other"
 
     move_clock(day * 10)
-    report = kitchen.shop.manager.get("{kitchen.shop.path}/reports/missed")
-    missed = summary(report, "missed", ["procedure", "machine", "day"])
-    expect missed.split_text("; ").filter(miss => miss.starts_with("Oil")).join("; ")
-      == List.filled_by(9, i => "Oil Old {march(i + 1)}").join("; ") + "; Oil Other 2027-03-10"
-    expect report.json_at("excused") == "[]"
+    expect kitchen.missed_oil_tests()
+      == List.filled_by(9, i => "Oil Old 03-0{i + 1}").join("; ") + "; Oil Other 03-10"
+    expect kitchen.shop.manager.get("{kitchen.shop.path}/reports/missed").json_at("excused") == "[]"
   })
 }
 

@@ -5,12 +5,6 @@ import ./scenes { Shop, created, new_kind, new_shop, revise, roll_out, summary, 
 with scenarios
 with Keys, keys.KeyChecks = scenes.fake_keys()
 
-fn missed(shop: Shop, query: Str = "") -> Text {
-  summary(shop.inspector.get("{shop.path}/reports/missed?{query}"), "missed", [
-    "day", "procedure", "revision",
-  ])
-}
-
 test "missed work leaves out what was done, closed, waived or not over" {
   with_server(() => {
     shop = new_shop()
@@ -23,10 +17,11 @@ test "missed work leaves out what was done, closed, waived or not over" {
     _ = created(shop.complete("2027-03-03", mop))
 
     move_clock(day * 4)
-    expect missed(shop) == "2027-03-02 Mop 1; 2027-03-06 Mop 2"
-    expect missed(shop, "first_day=2027-03-03&last_day=2027-04-01") == "2027-03-06 Mop 2"
-    expect missed(shop, "last_day=2027-03-02") == "2027-03-02 Mop 1"
-    expect missed(shop, "last_day=0001-01-01") == ""
+    shown = ["day", "procedure", "revision"]
+    expect shop.misses(shown: shown) == "03-02 Mop 1; 03-06 Mop 2"
+    expect shop.misses("first_day=2027-03-03&last_day=2027-04-01", shown) == "03-06 Mop 2"
+    expect shop.misses("last_day=2027-03-02", shown) == "03-02 Mop 1"
+    expect shop.misses("last_day=0001-01-01", shown) == ""
     for bad in ["first_day=2027-03-08", "first_day=2026-12-05"] {
       expect shop.manager.get("{shop.path}/reports/missed?{bad}").status() == 400
     }
@@ -71,11 +66,6 @@ test "each page of misses has what was excused on the same days" {
   })
 }
 
-fn overdue_in(shop: Shop, query: Str = "") -> Text {
-  shown = ["first_missed_on", "last_missed_on", "missed_days", "outcome", "ended_on"]
-  summary(shop.manager.get("{shop.path}/reports/overdue?{query}"), "stretches", shown)
-}
-
 test "an overdue stretch is traced back before the period, past closures and waivers" {
   with_server(() => {
     shop = new_shop()
@@ -86,10 +76,10 @@ test "an overdue stretch is traced back before the period, past closures and wai
     _ = created(shop.complete("2027-03-02", drains))
 
     move_clock(day * 14)
-    expect overdue_in(shop, "first_day=2027-03-15") == "2027-03-10 2027-03-15 4"
+    expect shop.stretches("first_day=2027-03-15") == "03-10 03-15 4"
     _ = created(shop.complete("2027-03-16", drains))
-    expect overdue_in(shop) == "2027-03-10 2027-03-15 4 done 2027-03-16"
-    expect overdue_in(shop, "first_day=2027-03-16") == ""
+    expect shop.stretches() == "03-10 03-15 4 done 03-16"
+    expect shop.stretches("first_day=2027-03-16") == ""
   })
 }
 
@@ -121,13 +111,13 @@ test "a stretch lapses when a longer interval arrives, even if the restaurant is
     move_clock(day)
     _ = created(shop.complete("2027-03-02", drains))
 
-    lapsed = "2027-03-03 2027-03-04 2 lapsed 2027-03-06"
+    lapsed = "03-03 03-04 2 lapsed 03-06"
     move_clock(day * 6)
-    expect overdue_in(shop) == lapsed
+    expect shop.stretches() == lapsed
 
     // This is early for April 1, and not late for March 3.
     move_clock(day * 2)
     _ = created(shop.complete("2027-03-10", drains))
-    expect overdue_in(shop) == lapsed
+    expect shop.stretches() == lapsed
   })
 }

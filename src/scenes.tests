@@ -283,8 +283,8 @@ pub fn Shop.schedule(self, day: Str = "") -> Text {
 }
 
 // As in "Old 03-01; Old 03-02".
-pub fn Shop.misses(self) -> Text {
-  summary(@manager.get("{@path}/reports/missed"), "missed", ["machine", "day"]).replace("2027-", "")
+pub fn Shop.misses(self, query: Str = "", shown: [Str] = ["machine", "day"]) -> Text {
+  summary(@manager.get("{@path}/reports/missed?{query}"), "missed", shown).replace("2027-", "")
 }
 
 // As in "03-01 03-04 4 done 03-05".
