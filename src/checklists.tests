@@ -1,8 +1,8 @@
 import keys
 import server/scenarios { day, move_clock }
+import ./kitchens { with_kitchen }
 import ./scenes {
-  created, go_to_march, march, new_kind, new_kitchen, new_shop, revise, roll_out, summary,
-  with_server,
+  created, go_to_march, march, new_kind, new_shop, revise, roll_out, summary, with_server,
 }
 
 with scenarios
@@ -58,8 +58,7 @@ test "a day ends at the restaurant's own midnight" {
 // ## Lead times
 
 test "a lead time runs from each machine's own first day, even through a closure" {
-  with_server(() => {
-    kitchen = new_kitchen(lead_days: 10)
+  with_kitchen(:boil, lead_days: 10, kitchen => {
     shop = kitchen.shop
     expect shop.tasks() == "" and shop.schedule() == "Old not_due 03-11"
     _ = created(shop.install(kitchen.fryer, march(5), kitchen.old_fryer, name: "New"))
@@ -71,8 +70,7 @@ test "a lead time runs from each machine's own first day, even through a closure
 }
 
 test "each day goes by its own revision's lead time, counted from when that work first applied" {
-  with_server(() => {
-    kitchen = new_kitchen(lead_days: 10)
+  with_kitchen(:boil, lead_days: 10, kitchen => {
     (shop, boil) = (kitchen.shop, kitchen.boil)
     _ = created(roll_out(boil, shop.region_id, none, march(3)))
     kitchen.receive(revise(boil, 14, lead_days: 6), march(5))
@@ -90,8 +88,7 @@ test "each day goes by its own revision's lead time, counted from when that work
 }
 
 test "a lead time that ends after the year 9999 gives no due date" {
-  with_server(() => {
-    kitchen = new_kitchen(lead_days: 10)
+  with_kitchen(:boil, lead_days: 10, kitchen => {
     for (name, first_day) in [("Sooner", "9999-12-21"), ("Later", "9999-12-22")] {
       _ = created(kitchen.shop.install(kitchen.fryer, first_day, name: name))
     }

@@ -1,23 +1,23 @@
 import keys
 import tasks
 import server/scenarios { move_clock }
+import ./kitchens { Kitchen, with_kitchen }
 import ./scenes {
-  Kitchen, Shop, admin, created, go_to_march, march, new_kind, new_kitchen, new_procedure, new_shop,
-  refusal, revise, shop_in, summary, with_server,
+  admin, created, go_to_march, march, new_kind, new_procedure, new_shop, refusal, revise, shop_in,
+  summary, with_server,
 }
 
 with scenarios
 with Keys, keys.KeyChecks = scenes.fake_keys()
 
-// Headquarters is account 1, and the kitchen's inspector is account 3.
+// The boil-out is procedure 2. Headquarters is account 1, and the kitchen's inspector is account 3.
 test "a credit is saved as it was given, and listed in pages for whoever sees the restaurant" {
-  with_server(() => {
-    kitchen = new_kitchen()
+  with_kitchen(:boil, kitchen => {
     shop = kitchen.shop
     reply = shop.credit(kitchen.boil, kitchen.old_fryer, "2027-02-25")
     expect reply.status() == 201
     expect reply.body
-      == `{"id":1,"procedure_id":1,"machine_id":1,"revision":1,"done_on":"2027-02-25",`
+      == `{"id":1,"procedure_id":2,"machine_id":1,"revision":1,"done_on":"2027-02-25",`
         + `"reason":"It's in the logbook.","recorded_by":3,"first_day":"2027-03-01",`
         + `"last_day":null,"revoked_by":null}`
 
@@ -35,8 +35,7 @@ test "a credit is saved as it was given, and listed in pages for whoever sees th
 }
 
 test "only headquarters or the region's inspector records or revokes a credit" {
-  with_server(() => {
-    kitchen = new_kitchen()
+  with_kitchen(:boil, kitchen => {
     id = kitchen.credit("2027-02-25")
     for (person, status) in [(kitchen.shop.manager, 403), (new_shop("South").inspector, 404)] {
       shop = kitchen.shop.overseen_by(person)
@@ -49,8 +48,8 @@ test "only headquarters or the region's inspector records or revokes a credit" {
 }
 
 test "a credit names a revision that exists, and a machine here exactly if the procedure needs one" {
-  with_server(() => {
-    Kitchen { shop, fryer, boil, old_fryer } = new_kitchen()
+  with_kitchen(:boil, kitchen => {
+    Kitchen { shop, fryer, boil, old_fryer, .. } = kitchen
     next_door = created(shop_in(shop.region_id, "Next door").install(fryer, march(1)))
     oven = created(shop.install(new_kind("Oven"), march(1)))
     for (reply, field) in [
@@ -84,8 +83,7 @@ test "a credit is for a day that's over by the restaurant's own clock" {
 }
 
 test "when several people revoke a credit at once, all are told the same one did" {
-  with_server(() => {
-    kitchen = new_kitchen()
+  with_kitchen(:boil, kitchen => {
     id = kitchen.credit("2027-02-25")
     go_to_march(3)
     shops = [kitchen.shop, kitchen.shop.overseen_by(admin())]
@@ -103,8 +101,7 @@ test "when several people revoke a credit at once, all are told the same one did
 // ## What a credit does to the lists
 
 test "the latest credit sets the due date under each revision of its work, but not for new work" {
-  with_server(() => {
-    kitchen = new_kitchen()
+  with_kitchen(:boil, kitchen => {
     shop = kitchen.shop
     _ = (kitchen.credit("2027-02-20"), kitchen.credit("2027-02-10"))
     expect shop.schedule() == "Old not_due 03-06 02-20"
@@ -119,8 +116,7 @@ test "the latest credit sets the due date under each revision of its work, but n
 }
 
 test "a credit for a revision that hasn't arrived counts whenever the same work applies" {
-  with_server(() => {
-    kitchen = new_kitchen()
+  with_kitchen(:boil, kitchen => {
     Kitchen { shop, boil, old_fryer, .. } = kitchen
     _ = created(revise(boil, 7))
     kitchen.receive(revise(boil, 30, is_new_work: true), march(5))
@@ -133,8 +129,7 @@ test "a credit for a revision that hasn't arrived counts whenever the same work 
 }
 
 test "an old credit ends a lead time from the next day, and only for as long as it counts" {
-  with_server(() => {
-    kitchen = new_kitchen(lead_days: 10)
+  with_kitchen(:boil, lead_days: 10, kitchen => {
     shop = kitchen.shop
     go_to_march(3)
     id = kitchen.credit("2027-02-01")
@@ -151,8 +146,7 @@ test "an old credit ends a lead time from the next day, and only for as long as 
 }
 
 test "a revoked credit leaves its job due from the next day, and revoking it again does nothing" {
-  with_server(() => {
-    kitchen = new_kitchen()
+  with_kitchen(:boil, kitchen => {
     shop = kitchen.shop
     _ = created(shop.complete(march(1), kitchen.boil, kitchen.old_fryer))
     go_to_march(10)
@@ -173,8 +167,8 @@ test "a revoked credit leaves its job due from the next day, and revoking it aga
 }
 
 test "a credit waits for a machine that's still to arrive, and doesn't pass to a replacement" {
-  with_server(() => {
-    Kitchen { shop, fryer, boil, old_fryer } = new_kitchen()
+  with_kitchen(:boil, kitchen => {
+    Kitchen { shop, fryer, boil, old_fryer, .. } = kitchen
     _ = created(shop.install(fryer, march(5), old_fryer, name: "New"))
     used = created(shop.install(fryer, march(5), name: "Used"))
     for id in [old_fryer, used] {
@@ -190,8 +184,7 @@ test "a credit waits for a machine that's still to arrive, and doesn't pass to a
 // ## What a credit does to a stretch
 
 test "a credit ends a stretch as credited, keeps its misses and blocks no closure" {
-  with_server(() => {
-    kitchen = new_kitchen()
+  with_kitchen(:boil, kitchen => {
     shop = kitchen.shop
     go_to_march(5)
     finished = [1, 2, 3, 4].map(number => "checklist?day={march(number)}")
@@ -212,8 +205,7 @@ test "a credit ends a stretch as credited, keeps its misses and blocks no closur
 }
 
 test "a credit that's too old leaves a stretch open, and work on the same day ends it as done" {
-  with_server(() => {
-    kitchen = new_kitchen()
+  with_kitchen(:boil, kitchen => {
     shop = kitchen.shop
     go_to_march(5)
     _ = kitchen.credit("2027-02-01")
@@ -227,8 +219,7 @@ test "a credit that's too old leaves a stretch open, and work on the same day en
 }
 
 test "a credit blocks no removal, and the stretch has then lapsed" {
-  with_server(() => {
-    kitchen = new_kitchen()
+  with_kitchen(:boil, kitchen => {
     go_to_march(5)
     _ = kitchen.credit(march(2))
     expect kitchen.shop.set_last_day(kitchen.old_fryer, march(4)).status() == 200

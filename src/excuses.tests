@@ -2,27 +2,11 @@ import keys
 import random
 import tasks
 import server/scenarios { Reply, day, move_clock }
-import ./scenes { Shop, admin, created, march, refusal, summary, with_server }
+import ./kitchens { Kitchen, with_kitchen }
+import ./scenes { Shop, admin, created, march, refusal, summary }
 
 with scenarios
 with Keys, keys.KeyChecks = scenes.fake_keys()
-
-// The ids in `with_fryer`. Account 1 is headquarters, and 2 is the manager.
-const fryer = 1
-const oil = 1
-const old_id = 1
-
-// A shop whose fryer, Old, has a daily oil test from March 1.
-fn with_fryer(time_zone: Str = "UTC", first_day: Int = 1, scene: fn(Shop)) {
-  with_server(() => {
-    region = scenes.new_region("North")
-    expect scenes.new_kind("Fryer") == fryer and scenes.new_procedure("Oil", 1, fryer) == oil
-    _ = created(scenes.roll_out(oil, region, 1, march(1)))
-    shop = scenes.shop_in(region, "North", time_zone, march(first_day))
-    expect created(shop.install(fryer, march(1), name: "Old")) == old_id
-    scene(shop)
-  })
-}
 
 fn by_headquarters(shop: Shop) -> Shop { Shop { ..shop, manager: admin() } }
 
@@ -30,18 +14,20 @@ fn report(shop: Shop, query: Str = "") -> Reply {
   shop.inspector.get("{shop.path}/reports/missed?{query}")
 }
 
+// Account 1 is headquarters, and 2 is the manager.
 fn excused(shop: Shop, query: Str = "") -> Text {
   summary(report(shop, query), "excused", ["day", "machine", "recorded_by"])
 }
 
 test "a day that's closed while it runs is reported, with who closed it and when" {
-  with_fryer(shop => {
+  with_kitchen(:oil, kitchen => {
+    Kitchen { shop, oil, old_fryer, .. } = kitchen
     planned = created(shop.close(march(2), march(2)))
     move_clock(day * 2)
     expect shop.end_closure(planned, march(4)).status() == 200
 
     move_clock(day * 2)
-    tick = created(shop.complete(march(5), oil, old_id))
+    tick = created(shop.complete(march(5), oil, old_fryer))
     expect shop.manager.delete("{shop.path}/completions/{tick}").status() == 204
     closed_at = shop.close(march(5), march(5)).json_at("recorded_at")
 
@@ -61,11 +47,12 @@ test "a day that's closed while it runs is reported, with who closed it and when
 }
 
 test "a machine that's taken out of the running day is reported once that day is over" {
-  with_fryer(shop => {
+  with_kitchen(:oil, kitchen => {
+    Kitchen { shop, old_fryer, .. } = kitchen
     move_clock(day)
-    expect shop.set_last_day(old_id, march(1)).status() == 200
-    expect shop.set_last_day(old_id, none).status() == 200
-    expect by_headquarters(shop).set_last_day(old_id, march(1)).status() == 200
+    expect shop.set_last_day(old_fryer, march(1)).status() == 200
+    expect shop.set_last_day(old_fryer, none).status() == 200
+    expect by_headquarters(shop).set_last_day(old_fryer, march(1)).status() == 200
     _ = created(shop.close(march(2), march(2)))
     expect excused(shop) == "" and excused(shop, "last_day=2027-03-09") == ""
 
@@ -77,12 +64,13 @@ test "a machine that's taken out of the running day is reported once that day is
 }
 
 test "a call-off or a replacement on its own day is reported" {
-  with_fryer(shop => {
-    new = created(shop.install(fryer, march(5), old_id, "New"))
+  with_kitchen(:oil, kitchen => {
+    Kitchen { shop, fryer, old_fryer, .. } = kitchen
+    new = created(shop.install(fryer, march(5), old_fryer, "New"))
     move_clock(day * 4)
     expect shop.set_last_day(new, march(4)).status() == 200
     move_clock(day)
-    _ = created(shop.install(fryer, march(6), old_id, "Later"))
+    _ = created(shop.install(fryer, march(6), old_fryer, "Later"))
 
     move_clock(day)
     expect excused(shop) == "2027-03-05 New 2; 2027-03-06 Old 2"
@@ -91,8 +79,9 @@ test "a call-off or a replacement on its own day is reported" {
 }
 
 test "a swap on the day of delivery only reports the order, since the old machine had gone" {
-  with_fryer(shop => {
-    new = created(shop.install(fryer, march(2), old_id, "New"))
+  with_kitchen(:oil, kitchen => {
+    Kitchen { shop, fryer, old_fryer, .. } = kitchen
+    new = created(shop.install(fryer, march(2), old_fryer, "New"))
     move_clock(day)
     _ = created(shop.install(fryer, march(2), new, "Other"))
     move_clock(day)
@@ -101,7 +90,8 @@ test "a swap on the day of delivery only reports the order, since the old machin
 }
 
 test "nothing is reported before a restaurant's first day, for a refusal, or from next door" {
-  with_fryer(first_day: 2, shop => {
+  with_kitchen(:oil, first_day: march(2), kitchen => {
+    Kitchen { shop, fryer, oil, old_fryer, .. } = kitchen
     next_door = scenes.shop_in(shop.region_id, "Next door")
     for place in [shop, next_door] {
       _ = created(place.close(march(1), march(1)))
@@ -109,9 +99,9 @@ test "nothing is reported before a restaurant's first day, for a refusal, or fro
     }
 
     move_clock(day)
-    _ = created(shop.complete(march(2), oil, old_id))
+    _ = created(shop.complete(march(2), oil, old_fryer))
     expect refusal(shop.close(march(2), none)) == "409 work_recorded"
-    expect refusal(shop.set_last_day(old_id, march(1))) == "409 work_recorded"
+    expect refusal(shop.set_last_day(old_fryer, march(1))) == "409 work_recorded"
 
     // Reopening here doesn't take the neighbor's entry away.
     move_clock(day)
@@ -126,7 +116,8 @@ test "nothing is reported before a restaurant's first day, for a refusal, or fro
 }
 
 test "an entry is for the restaurant's own day" {
-  with_fryer("Pacific/Honolulu", shop => {
+  with_kitchen(:oil, time_zone: "Pacific/Honolulu", kitchen => {
+    shop = kitchen.shop
     move_clock(day)  // It's 23:00 on March 1 there.
     _ = created(shop.close(march(1), none))
     expect excused(shop) == ""
@@ -136,7 +127,8 @@ test "an entry is for the restaurant's own day" {
 }
 
 test "closures that are recorded or called off at the same moment leave the right entry" {
-  with_fryer(shop => {
+  with_kitchen(:oil, kitchen => {
+    shop = kitchen.shop
     for today in 1..=3 {
       ids = tasks.map_index(3, _ => created(shop.close(march(today), march(today))))
 
@@ -182,7 +174,8 @@ fn recent_id(shop: Shop, list: Str, edit rng: random.Rng) -> Int? {
   }
 }
 
-fn make_request(shop: Shop, today: Int, edit rng: random.Rng) {
+fn make_request(kitchen: Kitchen, today: Int, edit rng: random.Rng) {
+  Kitchen { shop, fryer, oil, .. } = kitchen
   first = today + [-1, 0, 0, 0, 1][rng.below(5)]
   last = march(today + rng.below(3) - 1)
   machine = recent_id(shop, "machines", edit rng) else panic("Old is listed")
@@ -208,14 +201,16 @@ fn entries(shop: Shop) -> List<Text> {
 test "whatever the requests, all that was seen on a day and was gone by its end is reported" {
   set_time_limit(5m)
   var rng = random.new(u64(each(0..10)))
-  with_fryer(shop => {
+  with_kitchen(:oil, kitchen => {
+    Kitchen { shop, fryer, .. } = kitchen
     var expected = List<Text>()
     for today in 1..=8 {
       var seen = present(shop, march(today)), notes = Map<Int, Text>()
       for hour in 10..22 {
         move_clock(1h)
         account = 1 + rng.below(2)
-        make_request(if account == 1 { by_headquarters(shop) } else { shop }, today, edit rng)
+        sender = if account == 1 { by_headquarters(shop) } else { shop }
+        make_request(Kitchen { ..kitchen, shop: sender }, today, edit rng)
 
         still_there = present(shop, march(today))
         for id in seen.filter(each => not still_there.has(each)) {

@@ -5,6 +5,7 @@ import server/scenarios { Reply, day, move_clock }
 import server/test_db
 import ./database
 import ./fleet { Appliance, Fleet, no_end }
+import ./kitchens { Kitchen, Order, with_kitchen }
 import ./main
 import ./scenes { Shop, created, march, new_kind, new_shop, refusal, summary, with_server }
 
@@ -54,42 +55,11 @@ test "only the restaurant's own manager records its equipment" {
 
 // ## Calling a replacement off
 
-// A shop whose fryer, Old, has a daily oil test and a 14-day boil-out from March 1.
-data Kitchen { shop: Shop, fryer: Int, oil: Int, boil: Int, old_id: Int }
-
-fn with_kitchen(scene: fn(Kitchen)) {
-  with_server(() => {
-    (region, fryer) = (scenes.new_region("North"), new_kind("Fryer"))
-    (oil, boil) = (scenes.new_procedure("Oil", 1, fryer), scenes.new_procedure("Boil", 14, fryer))
-    for id in [oil, boil] { _ = created(scenes.roll_out(id, region, 1, march(1))) }
-    shop = scenes.shop_in(region, "North")
-    old_id = created(shop.install(fryer, march(1), name: "Old"))
-    scene(Kitchen { shop, fryer, oil, boil, old_id })
-  })
-}
-
-data Order { id: Int, first: Int }
-
-// Records a replacement for Old.
-fn Kitchen.order(self, name: Str = "New", first: Int = 3) -> Order {
-  Order { id: created(@shop.install(@fryer, march(first), @old_id, name)), first }
-}
-
-fn Kitchen.give(self, id: Int, last_day: Text?) {
-  expect @shop.set_last_day(id, last_day).status() == 200
-}
-
-fn Kitchen.call_off(self, order: Order) { @give(order.id, march(order.first - 1)) }
-
-fn Kitchen.last_days(self) -> Text {
-  summary(@shop.manager.get("{@shop.path}/machines"), "items", ["name", "last_day"])
-}
-
 test "calling off a replacement gives the old machine back its tasks, due dates and waivers" {
-  with_kitchen(kitchen => {
+  with_kitchen(:oil_and_boil, kitchen => {
     shop = kitchen.shop
-    _ = created(shop.complete(march(1), kitchen.boil, kitchen.old_id))
-    _ = created(shop.waive(kitchen.oil, march(4), march(4), kitchen.old_id))
+    _ = created(shop.complete(march(1), kitchen.boil, kitchen.old_fryer))
+    _ = created(shop.waive(kitchen.oil, march(4), march(4), kitchen.old_fryer))
     kitchen.call_off(kitchen.order())
     expect kitchen.last_days() == "Old; New 2027-03-02"
     expect shop.tasks(march(3)) == "Oil Old to_do" and shop.tasks(march(4)) == "Oil Old waived"
@@ -105,7 +75,7 @@ fn Kitchen.missed_oil_tests(self) -> Text {
 
 test "when a delivery slips, the old machine's work is owed until the new date" {
   is_called_off_first = each(true, false)
-  with_kitchen(kitchen => {
+  with_kitchen(:oil_and_boil, kitchen => {
     new = kitchen.order()
     if is_called_off_first { kitchen.call_off(new) }
     _ = kitchen.order("Later", 10)
@@ -119,8 +89,8 @@ test "when a delivery slips, the old machine's work is owed until the new date" 
 }
 
 test "a last day that was given before a replacement counts once that's called off" {
-  with_kitchen(kitchen => {
-    kitchen.give(kitchen.old_id, march(20))
+  with_kitchen(:oil_and_boil, kitchen => {
+    kitchen.give(kitchen.old_fryer, march(20))
     new = kitchen.order()
     expect kitchen.last_days() == "Old 2027-03-02; New"
     for _ in 0..2 {
@@ -132,28 +102,28 @@ test "a last day that was given before a replacement counts once that's called o
 
 test "another last day that was given since a replacement outlasts its calling off" {
   last_day = march(each(1, 3, 20))
-  with_kitchen(kitchen => {
+  with_kitchen(:oil_and_boil, kitchen => {
     new = kitchen.order()
-    kitchen.give(kitchen.old_id, last_day)
+    kitchen.give(kitchen.old_fryer, last_day)
     kitchen.call_off(new)
     expect kitchen.last_days() == "Old {last_day}; New 2027-03-02"
   })
 }
 
 test "a replacement can't be called on again for a day when the old machine was worked on" {
-  with_kitchen(kitchen => {
+  with_kitchen(:oil_and_boil, kitchen => {
     (shop, new) = (kitchen.shop, kitchen.order())
     move_clock(day * 2)
     kitchen.call_off(new)
     expect shop.tasks() == "Oil Old to_do; Boil Old to_do"
-    _ = created(shop.complete(march(3), kitchen.oil, kitchen.old_id))
+    _ = created(shop.complete(march(3), kitchen.oil, kitchen.old_fryer))
     expect refusal(shop.set_last_day(new.id, none)) == "409 work_recorded"
     expect kitchen.last_days() == "Old; New 2027-03-02"
   })
 }
 
 test "a replacement that's called on again ends the old machine's service" {
-  with_kitchen(kitchen => {
+  with_kitchen(:oil_and_boil, kitchen => {
     new = kitchen.order()
     kitchen.call_off(new)
     kitchen.give(new.id, none)
@@ -163,7 +133,7 @@ test "a replacement that's called on again ends the old machine's service" {
 }
 
 test "removing a replacement that arrived doesn't bring the old machine back" {
-  with_kitchen(kitchen => {
+  with_kitchen(:oil_and_boil, kitchen => {
     new = kitchen.order()
     move_clock(day * 3)
     expect refusal(kitchen.shop.set_last_day(new.id, march(2))) == "409 day_is_over"
@@ -174,9 +144,9 @@ test "removing a replacement that arrived doesn't bring the old machine back" {
 }
 
 test "a call-off doesn't revive a replacement that the manager had overruled" {
-  with_kitchen(kitchen => {
+  with_kitchen(:oil_and_boil, kitchen => {
     later = kitchen.order("Later", 10)
-    kitchen.give(kitchen.old_id, march(20))
+    kitchen.give(kitchen.old_fryer, march(20))
     kitchen.call_off(kitchen.order())
     kitchen.give(later.id, march(25))
     expect kitchen.last_days() == "Old 2027-03-20; Later 2027-03-25; New 2027-03-02"
@@ -188,7 +158,7 @@ test "a call-off doesn't revive a replacement that the manager had overruled" {
 }
 
 test "a replacement that's replaced before it can arrive is called off" {
-  with_kitchen(kitchen => {
+  with_kitchen(:oil_and_boil, kitchen => {
     newer = created(kitchen.shop.install(kitchen.fryer, march(3), kitchen.order().id, "Newer"))
     expect kitchen.last_days() == "Old 2027-03-02; New 2027-03-02; Newer"
     kitchen.give(newer, march(2))
@@ -197,9 +167,9 @@ test "a replacement that's replaced before it can arrive is called off" {
 }
 
 test "calling off a replacement's replacement leaves the manager's last day for the old machine" {
-  with_kitchen(kitchen => {
+  with_kitchen(:oil_and_boil, kitchen => {
     new = kitchen.order()
-    kitchen.give(kitchen.old_id, march(20))
+    kitchen.give(kitchen.old_fryer, march(20))
     newer = created(kitchen.shop.install(kitchen.fryer, march(3), new.id, "Newer"))
     kitchen.give(newer, march(2))
     expect kitchen.last_days() == "Old 2027-03-20; New; Newer 2027-03-02"
@@ -209,7 +179,7 @@ test "calling off a replacement's replacement leaves the manager's last day for 
 }
 
 test "replacements that are called off and recorded at the same moment all count" {
-  with_kitchen(kitchen => {
+  with_kitchen(:oil_and_boil, kitchen => {
     orders = [kitchen.order(), kitchen.order("Spare", 5)]
     _ = tasks.map_index(3, i => {
       if i < 2 { kitchen.call_off(orders[i]) } else { _ = kitchen.order("Later", 10) }
@@ -220,13 +190,13 @@ test "replacements that are called off and recorded at the same moment all count
 }
 
 test "the old machine can't be serviced as its replacement is called on for that day" {
-  with_kitchen(kitchen => {
+  with_kitchen(:oil_and_boil, kitchen => {
     (shop, new) = (kitchen.shop, kitchen.order())
     kitchen.call_off(new)
     move_clock(day * 2)
     statuses = tasks.map_index(2, i => {
       if i == 0 {
-        return shop.complete(march(3), kitchen.oil, kitchen.old_id).status()
+        return shop.complete(march(3), kitchen.oil, kitchen.old_fryer).status()
       }
 
       shop.set_last_day(new.id, none).status()
@@ -296,12 +266,8 @@ test "a last day that an older build set after the upgrade is kept, as a manager
 
 // ## Swapping one order for another
 
-fn Kitchen.swap(self, order: Order, name: Str, first: Int) -> Order {
-  Order { id: created(@shop.install(@fryer, march(first), order.id, name)), first }
-}
-
 test "a machine takes the place of the order that it replaces, down a chain" {
-  with_kitchen(kitchen => {
+  with_kitchen(:oil_and_boil, kitchen => {
     new = kitchen.order("New", 5)
     other = kitchen.swap(new, "Other", 5)
     expect kitchen.last_days() == "Old 2027-03-04; New 2027-03-04; Other"
@@ -320,7 +286,7 @@ test "a machine takes the place of the order that it replaces, down a chain" {
 
 test "an order may be called off before or after the one that takes its place is recorded" {
   is_called_off_first = each(true, false)
-  with_kitchen(kitchen => {
+  with_kitchen(:oil_and_boil, kitchen => {
     new = kitchen.order("New", 5)
     if is_called_off_first { kitchen.call_off(new) }
     _ = kitchen.swap(new, "Other", 10)
@@ -335,9 +301,9 @@ test "an order may be called off before or after the one that takes its place is
 }
 
 test "nothing that takes an overruled order's place changes the manager's last day" {
-  with_kitchen(kitchen => {
+  with_kitchen(:oil_and_boil, kitchen => {
     new = kitchen.order("New", 5)
-    kitchen.give(kitchen.old_id, march(20))
+    kitchen.give(kitchen.old_fryer, march(20))
     other = kitchen.swap(new, "Other", 5)
     expect kitchen.last_days() == "Old 2027-03-20; New 2027-03-04; Other"
     expect kitchen.shop.tasks(march(5))
@@ -352,11 +318,11 @@ test "nothing that takes an overruled order's place changes the manager's last d
 }
 
 test "a swap can't take the old machine out of a day when it was worked on" {
-  with_kitchen(kitchen => {
+  with_kitchen(:oil_and_boil, kitchen => {
     (shop, new) = (kitchen.shop, kitchen.order("New", 5))
     kitchen.call_off(new)
     move_clock(day * 2)
-    _ = created(shop.complete(march(3), kitchen.oil, kitchen.old_id))
+    _ = created(shop.complete(march(3), kitchen.oil, kitchen.old_fryer))
     expect refusal(shop.install(kitchen.fryer, march(3), new.id, "Other")) == "409 work_recorded"
     expect kitchen.last_days() == "Old; New 2027-03-04"
     _ = kitchen.swap(new, "Other", 4)
@@ -365,7 +331,7 @@ test "a swap can't take the old machine out of a day when it was worked on" {
 }
 
 test "an order can't take its place back if that would put the old machine in a day that's over" {
-  with_kitchen(kitchen => {
+  with_kitchen(:oil_and_boil, kitchen => {
     new = kitchen.order("New", 5)
     _ = kitchen.swap(new, "Other", 3)
     move_clock(day * 3)
@@ -375,7 +341,7 @@ test "an order can't take its place back if that would put the old machine in a 
 }
 
 test "swaps and call-offs along one chain at the same moment all count" {
-  with_kitchen(kitchen => {
+  with_kitchen(:oil_and_boil, kitchen => {
     new = kitchen.order("New", 5)
     orders = [new, kitchen.swap(new, "Other", 7)]
     _ = tasks.map_index(3, i => {
@@ -469,10 +435,10 @@ test "confirming a replaced machine's last day doesn't make it outlast the order
     (some(4), "Old 2027-03-04", ""),
   )
 
-  with_kitchen(kitchen => {
-    if given_before is some(last) { kitchen.give(kitchen.old_id, march(last)) }
+  with_kitchen(:oil_and_boil, kitchen => {
+    if given_before is some(last) { kitchen.give(kitchen.old_fryer, march(last)) }
     new = kitchen.order("New", 5)
-    reply = kitchen.shop.set_last_day(kitchen.old_id, march(4))
+    reply = kitchen.shop.set_last_day(kitchen.old_fryer, march(4))
     expect reply.status() == 200 and reply.text_at("last_day") == march(4)
     kitchen.call_off(new)
     expect kitchen.last_days() == "{left}; New 2027-03-04"
@@ -481,17 +447,17 @@ test "confirming a replaced machine's last day doesn't make it outlast the order
 }
 
 test "confirming that a machine has no end doesn't overrule its called-off order" {
-  with_kitchen(kitchen => {
+  with_kitchen(:oil_and_boil, kitchen => {
     new = kitchen.order("New", 5)
     kitchen.call_off(new)
-    expect kitchen.shop.set_last_day(kitchen.old_id, none).json_at("last_day") == "null"
+    expect kitchen.shop.set_last_day(kitchen.old_fryer, none).json_at("last_day") == "null"
     _ = kitchen.swap(new, "Other", 10)
     expect kitchen.last_days() == "Old 2027-03-09; New 2027-03-04; Other"
   })
 }
 
 test "a call-off counts even if the order already shows that last day" {
-  with_kitchen(kitchen => {
+  with_kitchen(:oil_and_boil, kitchen => {
     new = kitchen.order("New", 5)
     other = kitchen.swap(new, "Other", 5)
     kitchen.give(new.id, march(4))
@@ -504,16 +470,16 @@ test "a call-off counts even if the order already shows that last day" {
 
 test "a mistaken last day is taken back by giving the eve of the replacement" {
   tries_null = each(true, false)
-  with_kitchen(kitchen => {
+  with_kitchen(:oil_and_boil, kitchen => {
     (shop, new) = (kitchen.shop, kitchen.order("New", 5))
     move_clock(day)
-    kitchen.give(kitchen.old_id, march(1))
+    kitchen.give(kitchen.old_fryer, march(1))
     if tries_null {
-      kitchen.give(kitchen.old_id, none)
+      kitchen.give(kitchen.old_fryer, none)
       expect shop.tasks(march(5)) == "Oil Old to_do; Oil New to_do; Boil Old to_do; Boil New to_do"
     }
 
-    expect shop.set_last_day(kitchen.old_id, march(4)).text_at("last_day") == march(4)
+    expect shop.set_last_day(kitchen.old_fryer, march(4)).text_at("last_day") == march(4)
     expect shop.tasks(march(5)) == "Oil New to_do; Boil New to_do"
     kitchen.call_off(new)
     expect kitchen.last_days() == "Old; New 2027-03-04"
@@ -523,7 +489,7 @@ test "a mistaken last day is taken back by giving the eve of the replacement" {
 }
 
 test "taking a call-off back calls the order on again, and its own replacement counts again" {
-  with_kitchen(kitchen => {
+  with_kitchen(:oil_and_boil, kitchen => {
     new = kitchen.order("New", 5)
     other = kitchen.swap(new, "Other", 10)
     kitchen.call_off(new)
@@ -536,36 +502,36 @@ test "taking a call-off back calls the order on again, and its own replacement c
 }
 
 test "null takes a last day back if no replacement is coming" {
-  with_kitchen(kitchen => {
+  with_kitchen(:oil_and_boil, kitchen => {
     new = kitchen.order("New", 5)
-    kitchen.give(kitchen.old_id, march(20))
+    kitchen.give(kitchen.old_fryer, march(20))
     kitchen.call_off(new)
-    kitchen.give(kitchen.old_id, none)
+    kitchen.give(kitchen.old_fryer, none)
     _ = kitchen.swap(new, "Other", 10)
     expect kitchen.last_days() == "Old 2027-03-09; New 2027-03-04; Other"
   })
 }
 
 test "a last day can't be taken back if that would hide work, or change a day that's over" {
-  with_kitchen(kitchen => {
+  with_kitchen(:oil_and_boil, kitchen => {
     shop = kitchen.shop
     _ = kitchen.order("New", 5)
-    kitchen.give(kitchen.old_id, march(20))
+    kitchen.give(kitchen.old_fryer, march(20))
     move_clock(day * 4)
-    _ = created(shop.complete(march(5), kitchen.oil, kitchen.old_id))
-    expect refusal(shop.set_last_day(kitchen.old_id, march(4))) == "409 work_recorded"
+    _ = created(shop.complete(march(5), kitchen.oil, kitchen.old_fryer))
+    expect refusal(shop.set_last_day(kitchen.old_fryer, march(4))) == "409 work_recorded"
     move_clock(day)
-    expect refusal(shop.set_last_day(kitchen.old_id, march(4))) == "409 day_is_over"
+    expect refusal(shop.set_last_day(kitchen.old_fryer, march(4))) == "409 day_is_over"
     expect kitchen.last_days() == "Old 2027-03-20; New"
   })
 }
 
 test "a last day can be taken back twice, and an order recorded, at the same moment" {
-  with_kitchen(kitchen => {
+  with_kitchen(:oil_and_boil, kitchen => {
     new = kitchen.order("New", 5)
-    kitchen.give(kitchen.old_id, march(20))
+    kitchen.give(kitchen.old_fryer, march(20))
     _ = tasks.map_index(3, i => {
-      if i < 2 { kitchen.give(kitchen.old_id, march(4)) } else { _ = kitchen.order("Later", 10) }
+      if i < 2 { kitchen.give(kitchen.old_fryer, march(4)) } else { _ = kitchen.order("Later", 10) }
     })
 
     kitchen.call_off(new)
@@ -629,9 +595,9 @@ fn Trial.act(edit self, kitchen: Kitchen, edit rng: random.Rng) {
 test "each machine's last day follows from the manager's and from what's coming in its place" {
   set_time_limit(5m)
   var rng = random.new(u64(each(0..10)))
-  with_kitchen(kitchen => {
+  with_kitchen(:oil_and_boil, kitchen => {
     var trial = Trial {}
-    trial.fleet.add(kitchen.old_id, kitchen.fryer, 1)
+    trial.fleet.add(kitchen.old_fryer, kitchen.fryer, 1)
     for _ in 0..4 {
       for _ in 0..25 {
         trial.act(kitchen, edit rng)
@@ -654,10 +620,10 @@ test "each machine's last day follows from the manager's and from what's coming 
 test "whatever came before, an order that's called off at once leaves each machine as it was" {
   set_time_limit(5m)
   var rng = random.new(u64(each(0..10)))
-  with_kitchen(kitchen => {
+  with_kitchen(:oil_and_boil, kitchen => {
     shop = kitchen.shop
     var trial = Trial {}
-    trial.fleet.add(kitchen.old_id, kitchen.fryer, 1)
+    trial.fleet.add(kitchen.old_fryer, kitchen.fryer, 1)
     for _ in 0..30 { trial.act(kitchen, edit rng) }
 
     earlier = "{shop.path}/machines?limit={trial.fleet.appliances.size}"
@@ -689,9 +655,9 @@ fn Kitchen.listed_last_days(self) -> List<Text> {
 test "whatever came before, swapping an order for one that's no later gives no machine another day" {
   set_time_limit(5m)
   var rng = random.new(u64(each(0..10)))
-  with_kitchen(kitchen => {
+  with_kitchen(:oil_and_boil, kitchen => {
     var trial = Trial {}
-    trial.fleet.add(kitchen.old_id, kitchen.fryer, 1)
+    trial.fleet.add(kitchen.old_fryer, kitchen.fryer, 1)
     for _ in 0..30 { trial.act(kitchen, edit rng) }
 
     // With no work recorded and no day over, nothing can be refused.
@@ -719,14 +685,14 @@ test "whatever came before, swapping an order for one that's no later gives no m
 // Two restaurants get the same random requests for three days, and `meddle` makes more at one of
 // them. Their last days and their lists must never differ.
 fn expect_no_trace(seed: Int, meddle: fn(Kitchen, Trial)) {
-  with_kitchen(kitchen => {
+  with_kitchen(:oil_and_boil, kitchen => {
     shop = scenes.shop_in(kitchen.shop.region_id, "Twin")
-    old_id = created(shop.install(kitchen.fryer, march(1), name: "Old"))
-    twin = Kitchen { ..kitchen, shop, old_id }
+    old_fryer = created(shop.install(kitchen.fryer, march(1), name: "Old"))
+    twin = Kitchen { ..kitchen, shop, old_fryer }
     var trial = Trial {}, rng = random.new(u64(seed))
     var twin_trial = Trial {}, twin_rng = random.new(u64(seed))
-    trial.fleet.add(kitchen.old_id, kitchen.fryer, 1)
-    twin_trial.fleet.add(twin.old_id, twin.fryer, 1)
+    trial.fleet.add(kitchen.old_fryer, kitchen.fryer, 1)
+    twin_trial.fleet.add(twin.old_fryer, twin.fryer, 1)
 
     for today in 1..=3 {
       for _ in 0..3 {

@@ -245,29 +245,6 @@ pub fn Shop.revoke_credit(self, id: Int) -> Reply {
 // The same shop, where this person sends the inspector's requests.
 pub fn Shop.overseen_by(self, person: TestClient) -> Shop { Shop { ..self, inspector: person } }
 
-// A shop whose fryer, Old, has needed a boil-out every 14 days since both began on March 1.
-pub data Kitchen { shop: Shop, fryer: Int, boil: Int, old_fryer: Int }
-
-pub fn new_kitchen(lead_days: Int? = none) -> Kitchen {
-  (region, fryer) = (new_region("North"), new_kind("Fryer"))
-  body = json.object().put("name", "Boil out").put("kind_id", fryer).finish()
-  boil = created(admin().post("/procedures", body))
-  _ = created(revise(boil, 14, lead_days: lead_days))
-  _ = created(roll_out(boil, region, 1, "2027-01-01"))
-  shop = shop_in(region, "North")
-  Kitchen { shop, fryer, boil, old_fryer: created(shop.install(fryer, march(1), name: "Old")) }
-}
-
-// Rolls out the revision that's in the reply.
-pub fn Kitchen.receive(self, revision: Reply, first_day: Str) {
-  _ = created(roll_out(@boil, @shop.region_id, revision.int_at("revision"), first_day))
-}
-
-// The inspector credits Old under revision 1. Returns the credit's id.
-pub fn Kitchen.credit(self, done_on: Str) -> Int {
-  created(@shop.credit(@boil, @old_fryer, done_on))
-}
-
 // Moves the clock on to that day of March.
 pub fn go_to_march(number: Int) {
   today = days.date_in("UTC", Clock.now()) else panic("UTC is a time zone")

@@ -3,6 +3,7 @@ import random
 import server/scenarios { TestClient, day, move_clock }
 import server/test_db
 import ./database
+import ./kitchens { Kitchen, with_kitchen }
 import ./main
 import ./scenes { Shop, admin, created, march, new_kind, new_shop, refusal, summary, with_server }
 
@@ -76,13 +77,12 @@ test "a new waiver covers at most 366 days, and is renewed by granting another" 
 
 test "whenever it begins, a waiver is saved exactly if it covers 1 to 366 days" {
   var rng = random.new(1)
-  with_server(() => {
-    (shop, fryer) = (new_shop(), new_kind("Fryer"))
-    (oil, old_id) = (shop.adopt("Oil", 1, fryer), created(shop.install(fryer, march(1))))
+  with_kitchen(:oil, kitchen => {
+    Kitchen { shop, oil, old_fryer, .. } = kitchen
     var saved = List<Text>()
     for _ in 0..20 {
       first = rng.below(3000)
-      machine: Int? = if rng.below(2) == 0 { old_id } else { none }
+      machine: Int? = if rng.below(2) == 0 { old_fryer } else { none }
       for count in [0, 1, 366, 367, rng.below(800), rng.below(2_900_000)] {
         (first_day, last_day) = (scenes.date(first), scenes.date(first + count - 1))
         fits = 1 <= count <= 366
@@ -201,12 +201,10 @@ fn ending_with(shop: Shop, field: Str) -> Text {
 }
 
 test "a waiver isn't reported as ending while its machine is called off, or once it has gone" {
-  with_server(() => {
-    (shop, fryer) = (new_shop(), new_kind("Fryer"))
-    oil = shop.adopt("Oil", 1, fryer)
-    old_id = created(shop.install(fryer, march(1), name: "Old"))
-    new = created(shop.install(fryer, march(5), old_id, "New"))
-    for named in [some(old_id), some(new), none] {
+  with_kitchen(:oil, kitchen => {
+    Kitchen { shop, fryer, oil, old_fryer, .. } = kitchen
+    new = created(shop.install(fryer, march(5), old_fryer, "New"))
+    for named in [some(old_fryer), some(new), none] {
       _ = created(shop.waive(oil, march(1), march(7), named))
     }
 
@@ -252,19 +250,15 @@ test "whatever a machine's days, its waiver is reported exactly while it has a t
 }
 
 test "a waiver isn't reported as ending while it has no machine or no standard left" {
-  with_server(() => {
-    (north, south) = (scenes.new_region("North"), scenes.new_region("South"))
-    fryer = new_kind("Fryer")
-    oil = scenes.new_procedure("Oil", 1, fryer)
-    _ = created(scenes.roll_out(oil, north, 1, "2027-01-01"))
-    shop = scenes.shop_in(north, "North")
-    old_id = created(shop.install(fryer, march(1), name: "Old"))
+  with_kitchen(:oil, kitchen => {
+    Kitchen { shop, fryer, oil, old_fryer, .. } = kitchen
+    south = scenes.new_region("South")
     _ = created(shop.waive(oil, march(1), march(7)))
-    _ = created(shop.waive(oil, march(5), march(7), old_id))
+    _ = created(shop.waive(oil, march(5), march(7), old_fryer))
 
     headquarters = shop.overseen_by(admin())
     expect ending_with(headquarters, "id") == "1; 2"
-    expect shop.set_last_day(old_id, march(2)).status() == 200
+    expect shop.set_last_day(old_fryer, march(2)).status() == 200
     expect ending_with(headquarters, "id") == "1"
     move_clock(day * 2)
     expect ending_with(headquarters, "id") == ""
