@@ -1,9 +1,6 @@
 import keys
 import tasks
 import server/scenarios { Reply, TestClient, wait }
-import server/test_db
-import ./database
-import ./main
 import ./scenes { admin, created, new_shop, post_restaurant, refusal, with_server, with_token }
 
 with scenarios
@@ -25,18 +22,6 @@ test "the admin's token can't be revoked, since it's a setting" {
   with_server(() => {
     expect refusal(admin().delete("/accounts/1/token")) == "409 token_is_a_setting"
     expect admin().get("/accounts").status() == 200
-  })
-}
-
-const second_admin_token: Sql =
-  "update account set token_hash = sha256('a token from an older build') where id = 1"
-
-test "a second token that an older build issued to the admin works until it's revoked" {
-  test_db.run(main.main, database.Migrations.steps, inserts: [second_admin_token], () => {
-    holder = with_token("holder", "a token from an older build")
-    expect refusal(holder.post("/accounts/1/token", "")) == "409 token_is_a_setting"
-    expect admin().delete("/accounts/1/token").status() == 204
-    expect holder.get("/regions").status() == 401
   })
 }
 

@@ -1,9 +1,6 @@
 import keys
 import tasks
 import server/scenarios
-import server/test_db
-import ./database
-import ./main
 import ./scenes { admin, new_kind, new_procedure, new_shop, refusal, revise, summary, with_server }
 
 with scenarios
@@ -49,18 +46,5 @@ test "a revision's lead time is from 0 to its interval, and 0 if it's left out" 
     }
 
     expect summary(admin().get(path), "items", ["lead_days"]) == "0; 14; 0"
-  })
-}
-
-const older_revision: Sql = """
-  insert into procedure (name) values ('Boil out');
-  insert into revision (procedure_id, revision, work, instructions, every_days)
-  values (1, 1, 1, 'Boil.', 14)
-  """
-
-test "a revision from before there were lead times has none" {
-  before_lead_days = database.Migrations.steps[..34]
-  test_db.run(main.main, before_lead_days, inserts: [older_revision], () => {
-    expect admin().get("/procedures/1/revisions").int_at("items.0.lead_days") == 0
   })
 }

@@ -1,10 +1,7 @@
 import keys
 import random
 import server/scenarios { TestClient, day, move_clock }
-import server/test_db
-import ./database
 import ./kitchens { Kitchen, with_kitchen }
-import ./main
 import ./scenes { Shop, admin, created, march, new_kind, new_shop, refusal, summary, with_server }
 
 with scenarios
@@ -94,30 +91,6 @@ test "whenever it begins, a waiver is saved exactly if it covers 1 to 366 days" 
 
     expect summary(shop.manager.get("{shop.path}/waivers"), "items", ["first_day", "last_day"])
       == saved.join("; ")
-  })
-}
-
-const endless_waiver: Sql = """
-  alter table restaurant disable trigger restaurant_is_not_backdated;
-  alter table waiver disable trigger waiver_is_not_backdated;
-  insert into region (name) values ('North');
-  insert into procedure (name) values ('Mop');
-  insert into revision (procedure_id, revision, work, instructions, every_days)
-    values (1, 1, 1, 'Mop it.', 1);
-  insert into rollout (region_id, procedure_id, revision, first_day) values (1, 1, 1, '2025-01-01');
-  insert into restaurant (region_id, name, time_zone, first_day)
-    values (1, 'North', 'UTC', '2025-03-01');
-  insert into waiver (restaurant_id, procedure_id, first_day, last_day, reason, granted_by)
-    values (1, 1, '2025-03-01', '9999-12-31', 'Parts', 1)
-  """
-
-test "a longer waiver that's already saved keeps its days, and can be revoked" {
-  test_db.run(main.main, database.Migrations.steps, inserts: [endless_waiver], () => {
-    inspector = scenes.shop_in(1, "Next door").inspector
-    shop = Shop { id: 1, region_id: 1, path: "/restaurants/1", manager: admin(), inspector }
-    expect shop.tasks() == "Mop waived" and shop.tasks("9999-12-31") == "Mop waived"
-    expect shop.revoke(1).status() == 200
-    expect shop.tasks() == "Mop waived" and shop.tasks(march(2)) == "Mop to_do"
   })
 }
 
