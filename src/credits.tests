@@ -3,8 +3,8 @@ import tasks
 import server/scenarios { move_clock }
 import ./kitchens { Kitchen, with_kitchen }
 import ./scenes {
-  admin, created, go_to_march, march, new_kind, new_procedure, new_shop, refusal, revise, shop_in,
-  summary, with_server,
+  admin, bad_field, created, go_to_march, march, new_kind, new_procedure, new_shop, refusal, revise,
+  shop_in, summary, with_server,
 }
 
 with scenarios
@@ -65,6 +65,23 @@ test "a credit names a revision that exists, and a machine here exactly if the p
     }
 
     expect refusal(shop.credit(boil, old_fryer, march(1))) == "409 day_not_over"
+  })
+}
+
+test "a credit is refused for its revision, then its machine, and then its date" {
+  with_kitchen(:boil, kitchen => {
+    expect bad_field(kitchen.shop.credit(kitchen.boil, 99, march(1), revision: 9)) == "revision"
+    expect bad_field(kitchen.shop.credit(kitchen.boil, 99, march(1))) == "machine_id"
+  })
+}
+
+test "a credit or a waiver may name a machine that's called off, and does nothing for the old one" {
+  with_kitchen(:boil, kitchen => {
+    (shop, new) = (kitchen.shop, kitchen.order("New", 5))
+    kitchen.call_off(new)
+    _ = created(shop.credit(kitchen.boil, new.id, march(0)))
+    _ = created(shop.waive(kitchen.boil, march(1), march(7), new.id))
+    expect shop.tasks() == "Boil Old to_do"
   })
 }
 

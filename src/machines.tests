@@ -279,6 +279,21 @@ test "an order can't take its place back if that would put the old machine in a 
   })
 }
 
+test "an order that was displaced and called on again can't be called off until Old has a last day" {
+  with_kitchen(:boil, kitchen => {
+    new = kitchen.order("New", 10)
+    _ = kitchen.swap(new, "Other", 3)
+    kitchen.give(new.id, none)
+    expect kitchen.last_days() == "Old 2027-03-09; New; Other"
+
+    move_clock(day * 3)
+    expect refusal(kitchen.shop.set_last_day(new.id, march(9))) == "409 day_is_over"
+    kitchen.give(kitchen.old_fryer, march(4))
+    kitchen.give(new.id, march(9))
+    expect kitchen.last_days() == "Old 2027-03-04; New 2027-03-09; Other"
+  })
+}
+
 test "swaps and call-offs along one chain at the same moment all count" {
   with_kitchen(:oil_and_boil, kitchen => {
     new = kitchen.order("New", 5)

@@ -1,6 +1,6 @@
 import keys
 import server/scenarios
-import ./scenes { admin, new_region, new_shop, refusal, with_server }
+import ./scenes { admin, bad_field, new_region, new_shop, refusal, with_server }
 
 with scenarios
 with Keys, keys.KeyChecks = scenes.fake_keys()
@@ -42,6 +42,18 @@ test "a route's own query names are accepted, and any at all by a write or the h
     for target in targets { expect admin().get(target).status() == 200 }
     expect admin().get("{shop.path}/checklist?%64ay=2027-03-02").text_at("day") == "2027-03-02"
     expect admin().post("/regions?probe=1", `{"name":"East"}`).status() == 201
+  })
+}
+
+test "a HEAD is refused as its GET is, and so is a query name that's repeated or empty" {
+  with_server(() => {
+    path = "{new_shop().path}/checklist"
+    expect admin().call("HEAD", "{path}?date=2027-03-01", "").status() == 400
+    expect admin().call("HEAD", "{path}?day=2027-03-01", "").status() == 200
+    expect bad_field(admin().get("{path}?day=2027-03-01&day=2027-03-02")) == "day"
+
+    empty = admin().get("/regions?=1")
+    expect refusal(empty) == "400 unknown_name" and not empty.contains(`"field"`)
   })
 }
 

@@ -1,9 +1,10 @@
 import keys
 import tasks
 import server/scenarios { anonymous, move_clock }
+import ./kitchens { Kitchen, with_kitchen }
 import ./scenes {
-  Shop, admin, created, go_to_march, march, new_procedure, new_region, post_restaurant, refusal,
-  revise, roll_out, shop_in, summary, with_server,
+  Shop, admin, bad_field, created, go_to_march, march, new_procedure, new_region, post_restaurant,
+  refusal, revise, roll_out, shop_in, summary, with_server,
 }
 
 with scenarios
@@ -24,6 +25,23 @@ test "a restaurant needs a region and a time zone" {
     expect post_restaurant(north, "America/Chicago").text_at("time_zone") == "America/Chicago"
     expect post_restaurant(north + 1).text_at("field") == "region_id"
     expect post_restaurant(north, "Central").text_at("field") == "time_zone"
+  })
+}
+
+test "each route that takes a region refuses one that doesn't exist, before its other fields" {
+  with_kitchen(:boil, kitchen => {
+    Kitchen { shop, boil, .. } = kitchen
+    for reply in [
+      shop.move_to(99),
+      admin().post("/accounts", `{"name":"Ann","role":"inspector","region_id":99}`),
+      post_restaurant(99, "Central"),
+      roll_out(boil, 99, 9, march(1)),
+    ] {
+      expect bad_field(reply) == "region_id"
+    }
+
+    expect bad_field(roll_out(boil, shop.region_id, 9, march(1))) == "revision"
+    expect roll_out(99, 99, 9, march(1)).status() == 404
   })
 }
 
@@ -208,6 +226,18 @@ test "a lead time or a shorter interval that a move brings runs from its arrival
     go_to_march(11)
     expect shop.schedule() == "Fryer to_do 03-10 03-01; not_due 03-13"
     expect shop.stretches() == "03-01 03-09 9 lapsed 03-10; 03-10 03-10 1"
+  })
+}
+
+test "a lead time runs on while the restaurant is in a region that lacks the procedure" {
+  with_kitchen(:boil, lead_days: 10, kitchen => {
+    shop = kitchen.shop
+    expect shop.move_to(new_region("South")).status() == 200
+    go_to_march(21)
+    expect shop.move_to(shop.region_id).status() == 200
+    expect shop.schedule() == "" and shop.misses() == ""
+    go_to_march(22)
+    expect shop.schedule() == "Old to_do 03-22"
   })
 }
 

@@ -36,6 +36,12 @@ pub fn march(number: Int) -> Text { date(number - 1) }
 // A refusal's status and code, such as "409 name_taken".
 pub fn refusal(reply: Reply) -> Text { "{reply.status()} {reply.text_at("code")}" }
 
+// The field that a request got 400 for.
+pub fn bad_field(reply: Reply) -> Text {
+  expect reply.status() == 400
+  reply.text_at("field")
+}
+
 pub fn created(reply: Reply) -> Int {
   expect reply.status() == 201
   reply.int_at("id")

@@ -2,7 +2,9 @@ import keys
 import random
 import server/scenarios { TestClient, day, move_clock }
 import ./kitchens { Kitchen, with_kitchen }
-import ./scenes { Shop, admin, created, march, new_kind, new_shop, refusal, summary, with_server }
+import ./scenes {
+  Shop, admin, bad_field, created, march, new_kind, new_shop, refusal, summary, with_server,
+}
 
 with scenarios
 with Keys, keys.KeyChecks = scenes.fake_keys()
@@ -20,6 +22,18 @@ test "a waiver covers one machine or all of them, through its last day" {
     expect shop.tasks("2027-03-02") == "Filter Left waived; Filter Right missed"
     expect shop.tasks("2027-03-03") == "Filter Left waived; Filter Right waived"
     expect shop.tasks() == "Filter Left to_do; Filter Right to_do"
+  })
+}
+
+test "a waiver outlasts a revision that's new work, and doesn't put off its due date" {
+  with_kitchen(:boil, kitchen => {
+    Kitchen { shop, boil, .. } = kitchen
+    _ = created(shop.waive(boil, march(1), march(7)))
+    kitchen.receive(scenes.revise(boil, 14, is_new_work: true), march(3))
+
+    shown = ["machine", "status", "revision", "due_on"]
+    expect summary(shop.checklist(march(3)), "tasks", shown) == "Old waived 2 2027-03-03"
+    expect summary(shop.checklist(march(8)), "tasks", shown) == "Old to_do 2 2027-03-03"
   })
 }
 
@@ -55,6 +69,15 @@ test "only the region's inspector grants a waiver, and never for a day that's ov
     fryer = created(shop.install(new_kind("Fryer"), "2027-03-01"))
     expect shop.waive(mop, "2027-03-02", "2027-03-03", fryer).text_at("field") == "machine_id"
     expect shop.manager.get("{shop.path}/waivers").int_at("items.size") == 0
+  })
+}
+
+test "a waiver is refused for its procedure, then its machine, its length and a day that's over" {
+  with_kitchen(:boil, kitchen => {
+    Kitchen { shop, boil, .. } = kitchen
+    expect bad_field(shop.waive(99, march(1), march(7), 99)) == "procedure_id"
+    expect bad_field(shop.waive(boil, march(0), march(7), 99)) == "machine_id"
+    expect shop.waive(boil, march(0), "9999-12-31").status() == 400
   })
 }
 
