@@ -142,9 +142,8 @@ pub Migrations is db.Schema {
         create index waiver_by_restaurant on waiver (restaurant_id, last_day)
         """,
     ),
-    // A machine's last_day is the earliest of its given_last_day, which is the manager's, and the
-    // eve of each replacement that arrives. A replacement is_overruled, and left out of that, if
-    // the manager's came after it. README.md has the rule for the rows that are already there.
+    // `Machine` in machines.stet says what these columns mean. README.md has the rule for the rows
+    // that are already there.
     db.step(
       "add_machine_given_last_day",
       """
@@ -318,8 +317,8 @@ pub Migrations is db.Schema {
       "new.region_id = old.region_id and new.time_zone = old.time_zone and new.first_day = old.first_day",
     ),
     db_rules.on_update("procedure_is_final", "procedure", "false"),
-    // While a replacement is called off, its stand_in_day is the first on which a machine arrives
-    // in its place. One that is_older_swap takes nobody's place, so no saved last day changes.
+    // `Machine` explains these columns too. The swaps that are already there are marked, so that no
+    // saved last day changes.
     db.step(
       "add_machine_stand_in_day",
       """

@@ -3,7 +3,7 @@ import keys
 import tasks
 import server/scenarios { day, move_clock }
 import ./kitchens { Kitchen, with_kitchen }
-import ./scenes { created, march, new_kind, new_shop, refusal, summary, with_server }
+import ./scenes { Shop, created, march, new_kind, new_shop, refusal, summary, with_server }
 
 with scenarios
 with Keys, keys.KeyChecks = scenes.fake_keys()
@@ -19,6 +19,18 @@ test "a replacement ends the old machine's service the day before it starts" {
     move_clock(day * 9)
     _ = created(shop.install(fryer, "2027-03-10", first))
     expect shop.manager.get("{shop.path}/machines").text_at("items.0.last_day") == "2027-03-04"
+  })
+}
+
+test "a machine's reply has none of the columns that its last day is worked out from" {
+  with_server(() => {
+    (plain, fryer) = (new_shop(), new_kind("Fryer"))
+    shop = Shop { ..plain, manager: plain.manager.with_header("idempotency-key", "k") }
+    shown = `{"id":1,"kind_id":1,"name":"Fryer","first_day":"2027-03-01",`
+      + `"last_day":null,"replaces_id":null}`
+    for _ in 0..2 { expect shop.install(fryer, march(1)).body == shown }
+    expect plain.set_last_day(1, none).body == shown
+    expect plain.manager.get("{plain.path}/machines").json_at("items.0") == shown
   })
 }
 
