@@ -91,6 +91,8 @@ fn revoke(inspector: Inspector, edit tx: Tx, id: Int) -> Waiver {
   revoked
 }
 
+// ## Waivers that are about to end
+
 type Notice = Int where 0 <= it <= 366
 data Wanted is http.Query { within_days: Notice = 7 }
 
@@ -111,19 +113,36 @@ data Ending is Row {
 
 Ending is Json { writes_null = true }
 
-// The waivers whose last day is today or soon after, at all of the caller's restaurants. It leaves
-// out those that have no standard left to waive, or no machine if they need one.
-fn list_ending(user: User, edit tx: Tx, wanted: Wanted, paging: Paging) -> Page<Ending> {
-  (restaurants, waivers) = (access.restaurants(user), access.waivers_anywhere(user))
+// A waiver that ends soon, with the facts that say whether it has anything left to waive.
+data Candidate is Row {
+  ending: Ending,
+  from_day: Date,           // The later of its first day and its restaurant's today.
+  kind_id: Int?,            // Its procedure's.
+  in_service_until: Date?,  // That of the machine that it names.
+}
 
+// It covers all of the caller's restaurants.
+fn list_ending(user: User, edit tx: Tx, wanted: Wanted, paging: Paging) -> Page<Ending> {
   // Postgres isn't asked for these dates, since its time zones could differ from this program's.
-  zones = tx.all<Text>("select distinct time_zone from {restaurants}")
+  zones = tx.all<Text>("select distinct time_zone from {access.restaurants(user)}")
   now = Clock.now()
   todays = zones.map(zone => days.date_in(zone, now) else panic("a saved time zone exists"))
 
-  // Each waiver looks through its restaurant's stays, so those that are over would slow it down.
-  (stays, machines) = (access.stays_since(user, todays.min()), access.machines_anywhere(user))
-  ending: sql.Rows<Ending> = """
+  ending = ending_soon(user, zones, todays, wanted.within_days)
+    .where(has_standard_left(user, todays.min()))
+    .where(has_machine_left(user))
+  tx.page<Ending>(ending, "last_day, id", paging.page())
+}
+
+// The waivers whose last day is today or soon after, unless they were revoked before they began.
+fn ending_soon(
+  user: User,
+  zones: [Text],
+  todays: [Date],
+  within_days: Notice,
+) -> sql.Rows<Candidate> {
+  waivers = access.waivers_anywhere(user)
+  """
     select waiver.id, waiver.restaurant_id, restaurant.name as restaurant, waiver.procedure_id,
       procedure.name as procedure, waiver.machine_id, machine.name as machine, waiver.last_day,
       waiver.reason, waiver.last_day - zone.today as days_left,
@@ -132,37 +151,55 @@ fn list_ending(user: User, edit tx: Tx, wanted: Wanted, paging: Paging) -> Page<
         where next.restaurant_id = waiver.restaurant_id and next.procedure_id = waiver.procedure_id
           and (next.machine_id is null or next.machine_id = waiver.machine_id)
           and next.first_day <= waiver.last_day + 1 and next.last_day > waiver.last_day
-      ) as is_renewed
+      ) as is_renewed,
+      greatest(waiver.first_day, zone.today) as from_day, procedure.kind_id,
+      {in_service_until} as in_service_until
     from {waivers}
-    join {restaurants} on restaurant.id = waiver.restaurant_id
+    join {access.restaurants(user)} on restaurant.id = waiver.restaurant_id
     join {access.procedures(user)} on procedure.id = waiver.procedure_id
     join unnest({zones}::text[], {todays}::date[]) zone (name, today)
       on zone.name = restaurant.time_zone
-    left join {machines} on machine.id = waiver.machine_id
-    where waiver.last_day between zone.today and zone.today + {wanted.within_days}::int
+    left join {access.machines_anywhere(user)} on machine.id = waiver.machine_id
+    where waiver.last_day between zone.today and zone.today + {within_days}::int
       and waiver.first_day <= waiver.last_day
-      and exists (
-        select 1 from {stays} stay, lateral (
-          select rollout.revision, rollout.first_day,
-            lead(rollout.first_day) over (order by rollout.first_day) - 1 as last_day
-          from {access.rollouts(user)}
-          where rollout.region_id = stay.region_id and rollout.procedure_id = waiver.procedure_id
-        ) standard
-        where stay.restaurant_id = waiver.restaurant_id and standard.revision is not null
-          and greatest(waiver.first_day, zone.today, stay.first_day, standard.first_day)
-            <= least(stay.last_day, standard.last_day, 'infinity'))
-      and case
-        when procedure.kind_id is null then true
-        when waiver.machine_id is not null then
-          greatest(waiver.first_day, zone.today, machine.first_day)
-            <= coalesce(machine.last_day, 'infinity')
-        else exists (
-          select 1 from {machines} covered
-          where covered.restaurant_id = waiver.restaurant_id and covered.kind_id = procedure.kind_id
-            and greatest(waiver.first_day, zone.today, covered.first_day)
-              <= coalesce(covered.last_day, 'infinity'))
-        end
     """
-
-  tx.page<Ending>(ending, "last_day, id", paging.page())
 }
+
+// Its procedure has a standard at its restaurant on `from_day` or later. Each waiver looks through
+// its restaurant's stays, so those that were over by `earliest_today` would slow it down.
+fn has_standard_left(user: User, earliest_today: Date?) -> sql.Where<Candidate> {
+  """
+    exists (
+      select 1 from {access.stays_since(user, earliest_today)} stay, lateral (
+        select rollout.revision, rollout.first_day,
+          lead(rollout.first_day) over (order by rollout.first_day) - 1 as last_day
+        from {access.rollouts(user)}
+        where rollout.region_id = stay.region_id and rollout.procedure_id = candidate.procedure_id
+      ) standard
+      where stay.restaurant_id = candidate.restaurant_id and standard.revision is not null
+        and greatest(candidate.from_day, stay.first_day, standard.first_day)
+          <= least(stay.last_day, standard.last_day, 'infinity'))
+    """
+}
+
+// Its procedure needs no machine, or one that it covers is in service on `from_day` or later.
+// A machine that it names has already been joined. That has a case of its own, so that only a
+// waiver for every machine has to search the restaurant's machines.
+fn has_machine_left(user: User) -> sql.Where<Candidate> {
+  """
+    case
+      when kind_id is null then true
+      when machine_id is not null then from_day <= in_service_until
+      else exists (
+        select 1 from {access.machines_anywhere(user)}
+        where machine.restaurant_id = candidate.restaurant_id and machine.kind_id = candidate.kind_id
+          and candidate.from_day <= {in_service_until})
+    end
+    """
+}
+
+// The last day on which `machine` is in service, or null if it's called off.
+const in_service_until: Sql = """
+  case when machine.last_day < machine.first_day then null
+    else coalesce(machine.last_day, 'infinity') end
+  """
