@@ -10,6 +10,7 @@ import server/row_ids { Id }
 import server/verbs { Verbs }
 import ./access { Accounts, Headquarters, Role }
 import ./fields { Name, Paging }
+import ./restaurants
 
 pub fn add_routes(edit router: http.Router<access.Credential>) {
   router.change("POST /accounts", add_account)
@@ -44,10 +45,7 @@ fn add_account(staff: Headquarters, edit tx: Tx, new: NewAccount) -> Created<Acc
     _ = error.check_field("restaurant_id", found, "isn't a restaurant")
   }
 
-  if new.region_id is some(id) {
-    found = tx.one<Int>("select id from {access.regions_to_edit(staff)} where id = {id}")
-    _ = error.check_field("region_id", found, "isn't a region")
-  }
+  if new.region_id is some(id) { restaurants.check_region(staff, edit tx, id) }
 
   Created(row.required(tx.execute_one<Account>("""
     insert into {access.accounts_to_edit(staff)} (name, role, restaurant_id, region_id)

@@ -10,8 +10,7 @@ import server/row_ids { Id }
 import server/verbs { Verbs }
 import ./access { Credits, Overseer, Viewer }
 import ./fields { GivenDate, Paging, Prose }
-import ./machines { Machine }
-import ./procedures { Procedure }
+import ./procedures
 
 pub fn add_routes(edit router: http.Router<access.Credential>) {
   router.change("POST /restaurants/:restaurant_id/credits", add_credit)
@@ -65,19 +64,15 @@ fn add_credit(overseer: Overseer, edit tx: Tx, new: NewCredit) -> Created<Credit
 
 // Refuses a job that this restaurant could never have. It needn't apply today.
 fn check_job(viewer: Viewer, edit tx: Tx, new: NewCredit) {
-  found = tx.find<Procedure>(access.procedures(viewer.user), new.procedure_id)
-  procedure = error.check_field("procedure_id", found, "isn't a procedure")
-  revision = tx.one<Int>("""
-    select id from {access.revisions(viewer.user)}
-    where procedure_id = {new.procedure_id} and revision = {new.revision}
-    """)
+  procedure = procedures.check_procedure(viewer.user, edit tx, new.procedure_id)
+  procedures.check_revision(access.revisions(viewer.user), edit tx, new.procedure_id, new.revision)
 
-  _ = error.check_field("revision", revision, "isn't a revision of this procedure")
-  if procedure.kind_id is none and new.machine_id is none { return }
+  // A waiver may leave the machine out, to cover them all. A credit is for just one.
+  if procedure.kind_id is not none {
+    _ = error.check_field("machine_id", new.machine_id, "is needed for this procedure")
+  }
 
-  id = error.check_field("machine_id", new.machine_id, "is needed for this procedure")
-  machine = tx.find<Machine>(access.machines(viewer).where("kind_id = {procedure.kind_id}"), id)
-  _ = error.check_field("machine_id", machine, "isn't a machine here that the procedure is for")
+  if new.machine_id is some(id) { procedure.check_machine(viewer, edit tx, id) }
 }
 
 fn list_credits(viewer: Viewer, edit tx: Tx, paging: Paging) -> Page<Credit> {

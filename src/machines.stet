@@ -12,6 +12,7 @@ import ./access { Machines, Manager, Viewer }
 import ./days { Span }
 import ./excuses
 import ./fields { Name, NewLastDay, Paging }
+import ./procedures
 
 pub fn add_routes(edit router: http.Router<access.Credential>) {
   router.change("POST /restaurants/:restaurant_id/machines", add_machine)
@@ -24,7 +25,7 @@ const max_machines = 1000
 
 // `last_day` and `stand_in_day` follow from the other columns, here and in the machines that
 // replace this one. `Machine.settled` works them out, and Postgres checks them.
-pub data Machine is Row {
+data Machine is Row {
   id: Id<Machines>,
   kind_id: Int,
   name: Text,
@@ -69,8 +70,7 @@ data NewMachine is Json { kind_id: Int, name: Name, first_day: Date, replaces_id
 // A replacement is a new row, so it has none of the old machine's completions or waivers.
 fn add_machine(manager: Manager, edit tx: Tx, new: NewMachine) -> Created<Machine> {
   (viewer, machines) = (manager.viewer, access.machines_to_edit(manager))
-  kind = tx.one<Int>("select id from {access.kinds(viewer.user)} where id = {new.kind_id}")
-  _ = error.check_field("kind_id", kind, "isn't a kind of equipment")
+  procedures.check_kind(access.kinds(viewer.user), edit tx, new.kind_id)
   fields.check_not_over(new.first_day, viewer.today)
   fields.check_quota(tx.one<Int>("select count(*) from {machines}"), max_machines)
 

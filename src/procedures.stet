@@ -8,7 +8,7 @@ import server/http { Created }
 import server/row
 import server/row_ids { Id }
 import server/verbs { Verbs }
-import ./access { Headquarters, Kinds, Procedures, Revisions, User }
+import ./access { Headquarters, Kinds, Procedures, Revisions, User, Viewer }
 import ./fields { Name, Paging, Prose }
 import ./job { Interval, LeadTime }
 
@@ -45,8 +45,7 @@ data NewProcedure is Json { name: Name, kind_id: Int? }
 
 fn add_procedure(staff: Headquarters, edit tx: Tx, new: NewProcedure) -> Created<Procedure> {
   if new.kind_id is some(id) {
-    kind = tx.find<Kind>(access.kinds_to_edit(staff), id)
-    _ = error.check_field("kind_id", kind, "isn't a kind of equipment")
+    check_kind(access.kinds_to_edit(staff).read_only(), edit tx, id)
   }
 
   Created(row.required(tx.execute_one<Procedure>("""
@@ -100,4 +99,30 @@ fn add_revision(staff: Headquarters, edit tx: Tx, id: Int, new: NewRevision) -> 
 fn list_revisions(user: User, edit tx: Tx, id: Int, paging: Paging) -> Page<Revision> {
   _ = error.found(tx.find<Procedure>(access.procedures(user), id))
   tx.page<Revision>(access.revisions(user).where("procedure_id = {id}"), "revision", paging.page())
+}
+
+// ## Checks on what a request's body names
+
+pub fn check_kind(kinds: sql.Rows<Kinds>, edit tx: Tx, id: Int) {
+  found = tx.one<Int>("select id from {kinds} where id = {id}")
+  _ = error.check_field("kind_id", found, "isn't a kind of equipment")
+}
+
+pub fn check_procedure(user: User, edit tx: Tx, id: Int) -> Procedure {
+  found = tx.find<Procedure>(access.procedures(user), id)
+  error.check_field("procedure_id", found, "isn't a procedure")
+}
+
+pub fn check_revision(revisions: sql.Rows<Revisions>, edit tx: Tx, procedure_id: Int, number: Int) {
+  found = tx.one<Int>(
+    "select id from {revisions} where procedure_id = {procedure_id} and revision = {number}"
+  )
+  _ = error.check_field("revision", found, "isn't a revision of this procedure")
+}
+
+// The machine needn't be in service.
+pub fn Procedure.check_machine(self, viewer: Viewer, edit tx: Tx, id: Int) {
+  found =
+    tx.one<Int>("select id from {access.machines(viewer)} where id = {id} and kind_id = {@kind_id}")
+  _ = error.check_field("machine_id", found, "isn't a machine here that the procedure is for")
 }

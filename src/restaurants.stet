@@ -37,6 +37,12 @@ fn list_regions(user: User, edit tx: Tx, paging: Paging) -> Page<Region> {
   tx.page<Region>(access.regions(user), "id", paging.page())
 }
 
+// Refuses a request whose `region_id` isn't a region's.
+pub fn check_region(staff: Headquarters, edit tx: Tx, id: Int) {
+  found = tx.one<Int>("select id from {access.regions_to_edit(staff)} where id = {id}")
+  _ = error.check_field("region_id", found, "isn't a region")
+}
+
 data Restaurant is Json, Row {
   id: Id<Restaurants>,
   region_id: Int,
@@ -48,8 +54,7 @@ data Restaurant is Json, Row {
 data NewRestaurant is Json { region_id: Int, name: Name, time_zone: Name, first_day: Date }
 
 fn add_restaurant(staff: Headquarters, edit tx: Tx, new: NewRestaurant) -> Created<Restaurant> {
-  region = tx.find<Region>(access.regions_to_edit(staff), new.region_id)
-  _ = error.check_field("region_id", region, "isn't a region")
+  check_region(staff, edit tx, new.region_id)
   today = error.check_field(
     "time_zone",
     days.date_in(new.time_zone, Clock.now()),
@@ -76,8 +81,7 @@ data Move is Json { region_id: Int }
 // Its inspectors change at once, but it follows the old region's rollouts until today is over.
 fn move_restaurant(mover: Mover, edit tx: Tx, move: Move) -> Restaurant {
   (viewer, departures) = (mover.viewer, access.departures_to_edit(mover))
-  region = tx.find<Region>(access.regions(viewer.user), move.region_id)
-  _ = error.check_field("region_id", region, "isn't a region")
+  check_region(mover.staff, edit tx, move.region_id)
   restaurant = show_restaurant(viewer, edit tx)
   if restaurant.region_id == move.region_id { return restaurant }
 

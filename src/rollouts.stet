@@ -11,6 +11,7 @@ import ./access { Headquarters, User }
 import ./days
 import ./fields { GivenDate, Paging }
 import ./procedures { Procedure }
+import ./restaurants
 
 pub fn add_routes(edit router: http.Router<access.Credential>) {
   router.change("POST /procedures/:id/rollouts", add_rollout)
@@ -26,14 +27,10 @@ data NewRollout is Json { region_id: Int, revision: Int??, first_day: GivenDate 
 
 fn add_rollout(staff: Headquarters, edit tx: Tx, id: Int, new: NewRollout) -> Created<Rollout> {
   _ = error.found(tx.find<Procedure>(access.procedures_to_edit(staff), id))
-  region = tx.one<Int>("select id from {access.regions_to_edit(staff)} where id = {new.region_id}")
-  _ = error.check_field("region_id", region, "isn't a region")
+  restaurants.check_region(staff, edit tx, new.region_id)
   revision = error.check_field("revision", new.revision, "is needed, or null to withdraw")
   if revision is some(number) {
-    found = tx.one<Int>(
-      "select id from {access.revisions_to_edit(staff)} where procedure_id = {id} and revision = {number}"
-    )
-    _ = error.check_field("revision", found, "isn't a revision of this procedure")
+    procedures.check_revision(access.revisions_to_edit(staff).read_only(), edit tx, id, number)
   }
 
   check_not_begun(staff, edit tx, new.region_id, new.first_day)

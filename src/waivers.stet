@@ -11,8 +11,7 @@ import server/verbs { Verbs }
 import ./access { Inspector, User, Viewer, Waivers }
 import ./days
 import ./fields { Paging, Prose }
-import ./machines { Machine }
-import ./procedures { Procedure }
+import ./procedures
 
 pub fn add_routes(edit router: http.Router<access.Credential>) {
   router.change("POST /restaurants/:restaurant_id/waivers", grant)
@@ -49,12 +48,8 @@ data NewWaiver is Json {
 
 fn grant(inspector: Inspector, edit tx: Tx, new: NewWaiver) -> Created<Waiver> {
   (viewer, waivers) = (inspector.viewer, access.waivers_to_edit(inspector))
-  found = tx.find<Procedure>(access.procedures(viewer.user), new.procedure_id)
-  procedure = error.check_field("procedure_id", found, "isn't a procedure")
-  if new.machine_id is some(id) {
-    machine = tx.find<Machine>(access.machines(viewer).where("kind_id = {procedure.kind_id}"), id)
-    _ = error.check_field("machine_id", machine, "isn't a machine here that the procedure is for")
-  }
+  procedure = procedures.check_procedure(viewer.user, edit tx, new.procedure_id)
+  if new.machine_id is some(id) { procedure.check_machine(viewer, edit tx, id) }
 
   error.check(new.first_day <= new.last_day, "last_day is before first_day")
   error.check(
