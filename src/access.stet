@@ -106,7 +106,7 @@ pub Viewer is verbs.Caller<Credential> {
 fn find_viewer(edit tx: Tx, by: SignedIn<Credential>, at: AtRestaurant) -> Viewer {
   user = find_user(edit tx, by.id)
   site = error.found(tx.find<Site>(restaurants(user), at.restaurant_id))
-  today = days.date_in(site.time_zone, Clock.now()) else panic("a saved time zone exists")
+  today = days.date_in_saved_zone(site.time_zone, Clock.now())
   Viewer { user, restaurant_id: site.id, first_day: site.first_day, today }
 }
 

@@ -78,5 +78,10 @@ pub fn date_in(time_zone: Str, now: Moment) -> Date? {
   (try tzdata.load(time_zone)).to_local(now).date
 }
 
+// A restaurant's time zone was checked before it was saved.
+pub fn date_in_saved_zone(time_zone: Str, now: Moment) -> Date {
+  date_in(time_zone, now) else panic("a saved time zone exists")
+}
+
 // The day before a date that's today or later.
 pub fn eve_of(date: Date) -> Date { date.plus_days(-1) else panic("it's after the year 0") }

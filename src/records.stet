@@ -37,22 +37,30 @@ pub fn Records.label(self, key: JobKey) -> Label {
 
 // The book is only right about the days from `first` to `last`.
 pub fn load(viewer: Viewer, edit tx: Tx, first: Date, last: Date) -> Records {
-  viewer.check_still_sees(edit tx)
-  var records = load_jobs(viewer, edit tx, first, last)
-  records.load_closures(viewer, edit tx, first, last)
-  records.load_waivers(viewer, edit tx, first, last)
-  records.load_completions(viewer, edit tx, first, last)
-  records.load_credits(viewer, edit tx, last)
-  records
+  load_period(viewer, edit tx, first, last, judged_from: first, judged_until: last)
 }
 
 // Like `load`, but it can also trace a job that was overdue on `first` back to its first miss.
 // It's only right about days that have begun.
 pub fn load_with_arrears(viewer: Viewer, edit tx: Tx, first: Date, last: Date) -> Records {
+  (judged_from, judged_until) = (viewer.first_day, min(last, viewer.today))
+  load_period(viewer, edit tx, first, last, judged_from, judged_until)
+}
+
+// Reads the jobs of the days from `first` to `last`, and their history. Closures and waivers are
+// read for the days that will be judged, which may begin earlier.
+fn load_period(
+  viewer: Viewer,
+  edit tx: Tx,
+  first: Date,
+  last: Date,
+  judged_from: Date,
+  judged_until: Date,
+) -> Records {
   viewer.check_still_sees(edit tx)
   var records = load_jobs(viewer, edit tx, first, last)
-  records.load_closures(viewer, edit tx, viewer.first_day, min(last, viewer.today))
-  records.load_waivers(viewer, edit tx, viewer.first_day, last)
+  records.load_closures(viewer, edit tx, judged_from, judged_until)
+  records.load_waivers(viewer, edit tx, judged_from, last)
   records.load_completions(viewer, edit tx, first, last)
   records.load_credits(viewer, edit tx, last)
   records

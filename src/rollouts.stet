@@ -80,7 +80,7 @@ fn check_not_begun(staff: Headquarters, edit tx: Tx, region_id: Int, first_day: 
 
   now = Clock.now()
   for zone in zones {
-    today = days.date_in(zone.time_zone, now) else panic("a saved time zone exists")
+    today = days.date_in_saved_zone(zone.time_zone, now)
     if zone.since <= today and first_day <= today {
       fail error.conflict(
         "that day has begun at one of the region's restaurants",

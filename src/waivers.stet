@@ -121,7 +121,7 @@ fn list_ending(user: User, edit tx: Tx, wanted: Wanted, paging: Paging) -> Page<
   // Postgres isn't asked for these dates, since its time zones could differ from this program's.
   zones = tx.all<Text>("select distinct time_zone from {access.restaurants(user)}")
   now = Clock.now()
-  todays = zones.map(zone => days.date_in(zone, now) else panic("a saved time zone exists"))
+  todays = zones.map(zone => days.date_in_saved_zone(zone, now))
 
   ending = ending_soon(user, zones, todays, wanted.within_days)
     .where(has_standard_left(user, todays.min()))
