@@ -66,8 +66,8 @@ test "someone whose token is revoked can't get another by a request that they ha
   })
 }
 
-// One write for each kind of caller in src/access.stet that can write. package.stet lets no route
-// take any other kind.
+// One write for each kind of caller in src/access/callers.stet that can write. package.stet lets no
+// route take any other kind.
 test "no write is let in once its token has been revoked or replaced, whenever it began" {
   (role, path) = each(
     (Role.manager, "/restaurants/1/closures"),

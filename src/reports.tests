@@ -1,6 +1,6 @@
 import keys
 import server/scenarios { day, move_clock }
-import ./scenes { Shop, created, new_kind, new_shop, revise, roll_out, summary, with_server }
+import ./scenes { created, new_kind, new_shop, revise, roll_out, summary, with_server }
 
 with scenarios
 with Keys, keys.KeyChecks = scenes.fake_keys()
