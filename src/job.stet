@@ -37,6 +37,8 @@ pub data Job {
 pub type Status = done | closed | not_due | waived | to_do | missed
 pub Status is Json
 
+// ## Standards
+
 // The latest rollout that had begun by that day.
 fn latest_begun(rollouts: [Rollout], day: Day) -> Rollout? {
   claim (result is none) == every rollout in rollouts { rollout.first_day > day }
@@ -103,15 +105,6 @@ pub fn follow(edit rollouts: List<Rollout>, regional: [Rollout], first_day: Day)
   rollouts.append(later)
 }
 
-proof fn cutting_keeps_earlier(rollouts: [Rollout], first_day: Day, day: Day) {
-  require day < first_day
-
-  claim rollouts
-      .filter(rollout => rollout.first_day < first_day)
-      .filter(rollout => rollout.first_day <= day)
-    == rollouts.filter(rollout => rollout.first_day <= day)
-}
-
 fn Job.rollout_on(self, day: Day) -> Rollout? { latest_begun(@rollouts, day) }
 
 // Returns none if the job didn't apply on that day.
@@ -127,6 +120,47 @@ pub fn Job.standard_on(self, day: Day) -> Standard? {
   (try @rollout_on(day)).standard
 }
 
+// ## Deadlines
+// A credit may put a job off on the day that it's recorded, but never adds a task to that day. So a
+// day is judged both with its new credits and without them. `as_of` says which: only the credits
+// that were recorded by then count, and it's either that day or its eve.
+
+// The standard has to be that day's.
+pub fn Job.is_due(self, standard: Standard, day: Day) -> Bool {
+  claim if @standard_on(day) == standard {
+    @is_outstanding(day)
+      == (result and not @completions.has(Completion { day, work: standard.work }))
+  }
+
+  @deadline(standard, day) <= day
+}
+
+// When the work is due by the standard and the history of `day`, however recently those changed.
+// If only that day's new credits make it due, it waits until the next.
+fn Job.deadline(self, standard: Standard, day: Day) -> Int {
+  deadline = @deadline_as_of(standard, day, day)
+  if deadline > day or @credits.all(credit => credit.counts.first != day) { return deadline }
+  if @is_due_before_new_credits(standard, day) { deadline } else { day + 1 }
+}
+
+// Whether it would be due without the credits that were recorded on that day.
+pub fn Job.is_due_before_new_credits(self, standard: Standard, day: Day) -> Bool {
+  claim if @standard_on(day) == standard {
+    @is_outstanding_as_of(day, day - 1)
+      == (result and not @completions.has(Completion { day, work: standard.work }))
+  }
+
+  @deadline_as_of(standard, day, day - 1) <= day
+}
+
+// When the work is due by the history that `day` has, with the credits recorded by `as_of`.
+fn Job.deadline_as_of(self, standard: Standard, day: Day, as_of: Int) -> Int {
+  match @last_done_as_of(standard.work, day, as_of) {
+    some(last) => last + standard.every_days
+    none => @start(standard.work, day) + standard.lead_days
+  }
+}
+
 // The last day before `day` on which this work was done, by a completion or a credit that counts.
 pub fn Job.last_done(self, work: Int, day: Day) -> Day? {
   claim (result is none) == every other: Day { not @was_done_on(other, work, day) }
@@ -136,14 +170,6 @@ pub fn Job.last_done(self, work: Int, day: Day) -> Day? {
   }
 
   @last_done_as_of(work, day, day)
-}
-
-// Whether the history that `day` has says so.
-spec fn Job.was_done_on(self, earlier: Day, work: Int, day: Day) -> Bool {
-  (earlier < day and @completions.has(Completion { day: earlier, work }))
-    or any credit in @credits {
-      credit.counts_for(work, day, day) and credit.done_on == earlier
-    }
 }
 
 // It leaves out the credits that were recorded after `as_of`.
@@ -176,10 +202,6 @@ fn Job.last_done_as_of(self, work: Int, day: Day, as_of: Int) -> Day? {
   latest
 }
 
-spec fn Credit.counts_for(self, work: Int, day: Day, as_of: Int) -> Bool {
-  @work == work and @counts.has(day) and @counts.first <= as_of
-}
-
 // The first day on which the work that applies on `day` applied.
 fn Job.start(self, work: Int, day: Day) -> Day {
   claim if @standard_on(day)?.work == work {
@@ -203,44 +225,13 @@ fn Job.start(self, work: Int, day: Day) -> Day {
   start
 }
 
-// When the work is due by the history that `day` has, with the credits recorded by `as_of`.
-fn Job.deadline_as_of(self, standard: Standard, day: Day, as_of: Int) -> Int {
-  match @last_done_as_of(standard.work, day, as_of) {
-    some(last) => last + standard.every_days
-    none => @start(standard.work, day) + standard.lead_days
-  }
-}
-
-// Whether it would be due without the credits that were recorded on that day.
-pub fn Job.is_due_before_new_credits(self, standard: Standard, day: Day) -> Bool {
-  claim if @standard_on(day) == standard {
-    @is_outstanding_as_of(day, day - 1)
-      == (result and not @completions.has(Completion { day, work: standard.work }))
-  }
-
-  @deadline_as_of(standard, day, day - 1) <= day
-}
-
-// When the work is due by the standard and the history of `day`, however recently those changed.
-// A credit never adds a task to the day on which it's recorded, so that one waits until the next.
-fn Job.deadline(self, standard: Standard, day: Day) -> Int {
-  deadline = @deadline_as_of(standard, day, day)
-  if deadline > day or @credits.all(credit => credit.counts.first != day) { return deadline }
-  if @is_due_before_new_credits(standard, day) { deadline } else { day + 1 }
-}
-
-// The standard has to be that day's.
-pub fn Job.is_due(self, standard: Standard, day: Day) -> Bool {
-  claim if @standard_on(day) == standard {
-    @is_outstanding(day)
-      == (result and not @completions.has(Completion { day, work: standard.work }))
-  }
-
-  @deadline(standard, day) <= day
-}
+// ## Statuses and due dates
 
 // Returns none if the job didn't apply on that day.
 pub fn Job.status_on(self, day: Day, today: Day) -> Status? {
+  // The first four claims each rule out a harm, and overlap the exact claim below on purpose. They
+  // don't use `is_owed` or `is_outstanding`, so they'd catch a slip that those share with the code.
+  //
   // Nobody is faulted under a standard that hadn't reached them, or for a machine they didn't have.
   claim if result == :missed {
     @in_service.has(day)
@@ -285,84 +276,6 @@ pub fn Job.status_on(self, day: Day, today: Day) -> Status? {
   if not @is_due(standard, day) { return :not_due }
   if @waivers.any(waiver => waiver.has(day)) { return :waived }
   if day < today { :missed } else { :to_do }
-}
-
-spec fn Job.is_owed(self, day: Day) -> Bool {
-  @is_outstanding(day)
-    and not @closed_days.has(day)
-    and every waiver in @waivers { not waiver.has(day) }
-}
-
-// The work applies on that day, wasn't done within its interval, and isn't in its lead time.
-pub spec fn Job.is_outstanding(self, day: Day) -> Bool { @is_outstanding_as_of(day, day) }
-
-// Whether work that was overdue before that day still is after it. Closures and waivers have no
-// say.
-pub spec fn Job.stays_overdue(self, work: Int, day: Day) -> Bool {
-  @standard_on(day)?.work == work and @is_outstanding(day)
-}
-
-// It leaves out the credits that were recorded after `as_of`, which is that day or its eve.
-pub spec fn Job.is_outstanding_as_of(self, day: Day, as_of: Int) -> Bool {
-  standard = @standard_on(day) else return false
-  (@has_history(standard.work, day) or @has_had_lead_time(standard, day))
-    and every done in @completions {
-      not (done.work == standard.work and day - standard.every_days < done.day <= day)
-    }
-    and every credit in @credits {
-      not (credit.counts_for(standard.work, day, as_of)
-        and day - standard.every_days < credit.done_on)
-    }
-}
-
-// A credit only ends a lead time from the day after it's recorded.
-spec fn Job.has_history(self, work: Int, day: Day) -> Bool {
-  @completions.any(done => done.work == work and done.day < day)
-    or any credit in @credits { credit.counts_for(work, day, day - 1) }
-}
-
-// The same work already applied at least `lead_days` before that day.
-spec fn Job.has_had_lead_time(self, standard: Standard, day: Day) -> Bool {
-  any earlier: Day {
-    earlier + standard.lead_days <= day and @standard_on(earlier)?.work == standard.work
-  }
-}
-
-// Since when the job has had the standard of `day`, and its credits have had the same effect.
-fn Job.unchanged_since(self, day: Day) -> Day {
-  claim result >= @in_service.first and @rollouts.any(rollout => rollout.first_day <= result)
-  claim if @in_service.has(day) { result <= day }
-  claim every other: Day {
-    if result <= other < day { @is_unchanged(other, day) }
-  }
-
-  rollout = @rollout_on(day) else panic("a standard comes from a rollout")
-  var since: Day = max(rollout.first_day, @in_service.first)
-  for credit in @credits {
-    // One can only make a job due from its second day.
-    if credit.counts.first <= day { since = max(since, min(credit.counts.first + 1, day)) }
-    if credit.counts.last is some(last) and last < day { since = max(since, last + 1) }
-  }
-
-  since
-}
-
-// No rollout began, and no credit began or ended, from `from` to `until`.
-spec fn Job.is_unchanged(self, from: Day, until: Day) -> Bool {
-  @in_service.first <= from
-    and every rollout in @rollouts { not (from < rollout.first_day <= until) }
-    and every credit in @credits {
-      not (from <= credit.counts.first <= until)
-        and not (credit.counts.last is some(last) and from <= last < until)
-    }
-}
-
-// While nothing changes, a job becomes outstanding on its deadline.
-proof fn deadline_decides(job: Job, standard: Standard, earlier: Day, day: Day) {
-  require job.standard_on(day) == standard and job.is_unchanged(earlier, day)
-  require job.deadline(standard, day) - 1 <= earlier < day
-
-  claim job.stays_overdue(standard.work, earlier) == (earlier >= job.deadline(standard, day))
 }
 
 // The day on which the job fell due, or will under the standard and the credits of `day`. No change
@@ -423,6 +336,27 @@ pub fn Job.due_on(self, day: Day) -> Int? {
   }
 }
 
+// Since when the job has had the standard of `day`, and its credits have had the same effect.
+fn Job.unchanged_since(self, day: Day) -> Day {
+  claim result >= @in_service.first and @rollouts.any(rollout => rollout.first_day <= result)
+  claim if @in_service.has(day) { result <= day }
+  claim every other: Day {
+    if result <= other < day { @is_unchanged(other, day) }
+  }
+
+  rollout = @rollout_on(day) else panic("a standard comes from a rollout")
+  var since: Day = max(rollout.first_day, @in_service.first)
+  for credit in @credits {
+    // One can only make a job due from its second day.
+    if credit.counts.first <= day { since = max(since, min(credit.counts.first + 1, day)) }
+    if credit.counts.last is some(last) and last < day { since = max(since, last + 1) }
+  }
+
+  since
+}
+
+// ## What later records leave alone
+
 // A day that's over is judged only by the records that are dated on or before it. So whatever is
 // added for later days, and however much time passes, its standard, status and dates stay the same.
 pub proof fn later_records_are_ignored(then: Job, now: Job, day: Day, today: Day, later: Day) {
@@ -464,6 +398,81 @@ pub proof fn later_records_are_ignored(then: Job, now: Job, day: Day, today: Day
   }
 }
 
+// On the day that it's recorded, a credit can only put a job off. It adds no task and marks none
+// done.
+pub proof fn new_credit_adds_no_task(then: Job, now: Job, credit: Credit, today: Day) {
+  require identical(now, Job { ..then, credits: now.credits })
+  require now.credits == then.credits + [credit]
+
+  claim now.status_on(credit.counts.first, today) == then.status_on(credit.counts.first, today)
+    or now.status_on(credit.counts.first, today) == :not_due
+}
+
+// ## The terms of the claims
+
+spec fn Job.is_owed(self, day: Day) -> Bool {
+  @is_outstanding(day)
+    and not @closed_days.has(day)
+    and every waiver in @waivers { not waiver.has(day) }
+}
+
+// The work applies on that day, wasn't done within its interval, and isn't in its lead time.
+pub spec fn Job.is_outstanding(self, day: Day) -> Bool { @is_outstanding_as_of(day, day) }
+
+// It leaves out the credits that were recorded after `as_of`, which is that day or its eve.
+pub spec fn Job.is_outstanding_as_of(self, day: Day, as_of: Int) -> Bool {
+  standard = @standard_on(day) else return false
+  (@has_history(standard.work, day) or @has_had_lead_time(standard, day))
+    and every done in @completions {
+      not (done.work == standard.work and day - standard.every_days < done.day <= day)
+    }
+    and every credit in @credits {
+      not (credit.counts_for(standard.work, day, as_of)
+        and day - standard.every_days < credit.done_on)
+    }
+}
+
+// Whether work that was overdue before that day still is after it. Closures and waivers have no
+// say.
+pub spec fn Job.stays_overdue(self, work: Int, day: Day) -> Bool {
+  @standard_on(day)?.work == work and @is_outstanding(day)
+}
+
+// A credit only ends a lead time from the day after it's recorded.
+spec fn Job.has_history(self, work: Int, day: Day) -> Bool {
+  @completions.any(done => done.work == work and done.day < day)
+    or any credit in @credits { credit.counts_for(work, day, day - 1) }
+}
+
+// The same work already applied at least `lead_days` before that day.
+spec fn Job.has_had_lead_time(self, standard: Standard, day: Day) -> Bool {
+  any earlier: Day {
+    earlier + standard.lead_days <= day and @standard_on(earlier)?.work == standard.work
+  }
+}
+
+// Whether the history that `day` has says so.
+spec fn Job.was_done_on(self, earlier: Day, work: Int, day: Day) -> Bool {
+  (earlier < day and @completions.has(Completion { day: earlier, work }))
+    or any credit in @credits {
+      credit.counts_for(work, day, day) and credit.done_on == earlier
+    }
+}
+
+// No rollout began, and no credit began or ended, from `from` to `until`.
+spec fn Job.is_unchanged(self, from: Day, until: Day) -> Bool {
+  @in_service.first <= from
+    and every rollout in @rollouts { not (from < rollout.first_day <= until) }
+    and every credit in @credits {
+      not (from <= credit.counts.first <= until)
+        and not (credit.counts.last is some(last) and from <= last < until)
+    }
+}
+
+spec fn Credit.counts_for(self, work: Int, day: Day, as_of: Int) -> Bool {
+  @work == work and @counts.has(day) and @counts.first <= as_of
+}
+
 // It began after that day, or the others have it too. They may differ on a last day from then on.
 spec fn Credit.is_kept_until(self, day: Day, others: [Credit]) -> Bool {
   @counts.first > day or any other in others {
@@ -474,12 +483,21 @@ spec fn Credit.is_kept_until(self, day: Day, others: [Credit]) -> Bool {
   }
 }
 
-// On the day that it's recorded, a credit can only put a job off. It adds no task and marks none
-// done.
-pub proof fn new_credit_adds_no_task(then: Job, now: Job, credit: Credit, today: Day) {
-  require identical(now, Job { ..then, credits: now.credits })
-  require now.credits == then.credits + [credit]
+// ## Lemmas
 
-  claim now.status_on(credit.counts.first, today) == then.status_on(credit.counts.first, today)
-    or now.status_on(credit.counts.first, today) == :not_due
+proof fn cutting_keeps_earlier(rollouts: [Rollout], first_day: Day, day: Day) {
+  require day < first_day
+
+  claim rollouts
+      .filter(rollout => rollout.first_day < first_day)
+      .filter(rollout => rollout.first_day <= day)
+    == rollouts.filter(rollout => rollout.first_day <= day)
+}
+
+// While nothing changes, a job becomes outstanding on its deadline.
+proof fn deadline_decides(job: Job, standard: Standard, earlier: Day, day: Day) {
+  require job.standard_on(day) == standard and job.is_unchanged(earlier, day)
+  require job.deadline(standard, day) - 1 <= earlier < day
+
+  claim job.stays_overdue(standard.work, earlier) == (earlier >= job.deadline(standard, day))
 }
