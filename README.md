@@ -1,31 +1,93 @@
 # This Morning's Opening Checklist
 
-An HTTP service on Postgres for a restaurant franchise. It builds each restaurant's daily tasks from
-dated standards, installed equipment and waivers, and records what was done. It reports missed work,
-overdue stretches and waivers that are about to end. A past opening is judged by what applied then.
+This is an HTTP service that tells each restaurant in a franchise what it has to do to open today.
+Headquarters sets the work for each region. Managers record their restaurant's equipment, its closed
+days and the work that was done, and field inspectors grant temporary waivers.
+
+From those records the service builds each morning's list. It also reports missed work, how long work
+stayed overdue, and waivers that are about to end. A past day is always judged by what applied then.
+
+## The words that it uses
+- A **procedure** is a piece of work that headquarters asks for, such as boiling out a fryer. It's done
+  either to each machine of one kind, or once for the whole restaurant.
+- A **revision** is one version of a procedure. It gives the instructions, and the interval in days at
+  which the work is done. If it's marked as **new work**, what was done under earlier ones doesn't count.
+- A **rollout** puts a revision in force in one region from a given day, or withdraws the procedure
+  there. The revision that's in force at a restaurant is its **standard**.
+- A **job** is one procedure for one machine, such as boiling out the left fryer. If the procedure needs
+  no machine, the restaurant has one job for it.
+- A **task** is a job on one day's list. A manager ticks it off by recording a **completion**. If it's
+  still to do when the day is over, it's a **miss**, and a run of a job's misses is an overdue **stretch**.
+- A **waiver** lets a restaurant off a procedure for some days, and a **closure** records days when it's shut.
+- A **lead time** gives a job that has never been done some days before it's first due. A **credit**
+  vouches for earlier work that has no completion.
+
+A day is over at midnight in the restaurant's own time zone, which can't be changed. There are no
+opening hours.
 
 ## Running it
-It needs Postgres 14 or later, and creates its own tables. Set DATABASE_URL to an empty database.
+You need Stet, Postgres 14 or later and, for this example, openssl and curl 7.82 or later. Create an empty
+database, and export its address as DATABASE_URL, in the form `postgres://USER:PASSWORD@HOST/DATABASE`.
+The service creates its own tables.
 
-    stet build
-    export ADMIN_TOKEN=$(openssl rand -hex 16)
-    tmp/main &
+These commands build the server, start it and wait until it answers. It listens on 127.0.0.1:8080, unless
+you set HOST or PORT. Whoever has ADMIN_TOKEN signs in as headquarters. If the server doesn't start,
+server.log says why.
 
-It listens on 127.0.0.1:8080, unless you set HOST or PORT. ADMIN_TOKEN signs in as headquarters.
-This sets up one restaurant, ticks a task off and shows the morning's list:
+```sh
+stet build
+export ADMIN_TOKEN=$(openssl rand -hex 16)
+tmp/main 2> server.log &
+curl -s -o /dev/null --retry 60 --retry-delay 1 --retry-connrefused 127.0.0.1:8080/healthz
+```
 
-    api() { curl -s "127.0.0.1:8080$1" -H "Authorization: Bearer $ADMIN_TOKEN" ${2:+--json} ${2:+"$2"}; echo; }
-    today=$(TZ=America/Chicago date +%F)
+Run these next, in the same shell. They roll out a boil-out every 14 days, open a restaurant with two
+fryers, tick off the left one and ask for this morning's list.
 
-    api /regions '{"name": "Midwest"}'
-    api /equipment-kinds '{"name": "Fryer"}'
-    api /procedures '{"name": "Boil out", "kind_id": 1}'
-    api /procedures/1/revisions '{"instructions": "Drain, boil and rinse.", "every_days": 14}'
-    api /procedures/1/rollouts '{"region_id": 1, "revision": 1, "first_day": "2027-01-01"}'
-    api /restaurants '{"region_id": 1, "name": "Main Street", "time_zone": "America/Chicago", "first_day": "'$today'"}'
-    api /restaurants/1/machines '{"kind_id": 1, "name": "Left fryer", "first_day": "'$today'"}'
-    api /restaurants/1/completions '{"day": "'$today'", "procedure_id": 1, "machine_id": 1}'
-    api /restaurants/1/checklist
+```sh
+api() { curl -sS "127.0.0.1:8080$1" -H "Authorization: Bearer $ADMIN_TOKEN" ${2:+--json} ${2:+"$2"}; echo; }
+today=$(TZ=America/Chicago date +%F)
+
+api /regions '{"name": "Midwest"}'
+api /equipment-kinds '{"name": "Fryer"}'
+api /procedures '{"name": "Boil out", "kind_id": 1}'
+api /procedures/1/revisions '{"instructions": "Drain, boil and rinse.", "every_days": 14}'
+api /procedures/1/rollouts '{"region_id": 1, "revision": 1, "first_day": "'$today'"}'
+api /restaurants '{"region_id": 1, "name": "Main Street", "time_zone": "America/Chicago", "first_day": "'$today'"}'
+api /restaurants/1/machines '{"kind_id": 1, "name": "Left fryer", "first_day": "'$today'"}'
+api /restaurants/1/machines '{"kind_id": 1, "name": "Right fryer", "first_day": "'$today'"}'
+api /restaurants/1/completions '{"day": "'$today'", "procedure_id": 1, "machine_id": 1}'
+api /restaurants/1/checklist
+```
+
+Each prints its reply, and the last is the list. Yours is on one line, and has today's date.
+
+```json
+{
+  "day": "2027-01-08",
+  "is_closed": false,
+  "tasks": [
+    {"procedure_id": 1, "procedure": "Boil out", "machine_id": 1, "machine": "Left fryer",
+     "revision": 1, "instructions": "Drain, boil and rinse.", "every_days": 14,
+     "status": "done", "due_on": "2027-01-08", "last_done_on": null},
+    {"procedure_id": 1, "procedure": "Boil out", "machine_id": 2, "machine": "Right fryer",
+     "revision": 1, "instructions": "Drain, boil and rinse.", "every_days": 14,
+     "status": "to_do", "due_on": "2027-01-08", "last_done_on": null}
+  ],
+  "upcoming": []
+}
+```
+
+`last_done_on` is null because neither job was done before that day. Tomorrow the left fryer's job will be
+under `upcoming`, since it isn't due again for 14 days. To stop the server, run `kill $!`.
+
+## How far you can rely on it
+The rules that judge a day are proved, for any records that they're given. Nothing is missed before its
+standard arrives, a task is on a list only once, and records for later days don't change a job's status
+on a finished day. Postgres also refuses most writes that would change a finished day.
+
+The rest is only tested. That includes reading the right records from the database, who may see or do
+what, and the report on ending waivers. [The full account](#whats-proved-checked-and-tested) is below.
 
 ## Routes
 Requests and replies are JSON, and each caller sends a bearer token. A field with a `?` is optional.
@@ -64,7 +126,7 @@ A `GET` with a query name that its route doesn't take gets 400, with the `code` 
 name as its `field`. `/healthz` ignores its query.
 
 Account 1 is the admin, whose token only ends when you change ADMIN_TOKEN. The token routes refuse it
-with 409, except to revoke a second token that an older build issued to it.
+with 409.
 
 | Anyone who can see the restaurant | Reply |
 |-|-|
@@ -74,7 +136,7 @@ with 409, except to revoke a second token that an older build issued to it.
 | `GET /reports/ending-waivers?within_days=` | The waivers that end that soon (7 days by default) at all of the caller's restaurants, each with its `machine`'s name or null, and whether it `is_renewed` |
 
 The first two reports cover the last 30 days by default, and at most 92. A request that the rules
-refuse gets 409 with a `code`, such as `day_is_over`. NOTES.md has those rules.
+refuse gets 409 with a `code`, such as `day_is_over`. The next sections and NOTES.md have those rules.
 
 ## Moving a restaurant
 The new region's inspectors take over at once, with all of the restaurant's records, and the old
@@ -83,12 +145,9 @@ means an older revision. Today and earlier days are still judged by the region t
 It keeps its managers, machines, closures, completions, waivers and credits. It can be moved again or
 moved back, and a day's last move counts.
 
-Stop older builds before you upgrade, since they would judge a moved restaurant's past by its new
-region. They don't start after the migration `create_departure`.
-
 ## Waivers
 A new waiver covers at most 366 days, counting its first and last, and a longer one gets 400. To renew
-one, grant another. A longer one that an older build saved keeps its days, and can be revoked.
+one, grant another.
 
 The report on ending waivers leaves out one that has nothing left to waive. Take the later of its first
 day and the restaurant's today. It's left out while either of these is so, by what's recorded so far:
@@ -100,6 +159,7 @@ The restaurant's own list still has it, and it still counts toward another's `is
 ## Lead times and credits
 A job with no history is `upcoming` until `lead_days` after the first day on which its work applied to
 that machine, or to the restaurant if it needs none. That's from 0, the default, to `every_days`.
+A replacement starts with no history, so it gets a lead time of its own.
 
 A credit vouches for earlier work, such as a logbook's entry or a forgotten tick. Its `done_on` has to
 be before today (409 `day_not_over`), and the job needn't apply yet. It counts for its own machine
@@ -109,9 +169,6 @@ completions, and the next due date runs from it. Finished days don't change, so 
 
 A credit never adds a task to the day on which it's recorded. If an old one ends a lead time, the job
 is due from the next day. A stretch that would have gone on but for that day's credits is `credited`.
-
-Stop older builds before you upgrade, since they ignore lead times and credits. They don't start after
-the migration `add_revision_lead_days`, which gives each existing revision a lead time of 0.
 
 ## Work that's excused on its own day
 A day can be closed while it runs, and a machine can be taken out of it. Neither is a miss, but once
@@ -123,10 +180,12 @@ An entry has `day`, `machine_id` and `machine` (both null for a closed day), and
 `recorded_at` of the last request that closed the open day or took the machine out. They're in order
 of day, then the closed day, then machine id. There's none for what was arranged before the day began,
 was reversed before it ended, or was closed by headquarters afterward. Nor is there one before the
-restaurant's first day, or from before the migration `create_excuse`, after which older builds don't
-start.
+restaurant's first day.
 
 ## A machine's last day
+A machine that's recorded with a `replaces_id` is a replacement, or an order until it arrives. It ends
+the old machine's service on its eve, which is the day before its own first day.
+
 Giving a machine the last day that it already shows, null included, gets 200 and changes nothing, then
 or later.
 
@@ -134,12 +193,12 @@ To take a last day back, change it to the one that the machine would have if no 
 it any. That's the eve of the first machine that's coming in its place, or null if none is. None of its
 replacements is overruled after that, so calling them off keeps it in service. The refusals
 `day_is_over` and `work_recorded` still apply. If the machine already shows that day, give it null
-first. That's also how to free one whose last day was confirmed under an older build, which saved it as
-the manager's.
+first.
 
-Any other last day is the manager's own, and overrules the machine's replacements so far. Null means no
-end, so **null keeps a replaced machine in service** beside its replacement. A call-off, which is a last
-day before the first, is always the manager's own, whatever the machine shows or would have.
+Any other last day is the manager's own, and overrules the machine's replacements so far, even if it's
+later. Null means no end, so **null keeps a replaced machine in service** beside its replacement. A
+call-off, which is a last day before the first, is always the manager's own, whatever the machine shows
+or would have.
 
 ## Calling off or swapping a replacement
 To call a replacement off, give it a `last_day` before its `first_day`. If nothing takes its place, the
@@ -155,22 +214,10 @@ eve of the first that's coming. If a manager has overruled the replacement by gi
 a last day, nothing that takes its place changes that day. The refusals `day_is_over` and then
 `work_recorded` apply to each machine whose last day would change, and a refusal changes nothing.
 
-**Older swaps.** A machine that was swapped in before the migration `add_machine_stand_in_day` takes
-nobody's place, and only ends the service of the machine that it names. That's one that then replaced
-a called-off replacement, or was to arrive before the replacement that it replaced. So no saved last
-day changes. If such a swap brought an old machine back, give that machine a last day. Older builds
-also forgot that an order was overruled if it was called off while already off, so give the old
-machine its last day again if you swap such an order. Stop those builds before you upgrade, since
-Postgres now refuses their swaps, and they write no `excused` entries.
-
-**Older records.** Builds before the migration `add_machine_given_last_day` didn't keep a replaced
-machine's earlier last day. If a last day that they left is the eve of a replacement that isn't called
-off, the machine is taken to have had none of its own. Any other counts as a manager's, so what was
-already called off stays as it is. Stop those builds before you upgrade, since Postgres now refuses
-the last days that managers give through them. If one was left running after that migration,
-`keep_stray_last_days` keeps each last day that no replacement explains, as a manager's.
-
-## Known limits
+## Limits
+- A restaurant can have 1,000 machines, 10,000 closures, 10,000 waivers and 10,000 credits, including
+  past ones.
+- An interval is at most 3,660 days, and the report on ending waivers looks at most 366 days ahead.
 - `/healthz` doesn't look at the database, so it says 200 even while that's unreachable.
 - An order that another displaced, and that was then called on again, can refuse to be called off once
   the other machine has come. It gets 409 `day_is_over`, since the other would take its place and end the
@@ -214,11 +261,12 @@ These hold for any records that the rules are given, in each call that returns:
   refuses exactly the days that are over.
 
 The steps on either side of these rules are only tested:
-- Before: finding today's date, reading enough of the history, filing each record under its job,
-  finding each move's day and region, and applying the moves in order.
-- After: putting each task's names, instructions and dates in the list, gathering the jobs' stretches
-  into a report, and writing the JSON.
-- In the routes: that each one makes its check, and the checks on a rollout's and a credit's date.
+- Before them, the server finds today's date, reads enough of the history and files each record under
+  its job. It also finds each move's day and region, and applies the moves in order.
+- After them, it puts each task's names, instructions and dates in the list, gathers the jobs' stretches
+  into a report, and writes the JSON.
+- Each route has to make its check on a date. A rollout and a credit have checks of their own, which
+  aren't proved.
 
 ### Checked by Postgres on each write
 These hold whichever route or program makes the change:
@@ -237,11 +285,12 @@ These hold whichever route or program makes the change:
 
 The last two back up the routes' own checks, which turn at midnight. Postgres's day turns two hours
 later, in case its clock or its time zones differ from the server's. If it lacks a restaurant's zone,
-it goes by UTC-12. They don't stop a `truncate`, a change of a machine's name, or an owner who disables
-a trigger. To load history, disable the `…_is_not_backdated` ones, as test/old_restaurants.py does.
+it goes by UTC-12. These checks don't stop a `truncate`, a change of a machine's name, a revision that's
+deleted and inserted again, or an owner who disables a trigger. No route does any of those. To load
+history, disable the `…_is_not_backdated` triggers, as test/old_restaurants.py does.
 
 ### Only tested
-The rest includes reading the records from Postgres, writing the replies, which revisions count as
+Everything else is only tested. That includes reading the records, writing the replies, which revisions are
 the same work, due dates still to come, that `upcoming` leaves no job out, the report on ending waivers,
 the routes' refusals, which replacements a manager has overruled, that each `excused` entry is written,
 and who may call or see what. Only the routes write those entries, so a change made in SQL gets none.
@@ -263,3 +312,31 @@ and who may call or see what. Only the routes write those entries, so a change m
   franchise, so their gaps do show how many records others have.
 - A script runs the built server on ten years of records, with up to 10,000 credits for one job and 240
   moves for one restaurant. Another moves a restaurant while its old inspector's request is held up.
+
+## Upgrading from an older build
+A new database needs none of this.
+
+**Stop every older build before you upgrade.** The new one migrates the database as it starts. A build
+that lacks the migration `create_excuse`, `add_revision_lead_days`, `create_credit` or `create_departure`
+won't start after that, but nothing stops one that's still running. Depending on its age, it would judge
+a moved restaurant's past by its new region, ignore lead times and credits, and write no `excused`
+entries. Postgres would also refuse its swaps, and the last days that managers give through it.
+
+The records that older builds saved are treated as follows.
+- **Older records of replacements.** Builds before the migration `add_machine_given_last_day` didn't keep
+  a replaced machine's earlier last day. If a last day that they left is the eve of a replacement that
+  isn't called off, the machine is taken to have had none of its own. Any other counts as a manager's, so
+  what was already called off stays as it is. If such a build was left running after that migration,
+  `keep_stray_last_days` keeps each last day that no replacement explains, as a manager's.
+- **Older swaps.** A machine that was swapped in before the migration `add_machine_stand_in_day` takes
+  nobody's place, and only ends the service of the machine that it names. That's one that then replaced
+  a called-off replacement, or was to arrive before the replacement that it replaced. So no saved last
+  day changes. If such a swap brought an old machine back, give that machine a last day.
+- **Overruled orders.** Older builds forgot that an order was overruled if it was called off while already
+  off. If you swap such an order, give the old machine its last day again.
+- **Confirmed last days.** Older builds saved a confirmed last day as the manager's own. To take it back,
+  give the machine null, and then that day again.
+- **Revisions.** Each one from before `add_revision_lead_days` has a lead time of 0.
+- **Excused work.** There are no `excused` entries from before `create_excuse`.
+- **Waivers.** One that covers more than 366 days keeps its days, and can be revoked.
+- **A second admin token.** If an older build issued one, `DELETE /accounts/1/token` revokes it.
